@@ -1,0 +1,19 @@
+# Notes
+
+## Open questions about the spec
+- **How small is a step?** We take each call of the package as indivisible, so a report climbs the
+  tree in one go, and every processor sees a new table at once. A read spans as many steps as its
+  handler likes. Locks and weak memory ordering aren't simulated.
+- **When has a reader finished?** We say when its processor has no read open. A processor that
+  always begins one read before it ends another never passes a point outside any read, so it holds
+  up reclamation as one endless read would.
+
+## Rules that must always hold
+1. A table that my handler is reading is never reclaimed or changed under it, even if the table was
+   retired midway through a grace period.
+2. A read never waits, and gets the table that was published last.
+3. Provided readers finish, each callback that I leave runs exactly once, with the table that it
+   was left for.
+4. An idle processor never holds up a callback.
+5. One grace period serves every update that was waiting when it began.
+6. The same seed gives the same run.
