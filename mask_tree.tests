@@ -1,0 +1,76 @@
+import random
+
+fn all_awake(processor_count: Size) -> MaskTree {
+  var tree = MaskTree.new(processor_count)
+  for processor in 0..processor_count { tree.wake(processor) }
+  tree
+}
+
+// These sizes lie on each side of where the tree gains a group or a level.
+test "the root empties on the last report, and no sooner" {
+  count = each(1, 2, 63, 64, 65, 127, 128, 512, 4096, 4097, 5000)
+  var tree = all_awake(count), order = List.filled_by(count, i => i), rng = random.new(count)
+  rng.shuffle(edit order)
+  tree.start_period()
+  for processor in order {
+    expect not tree.is_clear() and tree.is_pending(processor)
+    tree.report(processor)
+    expect not tree.is_pending(processor)
+  }
+
+  expect tree.is_clear()
+}
+
+test "only the last of a group reports upward" {
+  // The last 64 processors make up group 1, which is the root's first member.
+  var tree = all_awake(127)
+  tree.start_period()
+  for processor in 63..126 { tree.report(processor) }
+  expect tree.groups[0].pending == u64.max_value()
+  tree.report(126)
+  expect tree.groups[0].pending == u64.max_value() - 1
+}
+
+test "a period in which everyone is idle is over at once" {
+  var tree = all_awake(300)
+  for processor in 0..300 { tree.go_idle(processor) }
+  tree.start_period()
+  expect tree.is_clear()
+}
+
+// Of 5,000 processors, the first two share a group under the root, and the third has another. The
+// rest are in two groups that hang from the first one.
+const watched = [0, 1, 2000, 4081, 4082, 4999]
+
+type Watched = Int where 0 <= it < 6
+type Step = wake(Watched) | go_idle(Watched) | report(Watched) | start_period
+
+test "the tree agrees with a flag for each processor" (steps: List<Step>) {
+  var tree = MaskTree.new(5000), awake = [false; 6], pending = [false; 6]
+  for step in steps {
+    match step {
+      :wake(i) => {
+        tree.wake(watched[i])
+        awake[i] = true
+      }
+      :go_idle(i) => {
+        tree.go_idle(watched[i])
+        awake[i] = false
+        pending[i] = false
+      }
+      :report(i) => {
+        tree.report(watched[i])
+        pending[i] = false
+      }
+      :start_period => if not pending.has(true) {
+        tree.start_period()
+        pending = copy awake
+      }
+    }
+
+    expect tree.is_clear() == not pending.has(true)
+    for i, processor in watched {
+      expect tree.is_awake(processor) == awake[i] and tree.is_pending(processor) == pending[i]
+    }
+  }
+}
