@@ -1,0 +1,126 @@
+// In these tests a table is its name, and a callback is a number.
+type Names = Rcu<Text, Int>
+
+fn all_awake(processor_count: Size) -> Names {
+  var rcu = Names.new(processor_count)
+  for processor in 0..processor_count { rcu.wake(processor) }
+  rcu
+}
+
+fn tick_all(edit rcu: Names) {
+  for processor in 0..rcu.processor_count() { rcu.tick(processor) }
+}
+
+fn reclaimed(edit rcu: Names) -> List<(Int, Text)> {
+  var ran = List<(Int, Text)>()
+  rcu.run_callbacks((take callback, take table) => ran.push((callback, table)))
+  ran
+}
+
+test "a reader keeps its table, while a later one gets the new table" {
+  var rcu = all_awake(2)
+  id = rcu.add_table("damp")
+  early = rcu.begin_read(0, id)
+  rcu.publish(id, "dry", 1)
+  late = rcu.begin_read(1, id)
+  expect rcu.get(early) == "damp" and rcu.get(late) == "dry" and rcu.latest(id) == "dry"
+  rcu.end_read(late)
+  tick_all(edit rcu)
+  expect reclaimed(edit rcu) == [] and rcu.get(early) == "damp"
+  rcu.end_read(early)
+  expect reclaimed(edit rcu) == [(1, "damp")]
+  expect reclaimed(edit rcu) == [] and rcu.backlog() == 0
+}
+
+test "a table that's retired midway through a grace period waits for the next one" {
+  var rcu = all_awake(2)
+  id = rcu.add_table("first")
+  rcu.publish(id, "second", 1)
+
+  // Processor 0 has reported by the time that it picks up the second table.
+  rcu.tick(0)
+  reading = rcu.begin_read(0, id)
+  rcu.publish(id, "third", 2)
+  for _ in 0..3 { tick_all(edit rcu) }
+  expect reclaimed(edit rcu) == [(1, "first")] and rcu.get(reading) == "second"
+  rcu.end_read(reading)
+  expect reclaimed(edit rcu) == [(2, "second")]
+}
+
+test "a processor that wakes midway doesn't hold up that period, but is protected" {
+  var rcu = Names.new(2)
+  id = rcu.add_table("first")
+  rcu.wake(0)
+  rcu.publish(id, "second", 1)
+  rcu.wake(1)
+  reading = rcu.begin_read(1, id)
+  rcu.publish(id, "third", 2)
+  rcu.go_idle(0)
+  expect reclaimed(edit rcu) == [(1, "first")] and rcu.get(reading) == "second"
+  rcu.end_read(reading)
+  expect reclaimed(edit rcu) == [(2, "second")]
+}
+
+test "a processor reports only when its last read ends, in either order" {
+  var rcu = all_awake(1)
+  humidity = rcu.add_table("damp")
+  airflow = rcu.add_table("still")
+  var reads: List<Read> = [rcu.begin_read(0, humidity), rcu.begin_read(0, airflow)]
+  rcu.publish(airflow, "breezy", 1)
+  rcu.end_read(reads.remove(each(0, 1)))
+  rcu.tick(0)
+  expect reclaimed(edit rcu) == []
+  rcu.end_read(reads.remove(0))
+  expect reclaimed(edit rcu) == [(1, "still")] and rcu.latest(humidity) == "damp"
+}
+
+test "with every processor idle, a callback is ready at once" {
+  var rcu = Names.new(300)
+  id = rcu.add_table("damp")
+  rcu.publish(id, "dry", 1)
+  expect reclaimed(edit rcu) == [(1, "damp")]
+}
+
+test "the last processor to go idle leaves no batch behind" {
+  var rcu = all_awake(300)
+  id = rcu.add_table("first")
+  rcu.publish(id, "second", 1)
+  rcu.publish(id, "third", 2)
+  for processor in 0..300 { rcu.go_idle(processor) }
+  expect reclaimed(edit rcu) == [(1, "first"), (2, "second")] and rcu.grace_periods == 2
+}
+
+test "one grace period serves a thousand updates" {
+  var rcu = all_awake(1)
+  id = rcu.add_table("0")
+  for n in 1..=1001 { rcu.publish(id, "{n}", n) }
+  rcu.tick(0)
+  expect reclaimed(edit rcu).size == 1 and rcu.grace_periods == 1
+  rcu.tick(0)
+  expect reclaimed(edit rcu).size == 1000 and rcu.grace_periods == 2
+}
+
+test "a steady turnover of tables needs no more slots" {
+  var rcu = all_awake(3)
+  id = rcu.add_table("0")
+  for n in 1..=100 {
+    rcu.publish(id, "{n}", n)
+    tick_all(edit rcu)
+    expect reclaimed(edit rcu) == [(n, "{n - 1}")]
+  }
+
+  expect rcu.slot_count() == 2
+}
+
+data Jammed {}
+
+test "a limit or a failure leaves the other callbacks for later" {
+  var rcu = Names.new(1), ran = List<Int>()
+  id = rcu.add_table("0")
+  for n in 1..=4 { rcu.publish(id, "{n}", n) }
+  rcu.run_callbacks(0, (take callback, _) => ran.push(callback))
+  rcu.run_callbacks(2, (take callback, _) => ran.push(callback))
+  expect ran == [1, 2]
+  expect rcu.run_callbacks((_, _) => fail Jammed {}) fails Jammed {}
+  expect reclaimed(edit rcu) == [(4, "3")]
+}
