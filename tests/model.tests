@@ -1,0 +1,219 @@
+// Runs the package beside a plain model of the spec, and watches for harm after every step.
+import random
+import rcu { Rcu, Read, TableId }
+
+// The model has no tree, pool or queue. A table is a version number that's never used twice.
+type Model {
+  awake: List<Int> = [],
+  owing: List<Int> = [],    // the processors that this grace period is waiting for
+  covered: List<Int> = [],  // the versions that were retired before it began
+  later: List<Int> = [],    // and those retired since
+  safe: List<Int> = [],
+  periods: Int = 0,
+}
+
+fn Model.passes(edit self, processor: Int) { @owing.retain(other => other != processor) }
+
+fn Model.settle(edit self) {
+  while @owing.is_empty() and @covered.size + @later.size > 0 {
+    if not @covered.is_empty() { @periods += 1 }
+    @safe.extend(@covered)
+    @covered = replace(edit @later, [])
+    if not @covered.is_empty() { @owing = copy @awake }
+  }
+}
+
+// A Who picks one of a trial's processors, and a Which picks one of its two tables.
+type Who = Int where 0 <= it < 4
+type Which = Int where 0 <= it < 2
+
+type Step =
+  | begin(Who, Which)
+  | end_oldest(Who)
+  | end_newest(Who)
+  | tick(Who)
+  | wake(Who)
+  | go_idle(Who)
+  | publish(Which)
+  | run_one
+
+type Held { reading: Read, version: Int }
+
+// Each callback is the version that it was left for.
+type Trial {
+  rcu: Rcu<Int, Int>,
+  processors: List<Int>,
+  ids: List<TableId>,
+  latest: List<Int> = [0, 1],
+  version_count: Int = 2,
+  held: List<Held> = [],
+  ran: List<Int> = [],
+  model: Model = Model {},
+}
+
+fn Trial.new(processor_count: Size, take processors: List<Int>) -> Trial {
+  var tables = Rcu<Int, Int>.new(processor_count)
+  ids: List<TableId> = [tables.add_table(0), tables.add_table(1)]
+  var trial = Trial { rcu: tables, processors, ids }
+  for who in 0..trial.processors.size { trial.apply(:wake(who)) }
+  trial
+}
+
+fn Trial.is_reading(self, processor: Int) -> Bool {
+  @held.any(held => held.reading.processor == processor)
+}
+
+// Whether a step is one that a caller may take now.
+fn Trial.allows(self, step: Step) -> Bool {
+  match step {
+    :begin(who, _) => @model.awake.has(@processors[who])
+    :end_oldest(who) | :end_newest(who) => @is_reading(@processors[who])
+    :go_idle(who) => not @is_reading(@processors[who])
+    :tick(_) | :wake(_) | :publish(_) | :run_one => true
+  }
+}
+
+fn Trial.apply(edit self, step: Step) {
+  if not @allows(step) { return }
+  match step {
+    :begin(who, which) => {
+      reading = @rcu.begin_read(@processors[who], @ids[which])
+      @held.push(Held { reading, version: @latest[which] })
+    }
+    :end_oldest(who) => @end(@held.find_where(h => h.reading.processor == @processors[who]))
+    :end_newest(who) => @end(@held.find_last_where(h => h.reading.processor == @processors[who]))
+    :tick(who) => {
+      @rcu.tick(@processors[who])
+      if not @is_reading(@processors[who]) { @model.passes(@processors[who]) }
+    }
+    :wake(who) => {
+      @rcu.wake(@processors[who])
+      @model.awake.push_unique(@processors[who])
+    }
+    :go_idle(who) => {
+      processor = @processors[who]
+      @rcu.go_idle(processor)
+      @model.awake.retain(other => other != processor)
+      @model.passes(processor)
+    }
+    :publish(which) => {
+      @rcu.publish(@ids[which], @version_count, @latest[which])
+      @model.later.push(replace(edit @latest[which], @version_count))
+      @version_count += 1
+    }
+    :run_one => @run_callbacks(1)
+  }
+
+  @model.settle()
+  expect @rcu.grace_periods == @model.periods
+  expect @held.all(held => @rcu.get(held.reading) == held.version)
+  for processor in @processors {
+    expect @rcu.is_idle(processor) == not @model.awake.has(processor)
+  }
+}
+
+fn Trial.end(edit self, at: Int?) {
+  Held { reading, .. } = @held.remove(at else panic("the processor is reading"))
+  processor = reading.processor
+  @rcu.end_read(reading)
+  if not @is_reading(processor) { @model.passes(processor) }
+}
+
+fn Trial.run_callbacks(edit self, limit: Size) {
+  var batch = List<(Int, Int)>()
+  @rcu.run_callbacks(limit, (take callback, take table) => batch.push((callback, table)))
+  expected = @model.safe[@ran.size..].first_items(limit).map(version => (version, version))
+
+  // These checks are about harm, and don't depend on the model.
+  for (callback, table) in batch {
+    expect callback == table and not @ran.has(table) and not @latest.has(table)
+    expect @held.all(held => held.version != table)
+    @ran.push(table)
+  }
+
+  expect batch == expected
+}
+
+// Once readers finish, two ticks of each processor that's awake are enough for every callback.
+fn Trial.finish(edit self) {
+  @run_callbacks(@version_count)
+  while not @held.is_empty() {
+    @end(0)
+    @model.settle()
+  }
+
+  for _ in 0..2 {
+    for who in 0..@processors.size {
+      if @model.awake.has(@processors[who]) { @apply(:tick(who)) }
+    }
+  }
+
+  @run_callbacks(@version_count)
+  expect @ran.size == @version_count - 2 and @rcu.backlog() == 0
+}
+
+// These four are on two levels of a tree of three, and the other 4,996 stay idle.
+fn deep_trial() -> Trial { Trial.new(5000, [0, 2000, 4081, 4082]) }
+
+test "any steps agree with the model and do no harm" (steps: List<Step>) {
+  var trial = deep_trial()
+  for step in steps { trial.apply(step) }
+  trial.finish()
+}
+
+test "so does a long run, with many grace periods" (seed: u32) {
+  var trial = deep_trial(), rng = random.new(seed)
+  for _ in 0..1000 {
+    (who, which) = (rng.below(4), rng.below(2))
+    trial.apply(match rng.below(12) {
+      0 | 1 => :begin(who, which)
+      2 | 3 => :end_oldest(who)
+      4 | 5 => :end_newest(who)
+      6 => :tick(who)
+      7 => :wake(who)
+      8 => :go_idle(who)
+      9 => :publish(which)
+      else => :run_one
+    })
+  }
+
+  trial.finish()
+  expect trial.rcu.grace_periods > 0
+}
+
+// Tries every way to extend the steps by up to `depth` more. Callbacks run as soon as they can,
+// which is the worst case for a reader.
+fn explore(edit steps: List<Step>, depth: Int) {
+  var trial = Trial.new(2, [0, 1])
+  for step in steps {
+    trial.apply(step)
+    trial.run_callbacks(steps.size)
+  }
+
+  var choices: List<Step> = [:publish(0)]
+  for who in 0..2 {
+    choices.extend(
+      if trial.rcu.is_idle(who) {
+        [:wake(who)]
+      } else if trial.is_reading(who) {
+        [:begin(who, 0), :tick(who), :end_oldest(who)]
+      } else {
+        [:begin(who, 0), :tick(who), :go_idle(who)]
+      }
+    )
+  }
+
+  trial.finish()
+  if depth == 0 { return }
+  for step in choices {
+    steps.push(step)
+    explore(edit steps, depth - 1)
+    _ = steps.pop()
+  }
+}
+
+test "so does every interleaving of seven steps on two processors" {
+  set_time_limit(120s)
+  var steps = List<Step>()
+  explore(edit steps, 7)
+}
