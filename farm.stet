@@ -1,0 +1,157 @@
+// A simulated farm. Each processor runs a sensor handler that reads the rule tables, while a grower
+// keeps replacing them. The run panics if a table changes under a reader, or if a callback is
+// repeated, skipped or given the wrong table.
+
+pub module
+
+import random
+import ./rcu { Rcu, Read, TableId }
+import ./rules { RuleTable, Sensor, Stage }
+import ./scheduler { Scheduler }
+
+// A handler judges up to this many measurements by one table, one in each step.
+const longest_read = 8
+
+// Between reads, a handler goes idle with odds of one in this, and then wakes with the same odds.
+const nap_odds = 16
+
+// So that no step is held up by a large batch. It's more than the one update that a step can make.
+const callbacks_per_step = 4
+
+pub type Positive = Size where it >= 1
+
+pub data Options {
+  seed: Int = 1,
+  processors: Positive = 512,
+  steps: Size = 10_000_000,
+  steps_per_update: Positive = 1000,  // on average
+}
+
+pub data Report {
+  reads: Size = 0,
+  // Reads whose table had been replaced by the time that they ended.
+  outdated_reads: Size = 0,
+  measurements: Size = 0,
+  // The sum of the power that was chosen for each measurement.
+  total_power: Size = 0,
+  updates: Size = 0,
+  callbacks: Size = 0,
+  grace_periods: Size = 0,
+  slots: Size = 0,
+}
+
+// Tells each table from every other. A table's label is also the callback that's left for it.
+type Label { sensor: Sensor, edition: Size }
+
+type Edition { label: Label, rules: RuleTable }
+type Tables = Rcu<Edition, Label>
+
+// A handler's read, which lasts for several steps.
+type Visit { reading: Read, label: Label, measurements_left: Size }
+
+// What the grower knows about one sensor's table.
+type Shelf { id: TableId, latest_edition: Size = 0, reclaimed_count: Size = 0 }
+
+type Farm {
+  rng: random.Rng,
+  shelves: List<Shelf>,  // for each sensor
+  visits: List<Visit?>,  // for each processor
+  report: Report = Report {},
+}
+
+// Runs the farm for the given steps. Then every handler ends its read and goes idle, and the
+// remaining callbacks run.
+pub fn simulate_farm(options: Options = Options {}) -> Report {
+  var tables = Tables.new(options.processors), scheduler = Scheduler.new(options.seed)
+  var farm = Farm.new(edit tables, options.seed)
+  scheduler.run(edit tables, options.steps, (edit rcu, processor) => {
+    farm.run_handler(edit rcu, processor)
+    if farm.rng.below(options.steps_per_update) == 0 { farm.update(edit rcu) }
+    farm.reclaim(edit rcu, callbacks_per_step)
+  })
+
+  for processor in 0..options.processors {
+    farm.end_visit(edit tables, processor)
+    tables.go_idle(processor)
+  }
+
+  farm.reclaim(edit tables, none)
+  if farm.report.callbacks != farm.report.updates { panic("a callback never ran") }
+  Report { ..farm.report, grace_periods: tables.grace_periods, slots: tables.slot_count() }
+}
+
+fn Farm.new(edit tables: Tables, seed: Int) -> Farm {
+  var shelves = List<Shelf>()
+  for sensor in Sensor.all {
+    first = Edition {
+      label: Label { sensor, edition: 0 },
+      rules: rules.recipe(sensor, :colonizing),
+    }
+
+    shelves.push(Shelf { id: tables.add_table(first) })
+  }
+
+  for processor in 0..tables.processor_count() { tables.wake(processor) }
+  Farm {
+    rng: random.new(seed),
+    shelves,
+    visits: List.filled_by(tables.processor_count(), _ => none),
+  }
+}
+
+fn Farm.run_handler(edit self, edit tables: Tables, processor: Int) {
+  if edit @visits[processor] is some(visit) {
+    if visit.measurements_left == 0 { return @end_visit(edit tables, processor) }
+    held = tables.get(visit.reading)
+    if held.label != visit.label { panic("a table changed under its reader") }
+    visit.measurements_left -= 1
+    @report.measurements += 1
+    @report.total_power += held.rules.power_for(@rng.between(0, held.label.sensor.full_scale))
+  } else if tables.is_idle(processor) {
+    if @rng.below(nap_odds) == 0 { tables.wake(processor) }
+  } else if @rng.below(nap_odds) == 0 {
+    tables.go_idle(processor)
+  } else {
+    @begin_visit(edit tables, processor)
+  }
+}
+
+fn Farm.begin_visit(edit self, edit tables: Tables, processor: Int) {
+  sensor = Sensor.all[@rng.below(Sensor.all.size)]
+  shelf = @shelves[Int(sensor)]
+  @visits[processor] = Visit {
+    reading: tables.begin_read(processor, shelf.id),
+    label: Label { sensor, edition: shelf.latest_edition },
+    measurements_left: @rng.between(1, longest_read),
+  }
+}
+
+// Ends the processor's read, if it has one.
+fn Farm.end_visit(edit self, edit tables: Tables, processor: Int) {
+  Visit { reading, label, .. } = @visits[processor].take() else return
+  tables.end_read(reading)
+  @report.reads += 1
+  if label.edition < @shelves[Int(label.sensor)].latest_edition { @report.outdated_reads += 1 }
+}
+
+// The grower switches one sensor's table to the recipe for some stage.
+fn Farm.update(edit self, edit tables: Tables) {
+  sensor = Sensor.all[@rng.below(Sensor.all.size)]
+  stage = Stage.all[@rng.below(Stage.all.size)]
+  edit shelf = @shelves[Int(sensor)]
+  retired = Label { sensor, edition: shelf.latest_edition }
+  shelf.latest_edition += 1
+  label = Label { sensor, edition: shelf.latest_edition }
+  tables.publish(shelf.id, Edition { label, rules: rules.recipe(sensor, stage) }, retired)
+  @report.updates += 1
+}
+
+fn Farm.reclaim(edit self, edit tables: Tables, limit: Size?) {
+  tables.run_callbacks(limit, (take label, take retired) => {
+    edit shelf = @shelves[Int(label.sensor)]
+    if retired.label != label { panic("a callback was given the wrong table") }
+    if label.edition != shelf.reclaimed_count { panic("a callback was repeated or skipped") }
+    shelf.reclaimed_count += 1
+    @report.callbacks += 1
+  })
+}
