@@ -18,7 +18,7 @@ const nap_odds = 16
 // So that no step is held up by a large batch. It's more than the one update that a step can make.
 const callbacks_per_step = 4
 
-pub type Positive = Size where it >= 1
+pub type Positive = Int where 1 <= it <= 1 << 56  // any Size but 0
 
 pub data Options {
   seed: Int = 1,
