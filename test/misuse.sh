@@ -1,0 +1,47 @@
+#!/bin/sh
+# A read can't be ended twice, looked at once it's over, or forged, and an Rcu can't be copied.
+# Reading on an idle processor, or going idle in a read, stops the program.
+set -e
+mkdir -p tmp/misuse
+
+# Builds a program that has an open read, and then runs the given lines.
+build() {
+  cat > tmp/misuse/main.stet <<END
+import ../../rcu
+
+fn main() {
+  var tables = rcu.Rcu<Int, Int>.new(1)
+  tables.wake(0)
+  reading = tables.begin_read(0, tables.add_table(7))
+  $1
+}
+END
+  stet build tmp/misuse/main.stet --dev -o tmp/misuse/main > tmp/misuse/log 2>&1
+}
+
+# The first argument is the error that the compiler should give.
+refused() {
+  if build "$2"; then echo "this shouldn't build: $2"; exit 1; fi
+  grep -q "error: $1" tmp/misuse/log || { cat tmp/misuse/log; exit 1; }
+}
+
+# The first argument is the requirement that should stop the program.
+panics() {
+  build "$2" || { cat tmp/misuse/log; exit 1; }
+  if tmp/misuse/main 2> tmp/misuse/log; then echo "this should panic: $2"; exit 1; fi
+  grep -q "$1" tmp/misuse/log || { cat tmp/misuse/log; exit 1; }
+}
+
+build 'Console.print("{tables.get(reading)}"); tables.end_read(reading)'
+[ "$(tmp/misuse/main)" = 7 ]
+
+refused use-after-move 'tables.end_read(reading); tables.end_read(reading)'
+refused use-after-move 'tables.end_read(reading); Console.print("{tables.get(reading)}")'
+refused private-field \
+  'tables.end_read(reading); tables.end_read(rcu.Read { processor: 0, slot: 0 })'
+refused unmet-trait \
+  'tables.end_read(reading); var other = copy tables; other.tick(0); tables.tick(0)'
+
+panics 'go_idle: require not @is_reading' 'tables.go_idle(0); tables.end_read(reading)'
+panics 'begin_read: require not @is_idle' \
+  'tables.end_read(reading); tables.go_idle(0); tables.end_read(tables.begin_read(0, tables.add_table(8)))'
