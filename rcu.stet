@@ -33,6 +33,19 @@ pub unique type Rcu<Table: Owned, Callback: Owned> {
   // The number of grace periods that have ended.
   pub readonly grace_periods: Size,
 }
+  claim @open_reads.size == @tree.processor_count
+  claim every p in 0..@open_reads.size { @open_reads[p] == 0 or @tree.is_awake(p) }
+  claim owns_slots(@pool, @published, @batches.queue)
+  // No call disturbs a table that a reader holds, for as long as its processor is reading.
+  claim every pub method {
+    every p in 0..@processor_count() {
+      every slot: Size {
+        if (old self).protects(p, slot) and @is_reading(p) {
+          @protects(p, slot) and identical(@pool.get(slot), (old @pool).get(slot))
+        }
+      }
+    }
+  }
 
 // Every processor starts idle.
 pub fn Rcu.new(processor_count: Size) -> Rcu<Table, Callback> {
@@ -90,6 +103,9 @@ pub fn Rcu.tick(edit self, processor: Int) {
 // end them in any order.
 pub fn Rcu.begin_read(edit self, processor: Int, id: TableId) -> Read {
   require not @is_idle(processor)
+  claim result.processor == processor and @protects(processor, result.slot)
+  claim identical(@get(result), (old self).latest(id))
+  claim never allocates
 
   @open_reads[processor] += 1
   Read { processor, slot: @published[id.index] }
@@ -98,11 +114,14 @@ pub fn Rcu.begin_read(edit self, processor: Int, id: TableId) -> Read {
 // The table that was the latest when the read began, whatever has been published since.
 pub fn Rcu.get(self, reading: Read) -> read Table {
   from self
+  claim never allocates
 
   @pool.get(reading.slot) else panic("a table outlives its reads")
 }
 
 pub fn Rcu.end_read(edit self, take reading: Read) {
+  claim never allocates
+
   @open_reads[reading.processor] -= 1
 
   // A busy processor may begin its next read at once, and never get a tick between the two.
@@ -164,4 +183,42 @@ fn Rcu.end_period(edit self) {
   if @batches.waiting_count == 0 { return }
   @batches.end_period()
   @grace_periods += 1
+}
+
+// The claims above are written in terms of these definitions, which are never compiled.
+
+// The processor is reading, and the slot can't be reclaimed until it stops. If the slot has been
+// retired, then it's in the next batch, or in one whose grace period is waiting for the processor.
+spec fn Rcu.protects(self, processor: Int, slot: Size) -> Bool {
+  0 <= processor < @processor_count()
+    and @is_reading(processor)
+    and @pool.get(slot) is not none
+    and every i in 0..@batches.ready_count + @batches.waiting_count {
+      @batches.queue[i].slot != slot or (i >= @batches.ready_count and @tree.is_pending(processor))
+    }
+}
+
+// Each published or retired table has a slot to itself.
+spec fn owns_slots<Table: Owned, Callback: Owned>(
+  pool: Pool<Table>,
+  published: [Size],
+  retired: Deque<Retired<Callback>>,
+) -> Bool {
+  (every i in 0..published.size {
+    pool.get(published[i]) is not none and every j in 0..i { published[j] != published[i] }
+  })
+    and (every i in 0..retired.size {
+      pool.get(retired[i].slot) is not none
+        and (every j in 0..i { retired[j].slot != retired[i].slot })
+        and every j in 0..published.size { published[j] != retired[i].slot }
+    })
+}
+
+// These let proved.stet state its laws without the private fields.
+internal spec fn Rcu.holds(self, reading: Read, table: Table) -> Bool {
+  @protects(reading.processor, reading.slot) and identical(@pool.get(reading.slot), some(table))
+}
+
+internal spec fn Rcu.open_read_count(self, processor: Int) -> Int {
+  @open_reads.get(processor) else 0
 }

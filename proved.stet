@@ -1,0 +1,48 @@
+// Laws about whole runs. This file is only here for its proofs, and users can't import it.
+import ./rcu { Rcu, Read, TableId }
+
+pub type Step =
+  | begin_read(Int, TableId)
+  | end_read(Size)
+  | tick(Int)
+  | wake(Int)
+  | go_idle(Int)
+  | add_table(Int)
+  | publish(TableId, Int, Int)
+  | run_callbacks(Size?)
+
+// Whatever state a read begins in, and whatever any processor does while it's open, its slot still
+// has the table that was the latest when it began. The steps may begin other reads, and may end
+// those or the ones that were already open.
+pub fn read_through(
+  edit tables: Rcu<Int, Int>,
+  edit others: List<Read>,
+  processor: Int,
+  id: TableId,
+  steps: [Step],
+) -> Read {
+  proved require others.count(other => other.processor == processor)
+    <= tables.open_read_count(processor)
+  claim tables.holds(result, (old tables).latest(id))
+  claim tables.get(result) == (old tables).latest(id)
+
+  reading = tables.begin_read(processor, id)
+  for step in steps {
+    invariant tables.holds(reading, (old tables).latest(id))
+    invariant others.count(other => other.processor == processor)
+      < tables.open_read_count(processor)
+
+    match step {
+      :begin_read(on, which) => others.push(tables.begin_read(on, which))
+      :end_read(at) => tables.end_read(others.remove(at))
+      :tick(on) => tables.tick(on)
+      :wake(on) => tables.wake(on)
+      :go_idle(on) => tables.go_idle(on)
+      :add_table(table) => _ = tables.add_table(table)
+      :publish(which, table, callback) => tables.publish(which, table, callback)
+      :run_callbacks(limit) => tables.run_callbacks(limit, (_, _) => {})
+    }
+  }
+
+  reading
+}
