@@ -46,3 +46,28 @@ pub fn read_through(
 
   reading
 }
+
+// Once readers have finished, two ticks of each processor that's awake make every callback ready.
+// The idle processors get no step at all.
+pub fn finish_callbacks(edit tables: Rcu<Int, Int>) {
+  proved require tables.is_moving()
+  proved require every p in 0..tables.processor_count() { not tables.is_reading(p) }
+  claim tables.backlog() == 0
+
+  // The first round ends the current grace period, and the second ends the one after it.
+  for processor in 0..tables.processor_count() {
+    invariant tables.is_moving()
+    invariant tables.next_count() == 0 or every p in 0..processor { not tables.is_waiting_for(p) }
+
+    if not tables.is_idle(processor) { tables.tick(processor) }
+  }
+
+  for processor in 0..tables.processor_count() {
+    invariant tables.is_moving() and tables.next_count() == 0
+    invariant every p in 0..processor { not tables.is_waiting_for(p) }
+
+    if not tables.is_idle(processor) { tables.tick(processor) }
+  }
+
+  tables.run_callbacks((_, _) => {})
+}

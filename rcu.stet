@@ -28,7 +28,6 @@ pub unique type Rcu<Table: Owned, Callback: Owned> {
   published: List<Size>,   // the current slot of each TableId
   open_reads: List<Size>,  // a count for each processor
   tree: MaskTree,
-  // A grace period is in progress exactly when the waiting batch isn't empty.
   batches: Batches<Retired<Callback>>,
   // The number of grace periods that have ended.
   pub readonly grace_periods: Size,
@@ -36,6 +35,13 @@ pub unique type Rcu<Table: Owned, Callback: Owned> {
   claim @open_reads.size == @tree.processor_count
   claim every p in 0..@open_reads.size { @open_reads[p] == 0 or @tree.is_awake(p) }
   claim owns_slots(@pool, @published, @batches.queue)
+  claim every pub method {
+    if (old self).is_moving() { @is_moving() }
+  }
+  // Only these two calls add or remove a callback.
+  claim every pub method except [publish, run_callbacks] {
+    identical(@batches.queue, old @batches.queue)
+  }
   // No call disturbs a table that a reader holds, for as long as its processor is reading.
   claim every pub method {
     every p in 0..@processor_count() {
@@ -50,6 +56,7 @@ pub unique type Rcu<Table: Owned, Callback: Owned> {
 // Every processor starts idle.
 pub fn Rcu.new(processor_count: Size) -> Rcu<Table, Callback> {
   require processor_count >= 1
+  claim result.is_moving() and result.backlog() == 0
 
   Rcu {
     pool: Pool.new(),
@@ -146,6 +153,19 @@ pub fn Rcu.latest(self, id: TableId) -> read Table {
 // Replaces a table, without waiting. `run_callbacks` hands back the callback and the old table
 // once a whole grace period has gone by.
 pub fn Rcu.publish(edit self, id: TableId, take table: Table, take callback: Callback) {
+  claim identical(@latest(id), old table)
+  claim every other: TableId {
+    if other != id and other.index < @published.size {
+      identical(@latest(other), (old self).latest(other))
+    }
+  }
+
+  // The callback joins the back of the queue, with the table that was replaced.
+  spec last = old @backlog()
+  claim @backlog() == last + 1 and identical(@batches.queue[last].callback, old callback)
+  claim identical(@pool.get(@batches.queue[last].slot), some((old self).latest(id)))
+  claim every i in 0..last { identical(@batches.queue[i], (old @batches.queue)[i]) }
+
   slot = replace(edit @published[id.index], @pool.store(table))
   @batches.add(Retired { slot, callback })
   @advance()
@@ -161,6 +181,15 @@ pub fn Rcu.run_callbacks<Table: Owned, Callback: Owned, E>(
   limit: Size? = none,
   run: fn(take Callback, take Table) fails E,
 ) fails E {
+  // Each callback that's ready leaves the queue, up to the limit, and the rest keep their order.
+  spec before = old @backlog()
+  spec ready = old @ready_count()
+  claim before - ready <= @backlog() <= before
+  claim if succeeds { @backlog() == before - min(ready, limit else ready) }
+  claim every i in 0..@backlog() {
+    identical(@batches.queue[i], (old @batches.queue)[before - @backlog() + i])
+  }
+
   for _ in 0..(limit else @backlog()) {
     Retired { slot, callback } = @batches.take_ready() else return
     run(callback, @pool.release(slot))
@@ -198,6 +227,14 @@ spec fn Rcu.protects(self, processor: Int, slot: Size) -> Bool {
     }
 }
 
+// No callback is left without a grace period that will lead to it, and a grace period waits only
+// for processors that are awake.
+internal spec fn Rcu.is_moving(self) -> Bool {
+  @tree.is_clear() == (@batches.waiting_count == 0)
+    and (@batches.waiting_count > 0 or @batches.next_count() == 0)
+    and every p in 0..@processor_count() { @tree.is_awake(p) or not @tree.is_pending(p) }
+}
+
 // Each published or retired table has a slot to itself.
 spec fn owns_slots<Table: Owned, Callback: Owned>(
   pool: Pool<Table>,
@@ -221,4 +258,11 @@ internal spec fn Rcu.holds(self, reading: Read, table: Table) -> Bool {
 
 internal spec fn Rcu.open_read_count(self, processor: Int) -> Int {
   @open_reads.get(processor) else 0
+}
+
+internal spec fn Rcu.ready_count(self) -> Int { @batches.ready_count }
+internal spec fn Rcu.next_count(self) -> Int { @batches.next_count() }
+
+internal spec fn Rcu.is_waiting_for(self, processor: Int) -> Bool {
+  0 <= processor < @processor_count() and @tree.is_pending(processor)
 }
