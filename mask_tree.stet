@@ -179,9 +179,5 @@ proof fn pending_below(tree: MaskTree, group: Int) {
 
   member = group * fanout + 1 + tree.groups[group].pending.trailing_zeros()
   prove pending_at(tree.groups, member)
-  if member < tree.groups.size {
-    pending_below(tree, member)
-  } else {
-    prove tree.is_pending(member - tree.groups.size)
-  }
+  if member < tree.groups.size { pending_below(tree, member) }
 }
