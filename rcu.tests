@@ -124,3 +124,12 @@ test "a limit or a failure leaves the other callbacks for later" {
   expect rcu.run_callbacks((_, _) => fail Jammed {}) fails Jammed {}
   expect reclaimed(edit rcu) == [(4, "3")]
 }
+
+fn keep_as_spare(take table: Text, edit spares: List<Text>) { spares.push(table) }
+
+test "a callback can be a stored function" {
+  var rcu = Rcu<Text, fn(take Text, edit List<Text>)>.new(1), spares = List<Text>()
+  rcu.publish(rcu.add_table("damp"), "dry", keep_as_spare)
+  rcu.run_callbacks((take callback, take table) => callback(table, edit spares))
+  expect spares == ["damp"]
+}
