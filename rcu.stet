@@ -38,6 +38,15 @@ pub unique type Rcu<Table: Owned, Callback: Owned> {
   claim every pub method {
     if (old self).is_moving() { @is_moving() }
   }
+  // Only `wake` ends a processor's idleness, and only `publish` replaces a table.
+  claim every pub method except [wake] {
+    every p in 0..@processor_count() { @is_idle(p) or not (old self).is_idle(p) }
+  }
+  claim every pub method except [publish] {
+    every i, slot in old @published {
+      @published[i] == slot and identical(@pool.get(slot), (old @pool).get(slot))
+    }
+  }
   // Only these two calls add or remove a callback.
   claim every pub method except [publish, run_callbacks] {
     identical(@batches.queue, old @batches.queue)
@@ -57,6 +66,7 @@ pub unique type Rcu<Table: Owned, Callback: Owned> {
 pub fn Rcu.new(processor_count: Size) -> Rcu<Table, Callback> {
   require processor_count >= 1
   claim result.is_moving() and result.backlog() == 0
+  claim every p in 0..processor_count { result.is_idle(p) }
 
   Rcu {
     pool: Pool.new(),
@@ -85,11 +95,18 @@ pub fn Rcu.is_reading(self, processor: Int) -> Bool { @open_reads[processor] > 0
 
 // Lets a processor read. Until it goes idle again, each new grace period waits for it to pass a
 // point outside any read. Waking one that's awake changes nothing.
-pub fn Rcu.wake(edit self, processor: Int) { @tree.wake(processor) }
+pub fn Rcu.wake(edit self, processor: Int) {
+  claim every p in 0..@processor_count() {
+    @is_idle(p) == (p != processor and (old self).is_idle(p))
+  }
+
+  @tree.wake(processor)
+}
 
 // No grace period waits for an idle processor, so it needs no more steps until it's woken.
 pub fn Rcu.go_idle(edit self, processor: Int) {
   require not @is_reading(processor)
+  claim @is_idle(processor)
 
   @tree.go_idle(processor)
   @advance()
@@ -139,6 +156,8 @@ pub fn Rcu.end_read(edit self, take reading: Read) {
 
 // Publishes the first version of a table.
 pub fn Rcu.add_table(edit self, take table: Table) -> TableId {
+  claim identical(@latest(result), old table)
+
   @published.push(@pool.store(table))
   TableId { index: @published.size - 1 }
 }
