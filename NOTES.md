@@ -17,3 +17,10 @@
 4. An idle processor never holds up a callback.
 5. One grace period serves every update that was waiting when it began.
 6. The same seed gives the same run.
+
+## Other rules that a user would notice
+- The pool grows as needed and never shrinks. A reader that never finishes keeps every table that's
+  retired from then on, since `publish` is never refused.
+- Callbacks belong to no processor, and run only inside `run_callbacks`.
+- A callback that fails counts as having run, and the rest are kept for the next call.
+- The scheduler picks each step's processor at random, with equal odds, whether or not it's idle.
