@@ -1,60 +1,112 @@
-// Times the farm, and then reads by themselves.
+// Times the farm, or a caller's own handlers.
 import cli
+import random
 import ../farm { Positive }
-import ../rcu { Rcu }
+import ../rcu { Rcu, TableId }
+import ../rules { RuleTable, Sensor, Stage }
+import ../scheduler { Scheduler }
 
-// Times a simulated farm, and as many bare reads as it has steps.
+// `reads` has the processors take turns, and `scheduled` has a Scheduler pick them.
+type Load = farm | reads | scheduled
+
+// Times a simulated farm, or handlers that make one short read in each step.
 data Bench {
+  load: Load = :farm,
   seed: Int = 1,
   processors: Positive = 512,
   steps: Positive = 20_000_000,
-  steps_per_update: Positive = 1000,  // on average
+  steps_per_update: Positive = 1000,
 }
 
-Bench is cli.Cli
+Bench is cli.Cli { load as "--load" }
 
+// The answers go to standard output and the time to the log, so that two builds can be compared.
 fn main() -> u8 {
   bench = cli.read<Bench>("bench") catch e { return cli.report(e) }
-  time_farm(bench)
-  time_reads(bench)
+  start = Clock.monotonic()
+  match bench.load {
+    :farm => run_farm(bench)
+    :reads => run_reads(bench)
+    :scheduled => run_scheduled(bench)
+  }
+
+  Log.line("took {(Clock.monotonic() - start).ms()} ms")
   0
 }
 
-fn time_farm(bench: Bench) {
-  Bench { seed, processors, steps, steps_per_update } = bench
-  start = Clock.monotonic()
+fn run_farm(bench: Bench) {
+  Bench { seed, processors, steps, steps_per_update, .. } = bench
   report = farm.simulate_farm(farm.Options { seed, processors, steps, steps_per_update })
-  Console.print("{steps} steps on {processors} processors: {pace(start, steps)}")
-  Console.print("  {report.reads} reads, {report.updates} updates, {report.callbacks} callbacks")
-  Console.print("  {report.grace_periods} grace periods, {report.slots} slots")
+  Console.print("{report.reads} reads, {report.outdated_reads} outdated")
+  Console.print("{report.measurements} measurements, total power {report.total_power}")
+  Console.print("{report.updates} updates, {report.callbacks} callbacks")
+  Console.print("{report.grace_periods} grace periods, {report.slots} slots")
 }
 
-// Each read is a `begin_read`, a `get` and an `end_read`, and the processors take turns.
-fn time_reads(bench: Bench) {
-  var tables = Rcu<Int, Int>.new(bench.processors), total = 0, processor = 0
-  id = tables.add_table(0)
-  for each in 0..bench.processors { tables.wake(each) }
-  start = Clock.monotonic()
-  var left = bench.steps
-  while left > 0 {
-    count = min(left, bench.steps_per_update)
-    for _ in 0..count {
-      reading = tables.begin_read(processor, id)
-      total += tables.get(reading)
+// Each callback is the number of the update that left it.
+type Tables = Rcu<RuleTable, Int>
+
+fn add_tables(edit tables: Tables) -> [TableId; 2] {
+  for processor in 0..tables.processor_count() { tables.wake(processor) }
+  humidity = tables.add_table(rules.recipe(:humidity, :colonizing))
+  [humidity, tables.add_table(rules.recipe(:airflow, :colonizing))]
+}
+
+// Replaces one of the tables, and returns the number of callbacks that then ran.
+fn update(edit tables: Tables, ids: [TableId; 2], number: Size) -> Size {
+  var ran: Size = 0
+  recipe = rules.recipe(Sensor.all[number % 2], Stage.all[number % 3])
+  tables.publish(ids[number % 2], recipe, number)
+  tables.run_callbacks((_, _) => { ran += 1 })
+  ran
+}
+
+fn run_reads(bench: Bench) {
+  var tables = Tables.new(bench.processors), processor = 0, power = 0, updates = 0, callbacks = 0
+  ids = add_tables(edit tables)
+  var done = 0
+  while done < bench.steps {
+    end = min(bench.steps, done + bench.steps_per_update)
+    for step in done..end {
+      reading = tables.begin_read(processor, ids[step & 1])
+      power += tables.get(reading).power_for(if (step & 1) == 0 { step & 127 } else { step & 8191 })
       tables.end_read(reading)
       processor = if processor + 1 == bench.processors { 0 } else { processor + 1 }
     }
 
-    left -= count
-    tables.publish(id, 1 - tables.latest(id), 0)
-    tables.run_callbacks((_, _) => {})
+    done = end
+    callbacks += update(edit tables, ids, updates)
+    updates += 1
   }
 
-  // The total is printed so that the compiler can't drop the reads.
-  Console.print("{bench.steps} bare reads, adding up to {total}: {pace(start, bench.steps)}")
+  print_totals(tables, power, updates, callbacks)
 }
 
-fn pace(start: MonotonicTime, count: Positive) -> Text {
-  seconds = (Clock.monotonic() - start).float_seconds()
-  "{seconds.to_fixed(2)} s, {(seconds * 1e9 / F64(count)).to_fixed(1)} ns each"
+// Here the sensors and their measurements are random too, so no branch on them can be predicted.
+fn run_scheduled(bench: Bench) {
+  var tables = Tables.new(bench.processors), power = 0, updates = 0, callbacks = 0
+  var scheduler = Scheduler.new(bench.seed), rng = random.new(bench.seed)
+  ids = add_tables(edit tables)
+  var done = 0
+  while done < bench.steps {
+    count = min(bench.steps - done, bench.steps_per_update)
+    scheduler.run(edit tables, count, (edit rcu, processor) => {
+      sensor = Sensor.all[rng.below(2)]
+      reading = rcu.begin_read(processor, ids[Int(sensor)])
+      power += rcu.get(reading).power_for(rng.between(0, sensor.full_scale))
+      rcu.end_read(reading)
+    })
+
+    done += count
+    callbacks += update(edit tables, ids, updates)
+    updates += 1
+  }
+
+  print_totals(tables, power, updates, callbacks)
+}
+
+fn print_totals(tables: Tables, power: Int, updates: Int, callbacks: Int) {
+  Console.print("total power {power}")
+  Console.print("{updates} updates, {callbacks} callbacks")
+  Console.print("{tables.grace_periods} grace periods, {tables.slot_count()} slots")
 }

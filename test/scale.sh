@@ -8,5 +8,5 @@ for steps_per_update in 1 1000; do
   timeout 20 tmp/scale-bench --processors 900 --steps 20000000 \
     --steps-per-update $steps_per_update > tmp/scale.txt
   cat tmp/scale.txt
-  grep -q ' \([1-9][0-9]*\) updates, \1 callbacks$' tmp/scale.txt
+  grep -q '^\([1-9][0-9]*\) updates, \1 callbacks$' tmp/scale.txt
 done
