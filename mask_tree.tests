@@ -14,33 +14,33 @@ test "the root empties on the last report, and no sooner" {
   tree.start_period()
   for processor in order {
     expect not tree.is_clear() and tree.is_pending(processor)
-    tree.report(processor)
-    expect not tree.is_pending(processor)
+    expect tree.report(processor) == tree.is_clear()
+    expect not tree.is_pending(processor) and not tree.report(processor)
   }
 
   expect tree.is_clear()
 }
 
 test "only the last of a group reports upward" {
-  // The last 64 processors make up group 1, which is the root's first member.
+  // The first 64 processors make up group 0, which is the root's last member.
   var tree = all_awake(127)
   tree.start_period()
-  for processor in 63..126 { tree.report(processor) }
-  expect tree.groups[0].pending == u64.max_value()
-  tree.report(126)
-  expect tree.groups[0].pending == u64.max_value() - 1
+  for processor in 0..63 { _ = tree.report(processor) }
+  expect tree.groups[1].pending == u64.max_value()
+  _ = tree.report(63)
+  expect tree.groups[1].pending == u64.max_value() >> 1
 }
 
 test "a period in which everyone is idle is over at once" {
   var tree = all_awake(300)
-  for processor in 0..300 { tree.go_idle(processor) }
+  for processor in 0..300 { _ = tree.go_idle(processor) }
   tree.start_period()
   expect tree.is_clear()
 }
 
-// Of 5,000 processors, the first two share a group under the root, and the third has another. The
-// rest are in two groups that hang from the first one.
-const watched = [0, 1, 2000, 4081, 4082, 4999]
+// Of 5,000 processors, the first two share a group, and the next two have one each. Those three
+// groups hang from the one that has processor 4,999, and processor 4,081's hangs from the root.
+const watched = [0, 1, 64, 2000, 4081, 4999]
 
 type Watched = Int where 0 <= it < 6
 type Step = wake(Watched) | go_idle(Watched) | report(Watched) | start_period
@@ -54,12 +54,12 @@ test "the tree agrees with a flag for each processor" (steps: List<Step>) {
         awake[i] = true
       }
       :go_idle(i) => {
-        tree.go_idle(watched[i])
+        _ = tree.go_idle(watched[i])
         awake[i] = false
         pending[i] = false
       }
       :report(i) => {
-        tree.report(watched[i])
+        _ = tree.report(watched[i])
         pending[i] = false
       }
       :start_period => if not pending.has(true) {

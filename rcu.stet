@@ -108,17 +108,13 @@ pub fn Rcu.go_idle(edit self, processor: Int) {
   require not @is_reading(processor)
   claim @is_idle(processor)
 
-  @tree.go_idle(processor)
-  @advance()
+  if @tree.go_idle(processor) { @advance() }
 }
 
 // Reports that a processor is outside any read, if it is. Like a timer interrupt, this is safe at
 // any time, and each processor that's awake needs it now and then.
 pub fn Rcu.tick(edit self, processor: Int) {
-  if not @is_reading(processor) and @tree.is_pending(processor) {
-    @tree.report(processor)
-    @advance()
-  }
+  if not @is_reading(processor) and @tree.report(processor) { @advance() }
 }
 
 // Readers
