@@ -4,8 +4,6 @@
 // processors come first, the groups come next, and the root comes last. The members of group g are
 // at positions 64g to 64g + 63, so a processor's own number gives its group and its bit.
 
-import hint
-
 const fanout = 64
 
 // Each mask has a bit for each member, which is a processor or another group.
@@ -72,29 +70,28 @@ pub fn MaskTree.start_period(edit self) {
   for edit group in @groups { group.pending = group.awake }
 }
 
-// Clears a processor's bit, and returns whether that emptied the root. It doesn't branch on whether
-// the bit was set, since that's hard to predict.
-pub inline fn MaskTree.report(edit self, processor: Int) -> Bool {
+// Whether a processor is the only member of its group that has yet to report.
+pub fn MaskTree.is_last_in_group(self, processor: Int) -> Bool {
   require 0 <= processor < @processor_count
-  tested claim result == ((old self).is_pending(processor) and @is_clear())
+
+  @groups[group_of(processor)].pending == bit_of(processor)
+}
+
+// Clears the bit of a processor that isn't the last in its group, so there's nothing to pass
+// upward. It doesn't branch on whether the bit was set, since that's hard to predict.
+pub fn MaskTree.report_in_group(edit self, processor: Int) {
+  require 0 <= processor < @processor_count, not @is_last_in_group(processor)
+  tested claim @is_clear() == (old self).is_clear()
   tested claim every p in 0..@processor_count {
     @is_pending(p) == (p != processor and (old self).is_pending(p))
       and @is_awake(p) == (old self).is_awake(p)
   }
 
-  edit group = @groups[group_of(processor)]
-  if group.pending != bit_of(processor) {
-    group.pending &= ~bit_of(processor)
-    return false
-  }
-
-  hint.cold_path()
-  @report_upward(processor)
-  @is_clear()
+  @groups[group_of(processor)].pending &= ~bit_of(processor)
 }
 
-// The last member of each group to report clears that group's bit too.
-fn MaskTree.report_upward(edit self, processor: Int) {
+// Clears a processor's bit. The last member of each group to report clears that group's bit too.
+pub fn MaskTree.report(edit self, processor: Int) {
   require 0 <= processor < @processor_count
   tested claim every p in 0..@processor_count {
     @is_pending(p) == (p != processor and (old self).is_pending(p))
@@ -158,27 +155,15 @@ pub fn MaskTree.wake(edit self, processor: Int) {
   }
 }
 
-// Reports for a processor, and leaves it out of later grace periods. Returns whether that emptied
-// the root.
-pub fn MaskTree.go_idle(edit self, processor: Int) -> Bool {
+// Reports for a processor, and leaves it out of later grace periods.
+pub fn MaskTree.go_idle(edit self, processor: Int) {
   require 0 <= processor < @processor_count
-  tested claim result == ((old self).is_pending(processor) and @is_clear())
   tested claim every p in 0..@processor_count {
     @is_awake(p) == (p != processor and (old self).is_awake(p))
       and @is_pending(p) == (p != processor and (old self).is_pending(p))
   }
 
-  @leave_out(processor)
   @report(processor)
-}
-
-fn MaskTree.leave_out(edit self, processor: Int) {
-  require 0 <= processor < @processor_count
-  tested claim every p in 0..@processor_count {
-    @is_awake(p) == (p != processor and (old self).is_awake(p))
-      and @is_pending(p) == (old self).is_pending(p)
-  }
-
   root = @processor_count + @groups.size - 1
   var at = processor
   while at < root {

@@ -6,6 +6,14 @@ fn all_awake(processor_count: Size) -> MaskTree {
   tree
 }
 
+fn report_as_a_tick_does(edit tree: MaskTree, processor: Int) {
+  if tree.is_last_in_group(processor) {
+    tree.report(processor)
+  } else {
+    tree.report_in_group(processor)
+  }
+}
+
 // These sizes lie on each side of where the tree gains a group or a level.
 test "the root empties on the last report, and no sooner" {
   count = each(1, 2, 63, 64, 65, 127, 128, 512, 4096, 4097, 5000)
@@ -14,8 +22,8 @@ test "the root empties on the last report, and no sooner" {
   tree.start_period()
   for processor in order {
     expect not tree.is_clear() and tree.is_pending(processor)
-    expect tree.report(processor) == tree.is_clear()
-    expect not tree.is_pending(processor) and not tree.report(processor)
+    report_as_a_tick_does(edit tree, processor)
+    expect not tree.is_pending(processor) and not tree.is_last_in_group(processor)
   }
 
   expect tree.is_clear()
@@ -25,15 +33,15 @@ test "only the last of a group reports upward" {
   // The first 64 processors make up group 0, which is the root's last member.
   var tree = all_awake(127)
   tree.start_period()
-  for processor in 0..63 { _ = tree.report(processor) }
+  for processor in 0..63 { tree.report(processor) }
   expect tree.groups[1].pending == u64.max_value()
-  _ = tree.report(63)
+  tree.report(63)
   expect tree.groups[1].pending == u64.max_value() >> 1
 }
 
 test "a period in which everyone is idle is over at once" {
   var tree = all_awake(300)
-  for processor in 0..300 { _ = tree.go_idle(processor) }
+  for processor in 0..300 { tree.go_idle(processor) }
   tree.start_period()
   expect tree.is_clear()
 }
@@ -54,12 +62,12 @@ test "the tree agrees with a flag for each processor" (steps: List<Step>) {
         awake[i] = true
       }
       :go_idle(i) => {
-        _ = tree.go_idle(watched[i])
+        tree.go_idle(watched[i])
         awake[i] = false
         pending[i] = false
       }
       :report(i) => {
-        _ = tree.report(watched[i])
+        report_as_a_tick_does(edit tree, watched[i])
         pending[i] = false
       }
       :start_period => if not pending.has(true) {

@@ -6,6 +6,7 @@
 
 pub module
 
+import hint
 import ./batches { Batches }
 import ./mask_tree { MaskTree }
 import ./pool { Pool }
@@ -19,21 +20,24 @@ pub type TableId { index: Size }
 // the Rcu that it came from. One that's dropped without `end_read` is a reader that never finishes.
 pub unique type Read { pub readonly processor: Int, slot: Size }
 
+// How many reads a processor has open, or `idle`. With both in one word, a read needs one load.
+type Activity = Int where idle <= it
+const idle = -1
+
 type Retired<Callback: Owned> { slot: Size, callback: Callback }
 
 // A Callback is any value that says what to do with an old table, such as a case of a variant or a
 // stored function. An Rcu is unique, since a copy of one would run each callback a second time.
 pub unique type Rcu<Table: Owned, Callback: Owned> {
   pool: Pool<Table>,
-  published: List<Size>,   // the current slot of each TableId
-  open_reads: List<Size>,  // a count for each processor
+  published: List<Size>,     // the current slot of each TableId
+  activity: List<Activity>,  // for each processor
   tree: MaskTree,
   batches: Batches<Retired<Callback>>,
   // The number of grace periods that have ended.
   pub readonly grace_periods: Size,
-}
-  claim @open_reads.size == @tree.processor_count
-  claim every p in 0..@open_reads.size { @open_reads[p] == 0 or @tree.is_awake(p) }
+} where activity.size == tree.processor_count
+  claim every p in 0..@activity.size { @tree.is_awake(p) == (@activity[p] != idle) }
   claim owns_slots(@pool, @published, @batches.queue)
   claim every pub method {
     if (old self).is_moving() { @is_moving() }
@@ -71,14 +75,14 @@ pub fn Rcu.new(processor_count: Size) -> Rcu<Table, Callback> {
   Rcu {
     pool: Pool.new(),
     published: [],
-    open_reads: List.filled(processor_count, 0),
+    activity: List.filled(processor_count, idle),
     tree: MaskTree.new(processor_count),
     batches: Batches.new(),
     grace_periods: 0,
   }
 }
 
-pub fn Rcu.processor_count(self) -> Size { @tree.processor_count }
+pub fn Rcu.processor_count(self) -> Size { @activity.size }
 
 // The number of callbacks that haven't run yet. Each keeps an old table in its slot, so a writer
 // that has to bound its memory can hold off while this is high.
@@ -89,9 +93,9 @@ pub fn Rcu.slot_count(self) -> Size { @pool.capacity() }
 
 // Processors
 
-pub fn Rcu.is_idle(self, processor: Int) -> Bool { not @tree.is_awake(processor) }
+pub fn Rcu.is_idle(self, processor: Int) -> Bool { @activity[processor] == idle }
 
-pub fn Rcu.is_reading(self, processor: Int) -> Bool { @open_reads[processor] > 0 }
+pub fn Rcu.is_reading(self, processor: Int) -> Bool { @activity[processor] > 0 }
 
 // Lets a processor read. Until it goes idle again, each new grace period waits for it to pass a
 // point outside any read. Waking one that's awake changes nothing.
@@ -100,6 +104,8 @@ pub fn Rcu.wake(edit self, processor: Int) {
     @is_idle(p) == (p != processor and (old self).is_idle(p))
   }
 
+  if not @is_idle(processor) { return }
+  @activity[processor] = 0
   @tree.wake(processor)
 }
 
@@ -108,13 +114,25 @@ pub fn Rcu.go_idle(edit self, processor: Int) {
   require not @is_reading(processor)
   claim @is_idle(processor)
 
-  if @tree.go_idle(processor) { @advance() }
+  @activity[processor] = idle
+  @tree.go_idle(processor)
+  @advance()
 }
 
 // Reports that a processor is outside any read, if it is. Like a timer interrupt, this is safe at
 // any time, and each processor that's awake needs it now and then.
 pub fn Rcu.tick(edit self, processor: Int) {
-  if not @is_reading(processor) and @tree.report(processor) { @advance() }
+  if @is_reading(processor) { return }
+  if not @tree.is_last_in_group(processor) { return @tree.report_in_group(processor) }
+  hint.cold_path()
+  @report_upward(processor)
+}
+
+// This is kept out of line, so that a handler's loop has the registers to itself.
+fn Rcu.report_upward(edit self, processor: Int) {
+  hint.no_inline()
+  @tree.report(processor)
+  @advance()
 }
 
 // Readers
@@ -127,7 +145,7 @@ pub fn Rcu.begin_read(edit self, processor: Int, id: TableId) -> Read {
   claim identical(@get(result), (old self).latest(id))
   claim never allocates
 
-  @open_reads[processor] += 1
+  @activity[processor] += 1
   Read { processor, slot: @published[id.index] }
 }
 
@@ -142,7 +160,8 @@ pub fn Rcu.get(self, reading: Read) -> read Table {
 pub fn Rcu.end_read(edit self, take reading: Read) {
   claim never allocates
 
-  @open_reads[reading.processor] -= 1
+  if not @is_reading(reading.processor) { panic("a read ends on the Rcu that it began on") }
+  @activity[reading.processor] -= 1
 
   // A busy processor may begin its next read at once, and never get a tick between the two.
   @tick(reading.processor)
@@ -272,7 +291,7 @@ internal spec fn Rcu.holds(self, reading: Read, table: Table) -> Bool {
 }
 
 internal spec fn Rcu.open_read_count(self, processor: Int) -> Int {
-  @open_reads.get(processor) else 0
+  max(0, @activity.get(processor) else 0)
 }
 
 internal spec fn Rcu.ready_count(self) -> Int { @batches.ready_count }
