@@ -19,7 +19,26 @@ pub data Rule { below: Int, power: Percent }
 // The first rule that a measurement is below applies.
 pub data RuleTable { rules: List<Rule>, otherwise: Percent }
 
-pub fn RuleTable.power_for(self, measurement: Int) -> Percent {
+pub inline fn RuleTable.power_for(self, measurement: Int) -> Percent {
+  tested claim same as RuleTable.search
+
+  // Which rule applies is hard to predict, so a short table is tried whole, without a branch.
+  var power = @otherwise
+  match @rules {
+    [a, b] => for rule in [b, a] { power = rule.power_or(measurement, power) }
+    [a, b, c] => for rule in [c, b, a] { power = rule.power_or(measurement, power) }
+    [a, b, c, d] => for rule in [d, c, b, a] { power = rule.power_or(measurement, power) }
+    else => power = @search(measurement)
+  }
+
+  power
+}
+
+inline fn Rule.power_or(self, measurement: Int, other: Percent) -> Percent {
+  if measurement < @below { @power } else { other }
+}
+
+fn RuleTable.search(self, measurement: Int) -> Percent {
   for rule in @rules {
     if measurement < rule.below { return rule.power }
   }

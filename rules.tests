@@ -23,3 +23,11 @@ test "damper air never gets more mist, and staler air never gets less fan" {
     expect power(:airflow, stage, n + 1) >= power(:airflow, stage, n)
   }
 }
+
+test "the first rule that fits applies, however many there are and in any order" (limits: [i8; 6]) {
+  rules = List.filled_by(each(0..=6), i => Rule { below: limits[i], power: i })
+  for measurement in -129..=128 {
+    expected = rules.find_where(rule => measurement < rule.below) else 100
+    expect RuleTable { rules, otherwise: 100 }.power_for(measurement) == expected
+  }
+}
