@@ -11,11 +11,11 @@ pub type Cue = u16
 // A cue's fields. The low four bits are how a visit would open: its sensor, times 8, plus its
 // length less one.
 pub const opening_bits = 15
-pub const naps = 1 << 4             // an idle handler would wake, or a free one go idle
-pub const updates_after_1 = 1 << 5  // the grower would act, after a handler's 0, 1 or 3 draws
-pub const updates_after_2 = 1 << 6
-pub const updates_after_4 = 1 << 7
-pub const band_shifts = [8, 11]  // three bits for each sensor, with a measurement's band
+pub const band_shifts = [4, 7]       // three bits for each sensor, with a measurement's band
+pub const naps = 1 << 10             // an idle handler would wake, or a free one go idle
+pub const updates_after_1 = 1 << 11  // the grower would act, in a step of this many draws
+pub const updates_after_2 = 1 << 12
+pub const updates_after_4 = 1 << 13
 pub const stage_shift = 14
 
 // Measurements in one band get the same power from every recipe, so a band can stand for them.

@@ -1,0 +1,231 @@
+// Works out what the farm's handlers and its grower do, step by step. That depends only on the
+// seed, and not on the Rcu. What each step is can't be predicted, so the usual ones are looked up
+// in a table and take no branch.
+
+import arrays
+import hint
+import random
+import ./cues { Cue, band_shifts, row_size }
+import ./draws { Draws, block_size }
+
+// A handler's state, and also the record of a step that needs the Rcu, which is the state that the
+// step left. From the lowest bit up, it has:
+//
+//      8 bits   a code
+//     32 bits   for each measurement of the visit, four bits with 8 plus its band
+//     24 bits   the processor
+pub type Event = u64
+
+pub const most_processors = 1 << 24
+
+// The codes. As a state, `visiting` is added to the sensor times 8, and to one less than the number
+// of measurements that are left. As an event, it begins a read.
+pub const visiting = 16
+pub const free = 0  // as an event, the read ends
+pub const idle = 1
+const ending = 2         // only a state: the next step ends the read
+pub const waking = 3     // only an event
+pub const updating = 8   // only an event, which is added to the sensor times 4 and the stage
+pub const unticked = 32  // added to an event that isn't the last of its step
+const state_bits = 31
+
+const processor_bits: u64 = (most_processors - 1) << 40
+
+pub inline fn processor_of(event: Event) -> Int { Int(event >> 40) }
+pub inline fn measurements_of(event: Event) -> u32 { u32((event >> 8) & 0xffff_ffff) }
+
+// What a step does in each state, unless it's unusual.
+type Move {
+  kept: u64 = ~u64(state_bits),
+  chosen: u64 where it <= 0xffff = 0,
+  placed: u64 where it <= 1 << 32 = 0,
+  added: u64,
+  unusual: u64,  // the cues that make it so
+  draw_count: Int where 1 <= it <= 4,
+  event_count: Int where 0 <= it <= 1 = 0,
+  padding: u64 = 0,  // to a power of two
+}
+
+inline fn Move.applied(self, state: Event, cue: u64) -> Event {
+  (state & @kept) | ((cue & @chosen) * @placed) | @added
+}
+
+const moves: [Move; 32] = arrays.filled_by(state => move_in(state))
+
+fn move_in(state: Int) -> Move {
+  match state {
+    planner.free => Move {
+      kept: processor_bits,
+      chosen: cues.opening_bits,
+      placed: 1,
+      added: visiting,
+      unusual: cues.naps | cues.updates_after_4,
+      draw_count: 4,
+      event_count: 1,
+    }
+    planner.idle => Move { added: idle, unusual: cues.naps | cues.updates_after_2, draw_count: 2 }
+    ending..=15 => Move {
+      added: free,
+      unusual: cues.updates_after_1,
+      draw_count: 1,
+      event_count: 1,
+    }
+    else => {
+      (shift, place) = (band_shifts[(state - visiting) / 8], 8 + 4 * (state % 8))
+      Move {
+        chosen: u64(7) << shift,
+        placed: u64(1) << (place - shift),
+        added: (u64(8) << place) + u64(if state % 8 == 0 { ending } else { state - 1 }),
+        unusual: cues.updates_after_2,
+        draw_count: 2,
+      }
+    }
+  }
+}
+
+// A list of events that keeps its room when it's emptied, since a step writes one before it knows
+// whether it counts.
+pub type Script { room: List<Event> = [], size: Size = 0 } where size <= room.size
+
+pub fn Script.new() -> Script { Script {} }
+pub fn Script.events(self) -> [Event] { @room[..@size] }
+
+pub type Planner {
+  handlers: List<Event>,
+  // The scheduler's choices. Those from `next_pick` on are still to come.
+  scheduler: Draws,
+  picks: List<u32>,
+  next_pick: Size = block_size,
+  next_cue: Size = cues.first_cue,
+  pub readonly steps_left: Size,
+}
+
+pub fn Planner.new(seed: Int, processor_count: Size, step_count: Size) -> Planner {
+  require 1 <= processor_count <= most_processors
+
+  Planner {
+    handlers: List.filled_by(processor_count, processor => (u64(processor) << 40) + free),
+    scheduler: Draws.new(random.stream(seed, 1)),
+    picks: List.filled(block_size, 0),
+    steps_left: step_count,
+  }
+}
+
+// A step takes at most four draws for its handler and the grower's choice, and two for an update.
+const most_draws = 6
+
+// Steps are planned this many at a time, which limits the room that a script has to spare.
+const most_steps = 1024
+
+// Replaces the script with the events of as many steps as a run of cues has draws for. Returns
+// false if one of the scheduler's draws couldn't be shortened.
+pub fn Planner.plan(edit self, run: [Cue], edit script: Script) -> Bool {
+  end = run.size - row_size
+  var at = @next_cue
+  script.size = 0
+  while @steps_left > 0 and at < end {
+    if @next_pick == block_size and not @pick_more() { return false }
+    count =
+      min(min(@steps_left, most_steps), min(block_size - @next_pick, (run.size - at) / most_draws))
+    script.room.grow_to(script.size + 2 * count, 0)
+    picks = @picks[@next_pick..@next_pick + count]
+    (draw_count, event_count) =
+      take_steps(picks, run[at..], edit @handlers, edit script.room[script.size..])
+    @next_pick += count
+    @steps_left -= count
+    at += draw_count
+    script.size += event_count
+  }
+
+  @next_cue = max(at - end, 0)
+  true
+}
+
+// The events after the last step, when each handler in turn ends its read and goes idle.
+pub fn Planner.closing_events(self) -> List<Event> {
+  var events = List<Event>()
+  for handler in @handlers {
+    (state, rest) = (handler & state_bits, handler & ~u64(state_bits))
+    if state != free and state != idle { events.push(rest + free + unticked) }
+    events.push(rest + idle + unticked)
+  }
+
+  events
+}
+
+fn Planner.pick_more(edit self) -> Bool {
+  processor_count = u32(@handlers.size)
+  if not @scheduler.fill(edit @picks, [processor_count]) { return false }
+  scale_all(edit @picks, processor_count)
+  @next_pick = 0
+  true
+}
+
+simd fn scale_all(edit picks: [u32], bound: u32) {
+  for edit pick in picks { pick = draws.scale(pick, bound) }
+}
+
+// Takes a step for each pick, and returns how many draws they used and how many events they wrote.
+simd fn take_steps(
+  picks: [u32],
+  run: [Cue],
+  edit handlers: [Event],
+  edit events: [Event],
+) -> (Int, Int) {
+  require run.size >= most_draws * picks.size, events.size >= 2 * picks.size
+
+  var at = 0, count = 0
+  for i, processor in picks {
+    invariant 0 <= at <= most_draws * i and 0 <= count <= 2 * i
+
+    edit handler = handlers[processor]
+    (move, cue) = (moves[handler & state_bits], u64(run[at]))
+    if (cue & move.unusual) != 0 {
+      hint.cold_path()
+      (draw_count, event_count) =
+        take_unusual_step(edit handler, run, at, edit events[count..count + 2])
+      at += draw_count
+      count += event_count
+      continue
+    }
+
+    handler = move.applied(handler, cue)
+    events[count] = handler
+    at += move.draw_count
+    count += move.event_count
+  }
+
+  (at, count)
+}
+
+// A step in which the handler wakes or goes idle, or the grower replaces a table, or both.
+fn take_unusual_step(
+  edit handler: Event,
+  run: [Cue],
+  at: Size,
+  edit events: [Event],
+) -> (Int, Int) {
+  require at + most_draws <= run.size, events.size == 2
+  claim 1 <= result.0 <= most_draws and 0 <= result.1 <= 2
+
+  hint.no_inline()
+  (move, cue, processor) = (moves[handler & state_bits], u64(run[at]), handler & processor_bits)
+  var draw_count = move.draw_count, event_count = move.event_count
+  if (cue & move.unusual & cues.naps) == 0 {
+    handler = move.applied(handler, cue)
+    events[0] = handler
+  } else {
+    is_waking = (handler & state_bits) == idle
+    handler = processor | if is_waking { free } else { idle }
+    events[0] = processor | if is_waking { waking } else { idle }
+    (draw_count, event_count) = (2, 1)
+  }
+
+  // The last draw so far was the grower's. The sensor is the next, which a cue has in its opening.
+  choice = run[at + draw_count - 1]
+  if (choice & cues.updates_after_1) == 0 { return (draw_count, event_count) }
+  (sensor, stage) = ((choice >> 3) & 1, run[at + draw_count + 1] >> cues.stage_shift)
+  events[0] |= unticked
+  events[event_count] = processor | u64(updating + sensor * 4 + stage)
+  (draw_count + 2, event_count + 1)
+}
