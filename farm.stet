@@ -5,6 +5,7 @@
 pub module
 
 import random
+import ./fast/pipeline
 import ./rcu { Rcu, Read, TableId }
 import ./rules { RuleTable, Sensor, Stage }
 import ./scheduler { Scheduler }
@@ -17,6 +18,9 @@ const nap_odds = 16
 
 // So that no step is held up by a large batch. It's more than the one update that a step can make.
 const callbacks_per_step = 4
+
+// A shorter run would be over before the fast farm had filled its buffers.
+const fewest_fast_steps = 20_000
 
 pub type Positive = Int where 1 <= it <= 1 << 56  // any Size but 0
 
@@ -62,6 +66,12 @@ type Farm {
 // Runs the farm for the given steps. Then every handler ends its read and goes idle, and the
 // remaining callbacks run.
 pub fn simulate_farm(options: Options = Options {}) -> Report {
+  if options.steps < fewest_fast_steps { return plain_farm(options) }
+  pipeline.simulate(options) else plain_farm(options)
+}
+
+// The farm, one step at a time. This says what a run is, and fast/ has to give the same report.
+fn plain_farm(options: Options) -> Report {
   var tables = Tables.new(options.processors), scheduler = Scheduler.new(options.seed)
   var farm = Farm.new(edit tables, options.seed)
   scheduler.run(edit tables, options.steps, (edit rcu, processor) => {

@@ -19,3 +19,57 @@ test "a seed repeats its run" {
 }
 
 expect simulate_farm(Options { steps: 0 }) == Report { slots: 2 }
+
+// The first version of the package gave this report.
+test "a seed gives the run that it always has" {
+  options = Options { seed: 7, processors: 200, steps: 60_000, steps_per_update: 100 }
+  expected = Report {
+    reads: 7820,
+    outdated_reads: 7349,
+    measurements: 34_822,
+    total_power: 2_499_310,
+    updates: 618,
+    callbacks: 618,
+    grace_periods: 21,
+    slots: 87,
+  }
+
+  expect plain_farm(options) == expected and simulate_farm(options) == expected
+}
+
+test "the fast farm gives the plain one's report, at every size and pace" {
+  set_time_limit(120s)
+  processors = each(20, 65, 512, 5000)
+  steps_per_update = each(1, 10, 1000, 1_000_000_007)
+  options = Options { seed: processors, processors, steps: 20_000, steps_per_update }
+  expect pipeline.simulate(options) == plain_farm(options)
+}
+
+test "and from any seed, wherever the run stops" (seed: Int, extra: u8, steps: u16, pace: u8) {
+  options = Options {
+    seed,
+    processors: 20 + Int(extra),
+    steps: steps,
+    steps_per_update: 1 + Int(pace),
+  }
+
+  expect pipeline.simulate(options) == plain_farm(options)
+}
+
+// A short run can end before the fast farm has to give up, so these try its answers too.
+test "on a few processors, it gives that report or none" (seed: Int, steps: u8, pace: u8) {
+  options = Options {
+    seed,
+    processors: each(1, 2, 3, 5),
+    steps: 4 * Int(steps),
+    steps_per_update: 1 + pace % 8,
+  }
+
+  if pipeline.simulate(options) is some(report) { expect report == plain_farm(options) }
+}
+
+test "the plain farm takes over a run that the fast one gives up" {
+  (processors, steps_per_update) = each((1, 3), (100, 1 << 56))
+  options = Options { processors, steps: fewest_fast_steps, steps_per_update }
+  expect pipeline.simulate(options) is none and simulate_farm(options) == plain_farm(options)
+}
