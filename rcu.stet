@@ -202,7 +202,7 @@ pub fn Rcu.publish(edit self, id: TableId, take table: Table, take callback: Cal
 
   slot = replace(edit @published[id.index], @pool.store(table))
   @batches.add(Retired { slot, callback })
-  @advance()
+  if @tree.is_clear() { @advance() }
 }
 
 // Frees the slots of the old tables that are safe to reclaim, oldest first, and passes each table

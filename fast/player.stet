@@ -145,9 +145,9 @@ inline fn Player.end_visit(edit self, event: Event) {
 }
 
 inline fn total_power(powers: Powers, measurements: u32) -> Int {
-  spread = ((u64(measurements) << 28) | u64(measurements)).le_bytes()
+  spread = (u64(measurements) << 28) | u64(measurements)
   var total = 0
-  for k in 0..8 { total += powers[spread[k] & 15] }
+  for k in 0..8 { total += powers[u8.wrap(spread >> (8 * k)) & 15] }
   total
 }
 
