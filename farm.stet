@@ -19,8 +19,8 @@ const nap_odds = 16
 // So that no step is held up by a large batch. It's more than the one update that a step can make.
 const callbacks_per_step = 4
 
-// A shorter run would be over before the fast farm had filled its buffers.
-const fewest_fast_steps = 20_000
+// A shorter run would be over before the fast farm had filled its buffers and started its threads.
+const fewest_fast_steps = 100_000
 
 pub type Positive = Int where 1 <= it <= 1 << 56  // any Size but 0
 

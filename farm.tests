@@ -34,7 +34,7 @@ test "a seed gives the run that it always has" {
     slots: 87,
   }
 
-  expect plain_farm(options) == expected and simulate_farm(options) == expected
+  expect plain_farm(options) == expected and pipeline.simulate(options) == expected
 }
 
 test "the fast farm gives the plain one's report, at every size and pace" {
@@ -42,6 +42,12 @@ test "the fast farm gives the plain one's report, at every size and pace" {
   processors = each(20, 65, 512, 5000)
   steps_per_update = each(1, 10, 1000, 1_000_000_007)
   options = Options { seed: processors, processors, steps: 20_000, steps_per_update }
+  expect pipeline.simulate(options) == plain_farm(options)
+}
+
+test "and over several rounds of its stages" {
+  set_time_limit(120s)
+  options = Options { steps: 100_000, steps_per_update: each(3, 300) }
   expect pipeline.simulate(options) == plain_farm(options)
 }
 
