@@ -93,7 +93,11 @@ pub fn Rcu.slot_count(self) -> Size { @pool.capacity() }
 
 // Processors
 
-pub fn Rcu.is_idle(self, processor: Int) -> Bool { @activity[processor] == idle }
+pub fn Rcu.is_idle(self, processor: Int) -> Bool {
+  // Comparing with 0, and not with `idle`, lets the compiler drop a short read's check in
+  // `end_read`.
+  @activity[processor] < 0
+}
 
 pub fn Rcu.is_reading(self, processor: Int) -> Bool { @activity[processor] > 0 }
 
