@@ -17,22 +17,22 @@ pub type MaskTree { groups: List<Group>, pub readonly processor_count: Size }
   where groups.size >= 1
     and (groups.size - 1) * (fanout - 1) < processor_count <= groups.size * (fanout - 1) + 1
   // A group's bit in the group above it says whether its own mask has any bits.
-  tested claim every g in 0..@groups.size - 1 {
+  claim every g in 0..@groups.size - 1 {
     pending_at(@groups, @processor_count + g) == (@groups[g].pending != 0)
   }
-  tested claim every g in 0..@groups.size - 1 {
+  claim every g in 0..@groups.size - 1 {
     awake_at(@groups, @processor_count + g) == (@groups[g].awake != 0)
   }
   // The spare bits of the root are never set.
-  tested claim every at in @processor_count + @groups.size - 1..@groups.size * fanout {
+  claim every at in @processor_count + @groups.size - 1..@groups.size * fanout {
     not pending_at(@groups, at) and not awake_at(@groups, at)
   }
 
 // Every processor starts idle.
 pub fn MaskTree.new(processor_count: Size) -> MaskTree {
   require processor_count >= 1
-  tested claim result.processor_count == processor_count and result.is_clear()
-  tested claim every p in 0..processor_count { not result.is_awake(p) }
+  claim result.processor_count == processor_count and result.is_clear()
+  claim every p in 0..processor_count { not result.is_awake(p) }
 
   // The root has room for 64, and each other group takes one place and adds 64.
   group_count = max(1, (processor_count - 1).ceil_div(fanout - 1))
@@ -41,10 +41,16 @@ pub fn MaskTree.new(processor_count: Size) -> MaskTree {
 
 // Whether the root is empty, which means that no processor is pending.
 pub fn MaskTree.is_clear(self) -> Bool {
-  tested claim result == every p in 0..@processor_count { not @is_pending(p) }
+  claim result == every p in 0..@processor_count { not @is_pending(p) }
 
   root = @groups.size - 1
   proof if @groups[root].pending != 0 { pending_below(self, root) }
+  prove every p in 0..@processor_count {
+    @groups[root].pending != 0 or not pending_at(@groups, p)
+  } by {
+    pending_above(self, p)
+  }
+
   @groups[root].pending == 0
 }
 
@@ -63,7 +69,7 @@ pub fn MaskTree.is_pending(self, processor: Int) -> Bool {
 // Makes every processor that's awake pending. If they're all idle, the tree stays clear.
 pub fn MaskTree.start_period(edit self) {
   require @is_clear()
-  tested claim every p in 0..@processor_count {
+  claim every p in 0..@processor_count {
     @is_pending(p) == (old self).is_awake(p) and @is_awake(p) == (old self).is_awake(p)
   }
 
@@ -81,19 +87,20 @@ pub fn MaskTree.is_last_in_group(self, processor: Int) -> Bool {
 // upward. It doesn't branch on whether the bit was set, since that's hard to predict.
 pub fn MaskTree.report_in_group(edit self, processor: Int) {
   require 0 <= processor < @processor_count, not @is_last_in_group(processor)
-  tested claim @is_clear() == (old self).is_clear()
-  tested claim every p in 0..@processor_count {
+  claim @is_clear() == (old self).is_clear()
+  claim every p in 0..@processor_count {
     @is_pending(p) == (p != processor and (old self).is_pending(p))
       and @is_awake(p) == (old self).is_awake(p)
   }
 
+  proof keeps_a_bit(@groups[group_of(processor)].pending, processor % fanout)
   @groups[group_of(processor)].pending &= ~bit_of(processor)
 }
 
 // Clears a processor's bit. The last member of each group to report clears that group's bit too.
 pub fn MaskTree.report(edit self, processor: Int) {
   require 0 <= processor < @processor_count
-  tested claim every p in 0..@processor_count {
+  claim every p in 0..@processor_count {
     @is_pending(p) == (p != processor and (old self).is_pending(p))
       and @is_awake(p) == (old self).is_awake(p)
   }
@@ -125,7 +132,7 @@ pub fn MaskTree.report(edit self, processor: Int) {
 // Counts a processor in later grace periods, but not in one that has already started.
 pub fn MaskTree.wake(edit self, processor: Int) {
   require 0 <= processor < @processor_count
-  tested claim every p in 0..@processor_count {
+  claim every p in 0..@processor_count {
     @is_awake(p) == (p == processor or (old self).is_awake(p))
       and @is_pending(p) == (old self).is_pending(p)
   }
@@ -158,7 +165,7 @@ pub fn MaskTree.wake(edit self, processor: Int) {
 // Reports for a processor, and leaves it out of later grace periods.
 pub fn MaskTree.go_idle(edit self, processor: Int) {
   require 0 <= processor < @processor_count
-  tested claim every p in 0..@processor_count {
+  claim every p in 0..@processor_count {
     @is_awake(p) == (p != processor and (old self).is_awake(p))
       and @is_pending(p) == (p != processor and (old self).is_pending(p))
   }
@@ -214,9 +221,25 @@ spec fn awake_at(groups: [Group], position: Int) -> Bool {
 proof fn pending_below(tree: MaskTree, group: Int) {
   require 0 <= group < tree.groups.size, tree.groups[group].pending != 0
   decreases group
-  tested claim any p in 0..tree.processor_count { tree.is_pending(p) }
+  claim any p in 0..tree.processor_count { tree.is_pending(p) }
 
   member = group * fanout + tree.groups[group].pending.trailing_zeros()
   prove pending_at(tree.groups, member)
   if member >= tree.processor_count { pending_below(tree, member - tree.processor_count) }
+}
+
+// Following a set bit up through the groups ends at a root that isn't empty.
+proof fn pending_above(tree: MaskTree, position: Int) {
+  require 0 <= position < tree.groups.size * fanout
+  decreases tree.groups.size - position / fanout
+  claim if pending_at(tree.groups, position) { tree.groups[tree.groups.size - 1].pending != 0 }
+
+  group = position / fanout
+  if group < tree.groups.size - 1 { pending_above(tree, tree.processor_count + group) }
+}
+
+// Clearing a bit empties a mask only if that was its one bit.
+proof fn keeps_a_bit(mask: u64, bit: Int) {
+  require 0 <= bit < fanout, mask != u64(1) << bit
+  claim ((mask & ~(u64(1) << bit)) == 0) == (mask == 0) by bits
 }

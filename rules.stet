@@ -20,7 +20,7 @@ pub data Rule { below: Int, power: Percent }
 pub data RuleTable { rules: List<Rule>, otherwise: Percent }
 
 pub inline fn RuleTable.power_for(self, measurement: Int) -> Percent {
-  tested claim same as RuleTable.search
+  claim same as RuleTable.search
 
   // Which rule applies is hard to predict, so a short table is tried whole, without a branch.
   var power = @otherwise
