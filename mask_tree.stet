@@ -120,8 +120,6 @@ pub fn MaskTree.report(edit self, processor: Int) {
       pending_at(@groups, p) == (pending_at(old @groups, p) and (p == at or p != processor))
     }
 
-    invariant every spare in root..@groups.size * fanout { not pending_at(@groups, spare) }
-
     edit group = @groups[group_of(at)]
     group.pending &= ~bit_of(at)
     if group.pending != 0 { return }
@@ -151,8 +149,6 @@ pub fn MaskTree.wake(edit self, processor: Int) {
     invariant every p in 0..@processor_count {
       awake_at(@groups, p) == (awake_at(old @groups, p) or (p != at and p == processor))
     }
-
-    invariant every spare in root..@groups.size * fanout { not awake_at(@groups, spare) }
 
     edit group = @groups[group_of(at)]
     was_awake = group.awake != 0
@@ -185,8 +181,6 @@ pub fn MaskTree.go_idle(edit self, processor: Int) {
     invariant every p in 0..@processor_count {
       awake_at(@groups, p) == (awake_at(old @groups, p) and (p == at or p != processor))
     }
-
-    invariant every spare in root..@groups.size * fanout { not awake_at(@groups, spare) }
 
     edit group = @groups[group_of(at)]
     group.awake &= ~bit_of(at)

@@ -176,6 +176,7 @@ simd fn take_steps(
 
   var at = 0, count = 0
   for i, processor in picks {
+    // This is why neither the cues nor the events can run out, so the loop needn't check them.
     invariant 0 <= at <= most_draws * i and 0 <= count <= 2 * i
 
     edit handler = handlers[processor]
