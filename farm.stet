@@ -20,7 +20,7 @@ const nap_odds = 16
 const callbacks_per_step = 4
 
 // A shorter run would be over before the fast farm had filled its buffers and started its threads.
-const fewest_fast_steps = 100_000
+const fewest_fast_steps = 150_000
 
 pub type Positive = Int where 1 <= it <= 1 << 56  // any Size but 0
 

@@ -42,13 +42,13 @@ test "the fast farm gives the plain one's report, at every size and pace" {
   processors = each(20, 65, 512, 5000)
   steps_per_update = each(1, 10, 1000, 1_000_000_007)
   options = Options { seed: processors, processors, steps: 20_000, steps_per_update }
-  expect pipeline.simulate(options) == plain_farm(options)
+  expect pipeline.simulate(options, blocks_per_round: 1) == plain_farm(options)
 }
 
 test "and over several rounds of its stages" {
   set_time_limit(120s)
   options = Options { steps: 100_000, steps_per_update: each(3, 300) }
-  expect pipeline.simulate(options) == plain_farm(options)
+  expect pipeline.simulate(options, blocks_per_round: each(3, 8)) == plain_farm(options)
 }
 
 test "and from any seed, wherever the run stops" (seed: Int, extra: u8, steps: u16, pace: u8) {
@@ -59,7 +59,7 @@ test "and from any seed, wherever the run stops" (seed: Int, extra: u8, steps: u
     steps_per_update: 1 + Int(pace),
   }
 
-  expect pipeline.simulate(options) == plain_farm(options)
+  expect pipeline.simulate(options, blocks_per_round: 1) == plain_farm(options)
 }
 
 // A short run can end before the fast farm has to give up, so these try its answers too.
@@ -71,7 +71,9 @@ test "on a few processors, it gives that report or none" (seed: Int, steps: u8, 
     steps_per_update: 1 + pace % 8,
   }
 
-  if pipeline.simulate(options) is some(report) { expect report == plain_farm(options) }
+  if pipeline.simulate(options, blocks_per_round: 1) is some(report) {
+    expect report == plain_farm(options)
+  }
 }
 
 test "the plain farm takes over a run that the fast one gives up" {

@@ -10,11 +10,11 @@ import ./cues { Cue, CueMaker }
 import ./planner { Planner, Script }
 import ./player { Player }
 
-// A round has to be long enough to be worth the cores' meeting at its end.
-const blocks_per_round = 4
+// Returns none if the run is one for the plain farm. A round has to be long enough to be worth the
+// cores' meeting at its end, and only tests make it shorter.
+pub fn simulate(options: Options, blocks_per_round: Size = 8) -> Report? {
+  require blocks_per_round >= 1
 
-// Returns none if the run is one that only the plain farm can follow.
-pub fn simulate(options: Options) -> Report? {
   if options.processors > planner.most_processors { return none }
   var maker = CueMaker.new(options.seed, try u32.of(options.steps_per_update))
   var plan = Planner.new(options.seed, options.processors, options.steps)
@@ -23,11 +23,12 @@ pub fn simulate(options: Options) -> Report? {
   var script = Script.new(), next_script = Script.new()
   if not maker.fill(edit run) { return none }
   while plan.steps_left > 0 {
-    (is_planned, (is_made, _)) = parallel.both_complete(
-      () => plan.plan(run, edit next_script),
+    // The player has the most state, so it's the one that stays on this core.
+    (_, (is_planned, is_made)) = parallel.both_complete(
+      () => play.play(script.events()),
       () => parallel.both_complete(
+        () => plan.plan(run, edit next_script),
         () => maker.fill(edit next_run),
-        () => play.play(script.events()),
       ),
     )
 
