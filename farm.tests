@@ -40,7 +40,7 @@ test "a seed gives the run that it always has" {
 test "the fast farm gives the plain one's report, at every size and pace" {
   set_time_limit(120s)
   processors = each(20, 65, 512, 5000)
-  steps_per_update = each(1, 10, 1000, 1_000_000_007)
+  steps_per_update = each(1, 10, 1000, 1_000_000)
   options = Options { seed: processors, processors, steps: 20_000, steps_per_update }
   expect pipeline.simulate(options, blocks_per_round: 1) == plain_farm(options)
 }
@@ -77,7 +77,7 @@ test "on a few processors, it gives that report or none" (seed: Int, steps: u8, 
 }
 
 test "the plain farm takes over a run that the fast one gives up" {
-  (processors, steps_per_update) = each((1, 3), (100, 1 << 56))
+  (processors, steps_per_update) = each((1, 3), (100, 1_000_000_007), (100, 1 << 56))
   options = Options { processors, steps: fewest_fast_steps, steps_per_update }
   expect pipeline.simulate(options) is none and simulate_farm(options) == plain_farm(options)
 }

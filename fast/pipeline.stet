@@ -10,13 +10,17 @@ import ./cues { Cue, CueMaker }
 import ./planner { Planner, Script }
 import ./player { Player }
 
+// Past this, so many draws have to be made again one at a time that the plain farm is as fast.
+const most_steps_per_update = 1_000_000
+
 // Returns none if the run is one for the plain farm. A round has to be long enough to be worth the
 // cores' meeting at its end, and only tests make it shorter.
 pub fn simulate(options: Options, blocks_per_round: Size = 8) -> Report? {
   require blocks_per_round >= 1
 
   if options.processors > planner.most_processors { return none }
-  var maker = CueMaker.new(options.seed, try u32.of(options.steps_per_update))
+  if options.steps_per_update > most_steps_per_update { return none }
+  var maker = CueMaker.new(options.seed, u32(options.steps_per_update))
   var plan = Planner.new(options.seed, options.processors, options.steps)
   var play = Player.new(options.processors)
   var run = List<Cue>.filled(cues.run_size(blocks_per_round), 0), next_run = copy run
