@@ -62,6 +62,12 @@ test "and from any seed, wherever the run stops" (seed: Int, extra: u8, steps: u
   expect pipeline.simulate(options, blocks_per_round: 1) == plain_farm(options)
 }
 
+// Here an update often begins a grace period, in a step whose own processor then reports at once.
+test "and where grace periods come and go" {
+  options = Options { seed: each(0..8), processors: 8, steps: 40_000, steps_per_update: 60 }
+  expect pipeline.simulate(options, blocks_per_round: 1) == plain_farm(options)
+}
+
 // A short run can end before the fast farm has to give up, so these try its answers too.
 test "on a few processors, it gives that report or none" (seed: Int, steps: u8, pace: u8) {
   options = Options {
