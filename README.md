@@ -56,12 +56,24 @@ fn main() {
 }
 ```
 
-farm.stet is a whole farm that's built this way, with the tables in rules.stet. From this folder:
+`plain_farm` in farm.stet is a whole farm that's built this way, with the tables in rules.stet.
+`simulate_farm` gives the same report, and gets there faster on a long run. From this folder:
 
     stet build demo/main.stet -o tmp/demo && tmp/demo
-    stet build bench/main.stet -o tmp/bench && tmp/bench --processors 512 --steps 20000000
+    stet build bench/main.stet -o tmp/bench && tmp/bench --steps 200000000
 
-On one core, those 20 million steps took half a second, and a bare read took about 5 ns.
+## Speed
+These are for 512 simulated processors, on a shared machine with four cores and AVX-512.
+
+| Load | `tmp/bench` arguments | Time | On one core | Memory |
+|-|-|-|-|-|
+| The farm, with an update in 1,000 steps | `--steps 200000000` | 0.8 s | 1.5 s | 2.3 MB |
+| The farm, with an update in 10 | `--steps 200000000 --steps-per-update 10` | 1.5 s | 2.8 s | 2.6 MB |
+| Short reads of a rule table | `--load reads --steps 500000000` | 2.3 s | 2.3 s | 1.2 MB |
+| The same, with random processors and measurements | `--load scheduled --steps 500000000` | 4.2 s | 4.2 s | 1.2 MB |
+
+Only `simulate_farm` uses threads, and `STET_CORES=1` turns them off. A program that doesn't call it
+is about 0.7 MB smaller in memory. With only AVX2, each farm took under 2 s.
 
 ## How it works
 - **The tree** has up to 64 members in each group, and two masks for each: who is awake, and who has
@@ -70,6 +82,11 @@ On one core, those 20 million steps took half a second, and a bare read took abo
   the next, so a callback waits for at most two.
 - **A read** changes only its own processor's count, except that the first to end in a grace period
   also reports.
+- **The fast farm,** in fast/, has three stages that run side by side. The first makes the seed's
+  random numbers in vectors, the second works out each handler's steps from a table, and the third
+  makes the calls on the `Rcu`. The plain farm, at about 20 ns a step, takes a run of under 150,000
+  steps, over 2^24 processors or over a million steps for each update. It also starts again on one
+  that the fast farm gives up, as it does when a lone processor is awake to end a grace period.
 
 ## What's proved
 These are about calls that return. The laws about whole runs, in proved.stet, use Int tables.
@@ -81,12 +98,16 @@ These are about calls that return. The laws about whole runs, in proved.stet, us
   one, and it takes the oldest first.
 - The root is empty exactly when no processor has yet to report.
 - `begin_read`, `get` and `end_read` never allocate.
+- `power_for` gives what a plain search for the first rule that fits would.
 
 ## What's only tested or checked at run time
 - Tested against a plain model, on generated runs and on every seven-step interleaving of two
   processors: that `run` is called exactly once with each callback and its table, that callbacks
   keep running while other reads come and go, and that updates share grace periods.
+- Tested against the plain farm, on generated seeds and sizes, and against recorded reports: that
+  the fast farm gives the same report, on one core or several.
 - Also tested: the reuse of slots, that a seed repeats its run, the farm's rules, and the speed.
 - Ending a read twice, or using it afterward, doesn't compile.
 - Reading on an idle processor, going idle in a read, or naming a processor that doesn't exist panics.
-- The farm checks each measurement's table and each callback as it runs.
+- The farm checks each callback as it runs. The plain farm checks a read's table at each
+  measurement, and the fast one does so as the read ends, when it judges all of its measurements.

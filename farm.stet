@@ -1,6 +1,9 @@
 // A simulated farm. Each processor runs a sensor handler that reads the rule tables, while a grower
 // keeps replacing them. The run panics if a table changes under a reader, or if a callback is
 // repeated, skipped or given the wrong table.
+//
+// The code in fast/ is built around the numbers here and the order of the random draws. So change
+// it whenever you change those, or the tests that compare the two farms will fail.
 
 pub module
 
