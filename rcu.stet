@@ -6,7 +6,6 @@
 
 pub module
 
-import hint
 import ./batches { Batches }
 import ./mask_tree { MaskTree }
 import ./pool { Pool }
@@ -128,13 +127,11 @@ pub fn Rcu.go_idle(edit self, processor: Int) {
 pub fn Rcu.tick(edit self, processor: Int) {
   if @is_reading(processor) { return }
   if not @tree.is_last_in_group(processor) { return @tree.report_in_group(processor) }
-  hint.cold_path()
   @report_upward(processor)
 }
 
-// This is kept out of line, so that a handler's loop has the registers to itself.
-fn Rcu.report_upward(edit self, processor: Int) {
-  hint.no_inline()
+// A `simd fn` isn't inlined in ordinary code, so a handler's loop has the registers to itself.
+simd fn Rcu.report_upward(edit self, processor: Int) {
   @tree.report(processor)
   @advance()
 }

@@ -2,8 +2,6 @@
 // seed, and not on the Rcu. What each step is can't be predicted, so the usual ones are looked up
 // in a table and take no branch.
 
-import arrays
-import hint
 import random
 import ./cues { Cue, band_shifts, row_size }
 import ./draws { Draws, block_size }
@@ -50,7 +48,13 @@ inline fn Move.applied(self, state: Event, cue: u64) -> Event {
   (state & @kept) | ((cue & @chosen) * @placed) | @added
 }
 
-const moves: [Move; 32] = arrays.filled_by(state => move_in(state))
+const moves = all_moves()
+
+fn all_moves() -> [Move; 32] {
+  var all = [move_in(free); 32]
+  for state in 0..32 { all[state] = move_in(state) }
+  all
+}
 
 fn move_in(state: Int) -> Move {
   match state {
@@ -129,12 +133,11 @@ pub fn Planner.plan(edit self, run: [Cue], edit script: Script) -> Bool {
       min(min(@steps_left, most_steps), min(block_size - @next_pick, (run.size - at) / most_draws))
     script.room.grow_to(script.size + 2 * count, 0)
     picks = @picks[@next_pick..@next_pick + count]
-    (draw_count, event_count) =
-      take_steps(picks, run[at..], edit @handlers, edit script.room[script.size..])
+    used = take_steps(picks, run[at..], edit @handlers, edit script.room[script.size..])
     @next_pick += count
     @steps_left -= count
-    at += draw_count
-    script.size += event_count
+    at += used.draws
+    script.size += used.events
   }
 
   @next_cue = max(at - end, 0)
@@ -165,38 +168,57 @@ simd fn scale_all(edit picks: [u32], bound: u32) {
   for edit pick in picks { pick = draws.scale(pick, bound) }
 }
 
-// Takes a step for each pick, and returns how many draws they used and how many events they wrote.
-simd fn take_steps(
+// How many picks, cues and events some steps have used.
+type Progress { steps: Size = 0, draws: Size = 0, events: Size = 0 }
+  where draws <= most_draws * steps and events <= 2 * steps
+
+// Takes a step for each pick.
+fn take_steps(picks: [u32], run: [Cue], edit handlers: [Event], edit events: [Event]) -> Progress {
+  require run.size >= most_draws * picks.size, events.size >= 2 * picks.size
+
+  var used = Progress {}
+  loop {
+    used = take_usual_steps(picks, run, edit handlers, edit events, used)
+    if used.steps == picks.size { return used }
+    edit handler = handlers[picks[used.steps]]
+    (draw_count, event_count) =
+      take_unusual_step(edit handler, run, used.draws, edit events[used.events..used.events + 2])
+    used = Progress {
+      steps: used.steps + 1,
+      draws: used.draws + draw_count,
+      events: used.events + event_count,
+    }
+  }
+}
+
+// Stops short of the first unusual step. A `simd fn` isn't inlined in ordinary code, so this loop
+// has the registers to itself.
+simd fn take_usual_steps(
   picks: [u32],
   run: [Cue],
   edit handlers: [Event],
   edit events: [Event],
-) -> (Int, Int) {
-  require run.size >= most_draws * picks.size, events.size >= 2 * picks.size
+  used: Progress,
+) -> Progress {
+  require run.size >= most_draws * picks.size,
+    events.size >= 2 * picks.size,
+    used.steps <= picks.size
 
-  var at = 0, count = 0
-  for i, processor in picks {
+  var at = Int(used.draws), count = Int(used.events)
+  for i in used.steps..picks.size {
     // This is why neither the cues nor the events can run out, so the loop needn't check them.
     invariant 0 <= at <= most_draws * i and 0 <= count <= 2 * i
 
-    edit handler = handlers[processor]
+    edit handler = handlers[picks[i]]
     (move, cue) = (moves[handler & state_bits], u64(run[at]))
-    if (cue & move.unusual) != 0 {
-      hint.cold_path()
-      (draw_count, event_count) =
-        take_unusual_step(edit handler, run, at, edit events[count..count + 2])
-      at += draw_count
-      count += event_count
-      continue
-    }
-
+    if (cue & move.unusual) != 0 { return Progress { steps: i, draws: at, events: count } }
     handler = move.applied(handler, cue)
     events[count] = handler
     at += move.draw_count
     count += move.event_count
   }
 
-  (at, count)
+  Progress { steps: picks.size, draws: at, events: count }
 }
 
 // A step in which the handler wakes or goes idle, or the grower replaces a table, or both.
@@ -209,7 +231,6 @@ fn take_unusual_step(
   require at + most_draws <= run.size, events.size == 2
   claim 1 <= result.0 <= most_draws and 0 <= result.1 <= 2
 
-  hint.no_inline()
   (move, cue, processor) = (moves[handler & state_bits], u64(run[at]), handler & processor_bits)
   var draw_count = move.draw_count, event_count = move.event_count
   if (cue & move.unusual & cues.naps) == 0 {

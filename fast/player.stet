@@ -5,8 +5,6 @@
 // measurements as the visit ends, since its table is the same throughout. A processor is only
 // ticked if a grace period has just begun, since at any other time `end_read` has reported for it.
 
-import arrays
-import hint
 import ../farm { Report }
 import ../rcu { Rcu, Read, TableId }
 import ../rules { Sensor, Stage }
@@ -22,13 +20,18 @@ type Powers = [u8; 16]
 type Edition { label: Label, powers: Powers }
 
 // By the sensor times 4, plus the stage.
-const recipes: [Powers; 8] =
-  arrays.filled_by(i => powers_of(Sensor.all[i / 4], Stage.all.get(i % 4)))
+const recipes = all_recipes()
 
-fn powers_of(sensor: Sensor, stage: Stage?) -> Powers {
-  var powers = [u8(0); 16]
-  for band, power in cues.band_powers(sensor, stage else return powers) { powers[8 + band] = power }
-  powers
+fn all_recipes() -> [Powers; 8] {
+  var all = [[u8(0); 16]; 8]
+  for sensor in Sensor.all {
+    for stage in Stage.all {
+      edit powers = all[Int(sensor) * 4 + Int(stage)]
+      for band, power in cues.band_powers(sensor, stage) { powers[8 + band] = power }
+    }
+  }
+
+  all
 }
 
 type Visit { reading: Read, label: Label }
@@ -161,7 +164,6 @@ inline fn Player.update(edit self, event: Event) {
 // The plain farm runs only four callbacks in a step. That's more than a step can add, so running
 // them all at once leaves the pool just as large.
 fn Player.end_step(edit self, processor: Int) {
-  hint.no_inline()
   @reclaim()
   @tables.tick(processor)
 
