@@ -63,7 +63,8 @@ fn main() {
     stet build bench/main.stet -o tmp/bench && tmp/bench --steps 200000000
 
 ## Speed
-These are for 512 simulated processors, on a shared machine with four cores and AVX-512.
+These are for 512 simulated processors, on a shared machine with four cores and AVX-512. Times on it
+vary by a quarter or so.
 
 | Load | `tmp/bench` arguments | Time | On one core | Memory |
 |-|-|-|-|-|
