@@ -5,7 +5,8 @@ handlers keep reading rule tables while the grower replaces them, and each old t
 callback once no reader can still hold it. A table and a callback can be any types that you like.
 
 ## Using it
-Add this folder to your project with `stet add PATH farm/rcu`.
+Add this folder to your project with `stet add PATH farm/rcu`, and write `may use Random` below its
+entry in your package.stet, for `Rcu.new`.
 
 ```stet
 import farm/rcu { Rcu }
@@ -35,7 +36,9 @@ fn main() {
 | `run_callbacks(run)`, `run_callbacks(limit, run)` | Frees the slots that are safe to reclaim, and passes `run` each callback with its old table, oldest first. |
 | `backlog()`, `slot_count()`, `grace_periods` | Counts the callbacks still to run, the pool's slots, and the periods that have ended. |
 
-Use a `Read` or a `TableId` only with the `Rcu` that it came from, as nothing checks that.
+Using a `Read` or a `TableId` with another `Rcu` panics, and `owns_read` and `owns_table` say whether
+it would. To tell them apart, `Rcu.new` gives each a random 63-bit stamp, which affects nothing else.
+To do without Random, call `Rcu.with_stamp(processor_count, stamp)`, with a different stamp for each.
 
 A `Scheduler` interleaves your own handlers from a seed, and ticks each processor after its step:
 

@@ -67,15 +67,16 @@ type Farm {
 }
 
 // Runs the farm for the given steps. Then every handler ends its read and goes idle, and the
-// remaining callbacks run.
-pub fn simulate_farm(options: Options = Options {}) -> Report {
+// remaining callbacks run. It uses no port, so nothing but the options can affect the report.
+pub fn simulate_farm(options: Options = Options {}) -> Report uses nothing {
   if options.steps < fewest_fast_steps { return plain_farm(options) }
   pipeline.simulate(options) else plain_farm(options)
 }
 
 // The farm, one step at a time. This says what a run is, and fast/ has to give the same report.
 fn plain_farm(options: Options) -> Report {
-  var tables = Tables.new(options.processors), scheduler = Scheduler.new(options.seed)
+  // No read or id leaves this function, so any stamp will do.
+  var tables = Tables.with_stamp(options.processors, 0), scheduler = Scheduler.new(options.seed)
   var farm = Farm.new(edit tables, options.seed)
   scheduler.run(edit tables, options.steps, (edit rcu, processor) => {
     farm.run_handler(edit rcu, processor)

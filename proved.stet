@@ -13,7 +13,7 @@ pub type Step =
 
 // Whatever state a read begins in, and whatever any processor does while it's open, its slot still
 // has the table that was the latest when it began. The steps may begin other reads, and may end
-// those or the ones that were already open.
+// those or the ones that were already open. Any number of `others` may be from other Rcus.
 pub fn read_through(
   edit tables: Rcu<Int, Int>,
   edit others: List<Read>,
@@ -21,7 +21,7 @@ pub fn read_through(
   id: TableId,
   steps: [Step],
 ) -> Read {
-  proved require others.count(other => other.processor == processor)
+  proved require others.count(other => tables.owns_read(other) and other.processor == processor)
     <= tables.open_read_count(processor)
   claim tables.holds(result, (old tables).latest(id))
   claim tables.get(result) == (old tables).latest(id)
@@ -29,7 +29,7 @@ pub fn read_through(
   reading = tables.begin_read(processor, id)
   for step in steps {
     invariant tables.holds(reading, (old tables).latest(id))
-    invariant others.count(other => other.processor == processor)
+    invariant others.count(other => tables.owns_read(other) and other.processor == processor)
       < tables.open_read_count(processor)
 
     match step {

@@ -6,18 +6,21 @@
 
 pub module
 
+import clock
 import ./batches { Batches }
 import ./mask_tree { MaskTree }
 import ./pool { Pool }
 
-// Names one published table, through all of its replacements. Use it only with the Rcu that it came
-// from.
-pub type TableId { index: Size }
+// Tells one Rcu from another. It's only ever compared, so it has no bearing on how a run goes.
+pub type Stamp = Int
+
+// Names one published table, through all of its replacements. Using it with another Rcu panics.
+pub type TableId { stamp: Stamp, index: Size }
 
 // An open read, which holds one version of a table. It can't be copied, and `end_read` uses it up,
-// so code that ends a read twice or looks at its table afterward doesn't compile. Use it only with
-// the Rcu that it came from. One that's dropped without `end_read` is a reader that never finishes.
-pub unique type Read { pub readonly processor: Int, slot: Size }
+// so code that ends a read twice or looks at its table afterward doesn't compile. Using it with
+// another Rcu panics. One that's dropped without `end_read` is a reader that never finishes.
+pub unique type Read { stamp: Stamp, pub readonly processor: Int, slot: Size }
 
 // How many reads a processor has open, or `idle`. With both in one word, a read needs one load.
 type Activity = Int where idle <= it
@@ -28,6 +31,7 @@ type Retired<Callback: Owned> { slot: Size, callback: Callback }
 // A Callback is any value that says what to do with an old table, such as a case of a variant or a
 // stored function. An Rcu is unique, since a copy of one would run each callback a second time.
 pub unique type Rcu<Table: Owned, Callback: Owned> {
+  stamp: Stamp,
   pool: Pool<Table>,
   published: List<Size>,     // the current slot of each TableId
   activity: List<Activity>,  // for each processor
@@ -38,6 +42,7 @@ pub unique type Rcu<Table: Owned, Callback: Owned> {
 } where activity.size == tree.processor_count
   claim every p in 0..@activity.size { @tree.is_awake(p) == (@activity[p] != idle) }
   claim owns_slots(@pool, @published, @batches.queue)
+  claim every method { @stamp == old @stamp }
   claim every pub method {
     if (old self).is_moving() { @is_moving() }
   }
@@ -65,13 +70,21 @@ pub unique type Rcu<Table: Owned, Callback: Owned> {
     }
   }
 
-// Every processor starts idle.
-pub fn Rcu.new(processor_count: Size) -> Rcu<Table, Callback> {
+// Every processor starts idle. The stamp is drawn at random, since two Rcus that have had the same
+// calls are alike in every other way.
+pub fn Rcu.new(processor_count: Size) -> Rcu<Table, Callback> uses Random {
+  Rcu.with_stamp(processor_count, clock.random_id(Int.max_value()))
+}
+
+// The same as `new`, for code that can't use Random. Two Rcus with one stamp can't tell their reads
+// apart, so give each its own, unless no read or id could ever pass between them.
+pub fn Rcu.with_stamp(processor_count: Size, stamp: Stamp) -> Rcu<Table, Callback> {
   require processor_count >= 1
   claim result.is_moving() and result.backlog() == 0
   claim every p in 0..processor_count { result.is_idle(p) }
 
   Rcu {
+    stamp,
     pool: Pool.new(),
     published: [],
     activity: List.filled(processor_count, idle),
@@ -89,6 +102,10 @@ pub fn Rcu.backlog(self) -> Size { @batches.queue.size }
 
 // The size of the pool, which is the most tables that have been alive at once.
 pub fn Rcu.slot_count(self) -> Size { @pool.capacity() }
+
+// Whether a TableId or a Read came from this Rcu.
+pub fn Rcu.owns_table(self, id: TableId) -> Bool { id.stamp == @stamp }
+pub fn Rcu.owns_read(self, reading: Read) -> Bool { reading.stamp == @stamp }
 
 // Processors
 
@@ -141,27 +158,29 @@ simd fn Rcu.report_upward(edit self, processor: Int) {
 // Begins a read of the latest version of a table. A processor may have several reads open, and may
 // end them in any order.
 pub fn Rcu.begin_read(edit self, processor: Int, id: TableId) -> Read {
-  require not @is_idle(processor)
-  claim result.processor == processor and @protects(processor, result.slot)
+  require not @is_idle(processor), @owns_table(id)
+  claim @owns_read(result) and result.processor == processor and @protects(processor, result.slot)
   claim identical(@get(result), (old self).latest(id))
   claim never allocates
 
   @activity[processor] += 1
-  Read { processor, slot: @published[id.index] }
+  Read { stamp: @stamp, processor, slot: @published[id.index] }
 }
 
 // The table that was the latest when the read began, whatever has been published since.
 pub fn Rcu.get(self, reading: Read) -> read Table {
   from self
+  require @owns_read(reading)
   claim never allocates
 
   @pool.get(reading.slot) else panic("a table outlives its reads")
 }
 
 pub fn Rcu.end_read(edit self, take reading: Read) {
+  require @owns_read(reading)
   claim never allocates
 
-  if not @is_reading(reading.processor) { panic("a read ends on the Rcu that it began on") }
+  if not @is_reading(reading.processor) { panic("a processor counts each of its open reads") }
   @activity[reading.processor] -= 1
 
   // A busy processor may begin its next read at once, and never get a tick between the two.
@@ -172,15 +191,16 @@ pub fn Rcu.end_read(edit self, take reading: Read) {
 
 // Publishes the first version of a table.
 pub fn Rcu.add_table(edit self, take table: Table) -> TableId {
-  claim identical(@latest(result), old table)
+  claim @owns_table(result) and identical(@latest(result), old table)
 
   @published.push(@pool.store(table))
-  TableId { index: @published.size - 1 }
+  TableId { stamp: @stamp, index: @published.size - 1 }
 }
 
 // The latest version of a table, for a writer to copy. To hold one across steps, use `begin_read`.
 pub fn Rcu.latest(self, id: TableId) -> read Table {
   from self
+  require @owns_table(id)
 
   @pool.get(@published[id.index]) else panic("a published table isn't reclaimed")
 }
@@ -188,9 +208,10 @@ pub fn Rcu.latest(self, id: TableId) -> read Table {
 // Replaces a table, without waiting. `run_callbacks` hands back the callback and the old table
 // once a whole grace period has gone by.
 pub fn Rcu.publish(edit self, id: TableId, take table: Table, take callback: Callback) {
+  require @owns_table(id)
   claim identical(@latest(id), old table)
   claim every other: TableId {
-    if other != id and other.index < @published.size {
+    if other != id and @owns_table(other) and other.index < @published.size {
       identical(@latest(other), (old self).latest(other))
     }
   }
@@ -288,7 +309,9 @@ spec fn owns_slots<Table: Owned, Callback: Owned>(
 
 // These let proved.stet state its laws without the private fields.
 internal spec fn Rcu.holds(self, reading: Read, table: Table) -> Bool {
-  @protects(reading.processor, reading.slot) and identical(@pool.get(reading.slot), some(table))
+  @owns_read(reading)
+    and @protects(reading.processor, reading.slot)
+    and identical(@pool.get(reading.slot), some(table))
 }
 
 internal spec fn Rcu.open_read_count(self, processor: Int) -> Int {

@@ -133,3 +133,17 @@ test "a callback can be a stored function" {
   rcu.run_callbacks((take callback, take table) => callback(table, edit spares))
   expect spares == ["damp"]
 }
+
+test "two Rcus that have had the same calls still know their own reads and ids" {
+  var first = all_awake(1), second = all_awake(1)
+  (first_id, second_id) = (first.add_table("damp"), second.add_table("damp"))
+  reading = first.begin_read(0, first_id)
+  expect first.owns_read(reading) and not second.owns_read(reading)
+  expect second.owns_table(second_id) and not second.owns_table(first_id)
+}
+
+test "an Rcu can be given its stamp" {
+  var first = Names.with_stamp(1, 1)
+  id = first.add_table("damp")
+  expect first.owns_table(id) and not Names.with_stamp(1, 2).owns_table(id)
+}

@@ -17,7 +17,7 @@ pub fn Scheduler.run<Table: Owned, Callback: Owned, E>(
   edit tables: Rcu<Table, Callback>,
   step_count: Size,
   step: fn(edit Rcu<Table, Callback>, Int) fails E,
-) fails E {
+) fails E uses nothing {
   for _ in 0..step_count {
     processor = @rng.below(tables.processor_count())
     step(edit tables, processor)

@@ -56,7 +56,8 @@ pub type Player {
 }
 
 pub fn Player.new(processor_count: Size) -> Player {
-  var tables = Rcu<Edition, Label>.new(processor_count)
+  // No read or id leaves a Player, so any stamp will do.
+  var tables = Rcu<Edition, Label>.with_stamp(processor_count, 0)
   humidity = tables.add_table(Edition { label: 0, powers: recipes[0] })
   airflow = tables.add_table(Edition { label: 1, powers: recipes[4] })
   for processor in 0..processor_count { tables.wake(processor) }

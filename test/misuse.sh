@@ -1,6 +1,7 @@
 #!/bin/sh
 # A read can't be ended twice, looked at once it's over, or forged, and an Rcu can't be copied.
-# Reading on an idle processor, or going idle in a read, stops the program.
+# Reading on an idle processor, going idle in a read, or using a read or an id with another Rcu
+# stops the program.
 set -e
 mkdir -p tmp/misuse
 
@@ -38,10 +39,24 @@ build 'Console.print("{tables.get(reading)}"); tables.end_read(reading)'
 refused use-after-move 'tables.end_read(reading); tables.end_read(reading)'
 refused use-after-move 'tables.end_read(reading); Console.print("{tables.get(reading)}")'
 refused private-field \
-  'tables.end_read(reading); tables.end_read(rcu.Read { processor: 0, slot: 0 })'
+  'tables.end_read(reading); tables.end_read(rcu.Read { stamp: 0, processor: 0, slot: 0 })'
 refused unmet-trait \
   'tables.end_read(reading); var other = copy tables; other.tick(0); tables.tick(0)'
 
 panics 'go_idle: require not @is_reading' 'tables.go_idle(0); tables.end_read(reading)'
 panics 'begin_read: require not @is_idle' \
   'tables.end_read(reading); tables.go_idle(0); tables.end_read(tables.begin_read(0, tables.add_table(8)))'
+
+# The twin has had the same calls as the first Rcu, so only their stamps tell them apart.
+twin='var twin = rcu.Rcu<Int, Int>.new(1)
+  twin.wake(0)
+  id = twin.add_table(8)
+  own = twin.begin_read(0, id)
+  '
+panics 'end_read: require @owns_read' "$twin"'twin.publish(id, 9, 0); twin.end_read(reading)
+  twin.run_callbacks((_, _) => {}); _ = twin.add_table(10); Console.print("{twin.get(own)}")'
+panics 'get: require @owns_read' "$twin"'Console.print("{tables.get(reading)} {tables.get(own)}")'
+twin="$twin"'twin.end_read(own); tables.end_read(reading); '
+panics 'begin_read: require @owns_table' "$twin"'tables.end_read(tables.begin_read(0, id))'
+panics 'latest: require @owns_table' "$twin"'Console.print("{tables.latest(id)}")'
+panics 'publish: require @owns_table' "$twin"'tables.publish(id, 9, 0)'
