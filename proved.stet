@@ -1,15 +1,6 @@
 // Laws about whole runs. This file is only here for its proofs, and users can't import it.
+import ./history { Jammed, Step }
 import ./rcu { Rcu, Read, TableId }
-
-pub type Step =
-  | begin_read(Int, TableId)
-  | end_read(Size)
-  | tick(Int)
-  | wake(Int)
-  | go_idle(Int)
-  | add_table(Int)
-  | publish(TableId, Int, Int)
-  | run_callbacks(Size?)
 
 // Whatever state a read begins in, and whatever any processor does while it's open, its slot still
 // has the table that was the latest when it began. The steps may begin other reads, and may end
@@ -40,7 +31,9 @@ pub fn read_through(
       :go_idle(on) => tables.go_idle(on)
       :add_table(table) => _ = tables.add_table(table)
       :publish(which, table, callback) => tables.publish(which, table, callback)
-      :run_callbacks(limit) => tables.run_callbacks(limit, (_, _) => {})
+      :run_callbacks(limit, failing) => tables.run_callbacks(limit, (take callback, _) => {
+        if callback == failing { fail Jammed {} }
+      }) catch _ {}
     }
   }
 

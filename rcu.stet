@@ -42,7 +42,9 @@ pub unique type Rcu<Table: Owned, Callback: Owned> {
 } where activity.size == tree.processor_count
   claim every p in 0..@activity.size { @tree.is_awake(p) == (@activity[p] != idle) }
   claim owns_slots(@pool, @published, @batches.queue)
-  claim every method { @stamp == old @stamp }
+  claim every method {
+    @stamp == old @stamp and @processor_count() == old @processor_count()
+  }
   claim every pub method {
     if (old self).is_moving() { @is_moving() }
   }
@@ -58,6 +60,17 @@ pub unique type Rcu<Table: Owned, Callback: Owned> {
   // Only these two calls add or remove a callback.
   claim every pub method except [publish, run_callbacks] {
     identical(@batches.queue, old @batches.queue)
+  }
+  // A table that waits for its callback stays as it is.
+  claim every pub method {
+    every i in 0..@backlog() {
+      spec slot = @batches.queue[i].slot
+      identical(@pool.get(slot), (old @pool).get(slot))
+    }
+  }
+  // Only these two calls open or close a read.
+  claim every pub method except [begin_read, end_read] {
+    every p in 0..@processor_count() { @open_read_count(p) == (old self).open_read_count(p) }
   }
   // No call disturbs a table that a reader holds, for as long as its processor is reading.
   claim every pub method {
@@ -80,7 +93,7 @@ pub fn Rcu.new(processor_count: Size) -> Rcu<Table, Callback> uses Random {
 // apart, so give each its own, unless no read or id could ever pass between them.
 pub fn Rcu.with_stamp(processor_count: Size, stamp: Stamp) -> Rcu<Table, Callback> {
   require processor_count >= 1
-  claim result.is_moving() and result.backlog() == 0
+  claim result.processor_count() == processor_count and result.is_moving() and result.backlog() == 0
   claim every p in 0..processor_count { result.is_idle(p) }
 
   Rcu {
@@ -161,6 +174,10 @@ pub fn Rcu.begin_read(edit self, processor: Int, id: TableId) -> Read {
   require not @is_idle(processor), @owns_table(id)
   claim @owns_read(result) and result.processor == processor and @protects(processor, result.slot)
   claim identical(@get(result), (old self).latest(id))
+  claim every p in 0..@processor_count() {
+    @open_read_count(p) == (old self).open_read_count(p) + Int(p == processor)
+  }
+
   claim never allocates
 
   @activity[processor] += 1
@@ -178,6 +195,10 @@ pub fn Rcu.get(self, reading: Read) -> read Table {
 
 pub fn Rcu.end_read(edit self, take reading: Read) {
   require @owns_read(reading)
+  claim every p in 0..@processor_count() {
+    @open_read_count(p) == (old self).open_read_count(p) - Int(p == old reading.processor)
+  }
+
   claim never allocates
 
   if not @is_reading(reading.processor) { panic("a processor counts each of its open reads") }
@@ -246,7 +267,13 @@ pub fn Rcu.run_callbacks<Table: Owned, Callback: Owned, E>(
     identical(@batches.queue[i], (old @batches.queue)[before - @backlog() + i])
   }
 
-  for _ in 0..(limit else @backlog()) {
+  for done in 0..(limit else @backlog()) {
+    invariant @backlog() == before - done and @ready_count() == ready - done
+    invariant every i in 0..@backlog() {
+      identical(@batches.queue[i], (old @batches.queue)[done + i])
+        and identical(@pool.get(@batches.queue[i].slot), (old @pool).get(@batches.queue[i].slot))
+    }
+
     Retired { slot, callback } = @batches.take_ready() else return
     run(callback, @pool.release(slot))
   }
@@ -316,6 +343,13 @@ internal spec fn Rcu.holds(self, reading: Read, table: Table) -> Bool {
 
 internal spec fn Rcu.open_read_count(self, processor: Int) -> Int {
   max(0, @activity.get(processor) else 0)
+}
+
+// The callback at a place in the queue is this one, and its slot has this table.
+internal spec fn Rcu.owes(self, at: Int, callback: Callback, table: Table) -> Bool {
+  0 <= at < @backlog()
+    and identical(@batches.queue[at].callback, callback)
+    and identical(@pool.get(@batches.queue[at].slot), some(table))
 }
 
 internal spec fn Rcu.ready_count(self) -> Int { @batches.ready_count }
