@@ -12,6 +12,8 @@ pub fn Pool.new() -> Pool<T> { Pool { slots: [], vacant: [] } }
 // The number of slots, in use or not.
 pub fn Pool.capacity(self) -> Size { @slots.size }
 
+pub spec fn Pool.used_count(self) -> Int { @slots.size - @vacant.size }
+
 // Returns none if the slot is empty.
 pub fn Pool.get(self, slot: Size) -> read T? { try try @slots.get(slot) }
 
@@ -21,6 +23,9 @@ pub fn Pool.store(edit self, take value: T) -> Size {
   claim every other: Size {
     other == result or identical(@get(other), (old self).get(other))
   }
+
+  claim @used_count() == (old self).used_count() + 1
+  claim @capacity() == max(old @capacity(), @used_count())
 
   if @vacant.pop() is some(slot) {
     @slots[slot] = value
@@ -37,6 +42,8 @@ pub fn Pool.release(edit self, slot: Size) -> T {
   claim every other: Size {
     other == slot or identical(@get(other), (old self).get(other))
   }
+
+  claim @used_count() == (old self).used_count() - 1 and @capacity() == old @capacity()
 
   value = @slots[slot].take() else panic("a slot is released only once")
   @vacant.push(slot)

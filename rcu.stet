@@ -8,6 +8,7 @@ pub module
 
 import clock
 import ./batches { Batches }
+import ./ledger { Ledger }
 import ./mask_tree { MaskTree }
 import ./pool { Pool }
 
@@ -42,6 +43,7 @@ pub unique type Rcu<Table: Owned, Callback: Owned> {
 } where activity.size == tree.processor_count
   claim every p in 0..@activity.size { @tree.is_awake(p) == (@activity[p] != idle) }
   claim owns_slots(@pool, @published, @batches.queue)
+  claim @pool.used_count() == @published.size + @batches.queue.size
   claim every method {
     @stamp == old @stamp and @processor_count() == old @processor_count()
   }
@@ -137,6 +139,8 @@ pub fn Rcu.wake(edit self, processor: Int) {
     @is_idle(p) == (p != processor and (old self).is_idle(p))
   }
 
+  claim @ledger() == (old self).ledger().woken(processor)
+
   if not @is_idle(processor) { return }
   @activity[processor] = 0
   @tree.wake(processor)
@@ -146,6 +150,7 @@ pub fn Rcu.wake(edit self, processor: Int) {
 pub fn Rcu.go_idle(edit self, processor: Int) {
   require not @is_reading(processor)
   claim @is_idle(processor)
+  claim @ledger() == (old self).ledger().idled(processor)
 
   @activity[processor] = idle
   @tree.go_idle(processor)
@@ -155,6 +160,8 @@ pub fn Rcu.go_idle(edit self, processor: Int) {
 // Reports that a processor is outside any read, if it is. Like a timer interrupt, this is safe at
 // any time, and each processor that's awake needs it now and then.
 pub fn Rcu.tick(edit self, processor: Int) {
+  claim if (old self).is_moving() { @has_reported(old self, processor) }
+
   if @is_reading(processor) { return }
   if not @tree.is_last_in_group(processor) { return @tree.report_in_group(processor) }
   @report_upward(processor)
@@ -162,6 +169,8 @@ pub fn Rcu.tick(edit self, processor: Int) {
 
 // A `simd fn` isn't inlined in ordinary code, so a handler's loop has the registers to itself.
 simd fn Rcu.report_upward(edit self, processor: Int) {
+  claim @ledger() == (old self).ledger().passed(processor)
+
   @tree.report(processor)
   @advance()
 }
@@ -178,6 +187,7 @@ pub fn Rcu.begin_read(edit self, processor: Int, id: TableId) -> Read {
     @open_read_count(p) == (old self).open_read_count(p) + Int(p == processor)
   }
 
+  claim @ledger() == (old self).ledger()
   claim never allocates
 
   @activity[processor] += 1
@@ -199,6 +209,7 @@ pub fn Rcu.end_read(edit self, take reading: Read) {
     @open_read_count(p) == (old self).open_read_count(p) - Int(p == old reading.processor)
   }
 
+  claim if (old self).is_moving() { @has_reported(old self, old reading.processor) }
   claim never allocates
 
   if not @is_reading(reading.processor) { panic("a processor counts each of its open reads") }
@@ -213,6 +224,7 @@ pub fn Rcu.end_read(edit self, take reading: Read) {
 // Publishes the first version of a table.
 pub fn Rcu.add_table(edit self, take table: Table) -> TableId {
   claim @owns_table(result) and identical(@latest(result), old table)
+  claim @ledger() == (old self).ledger().stored()
 
   @published.push(@pool.store(table))
   TableId { stamp: @stamp, index: @published.size - 1 }
@@ -242,6 +254,7 @@ pub fn Rcu.publish(edit self, id: TableId, take table: Table, take callback: Cal
   claim @backlog() == last + 1 and identical(@batches.queue[last].callback, old callback)
   claim identical(@pool.get(@batches.queue[last].slot), some((old self).latest(id)))
   claim every i in 0..last { identical(@batches.queue[i], (old @batches.queue)[i]) }
+  claim @ledger() == (old self).ledger().published()
 
   slot = replace(edit @published[id.index], @pool.store(table))
   @batches.add(Retired { slot, callback })
@@ -267,7 +280,10 @@ pub fn Rcu.run_callbacks<Table: Owned, Callback: Owned, E>(
     identical(@batches.queue[i], (old @batches.queue)[before - @backlog() + i])
   }
 
+  claim @ledger() == (old self).ledger().reclaimed(before - @backlog())
+
   for done in 0..(limit else @backlog()) {
+    invariant @ledger() == (old self).ledger().reclaimed(done)
     invariant @backlog() == before - done and @ready_count() == ready - done
     invariant every i in 0..@backlog() {
       identical(@batches.queue[i], (old @batches.queue)[done + i])
@@ -281,6 +297,8 @@ pub fn Rcu.run_callbacks<Table: Owned, Callback: Owned, E>(
 
 // Ends the grace period if the root is empty, and starts another if callbacks need one.
 fn Rcu.advance(edit self) {
+  claim @ledger() == (old self).ledger().settled()
+
   if not @tree.is_clear() { return }
   @end_period()
   if @batches.next_count() == 0 { return }
@@ -332,6 +350,47 @@ spec fn owns_slots<Table: Owned, Callback: Owned>(
         and (every j in 0..i { retired[j].slot != retired[i].slot })
         and every j in 0..published.size { published[j] != retired[i].slot }
     })
+}
+
+internal spec fn Rcu.ledger(self) -> Ledger {
+  Ledger {
+    awake: awake_flags(@tree),
+    owing: pending_flags(@tree),
+    ready: @batches.ready_count,
+    waiting: @batches.waiting_count,
+    next: @batches.next_count(),
+    periods: @grace_periods,
+    table_count: @pool.used_count(),
+    slot_count: @slot_count(),
+  }
+}
+
+spec fn awake_flags(tree: MaskTree) -> [Bool] {
+  opaque
+
+  claim result.size == tree.processor_count
+  claim every p in 0..tree.processor_count { result[p] == tree.is_awake(p) }
+
+  range_list(0, tree.processor_count).map(p => tree.is_awake(p))
+}
+
+spec fn pending_flags(tree: MaskTree) -> [Bool] {
+  opaque
+
+  claim result.size == tree.processor_count
+  claim every p in 0..tree.processor_count { result[p] == tree.is_pending(p) }
+
+  range_list(0, tree.processor_count).map(p => tree.is_pending(p))
+}
+
+// A call has counted as a point outside any read, unless the processor is still in one.
+spec fn Rcu.has_reported(self, before: Rcu<Table, Callback>, processor: Int) -> Bool {
+  @ledger()
+    == if @open_read_count(processor) > 0 {
+      before.ledger()
+    } else {
+      before.ledger().passed(processor)
+    }
 }
 
 // These let proved.stet state its laws without the private fields.
