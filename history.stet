@@ -44,18 +44,73 @@ pub fn History.new(processor_count: Size) -> History {
   History { tables: Rcu.new(processor_count) }
 }
 
+// Takes the steps, and says whether every processor was idle at first or else passed a point
+// outside any read. Each may do so in its own time, and begin another read at once.
+pub fn History.follow(edit self, steps: [Step]) -> Bool {
+  claim @has_kept_up_with(old self)
+  claim if result {
+    @safe_count() >= (old self).covered_count() and @covered_count() >= old @left.size
+  }
+
+  var has_passed = List.filled_by(@tables.processor_count(), p => @tables.is_idle(p))
+  for step in steps {
+    invariant @has_kept_up_with(old self) and has_passed.size == @tables.processor_count()
+    invariant if @tables.grace_periods == old @tables.grace_periods and (old self).is_in_period() {
+      @is_in_period()
+        and every p in 0..has_passed.size { not (has_passed[p] and @tables.is_waiting_for(p)) }
+    } else {
+      @covered_count() >= old @left.size
+    }
+
+    if @passer(step) is some(processor) { has_passed[processor] = true }
+    @apply(step)
+  }
+
+  not has_passed.has(false)
+}
+
+// The processor that a step would take past a point outside any read. This goes by the reads that
+// the caller holds, and doesn't ask the Rcu.
+fn History.passer(self, step: Step) -> Int? {
+  match step {
+    :tick(processor) | :go_idle(processor) if @held_count(processor) == 0 => processor
+    :end_read(at) if @held_count(@held[at].reading.processor) == 1 => @held[at].reading.processor
+    else => none
+  }
+}
+
+fn History.held_count(self, processor: Int) -> Int {
+  @held.count(held => held.reading.processor == processor)
+}
+
 pub fn History.apply(edit self, step: Step) {
+  claim @has_kept_up_with(old self)
+  claim if step is :run_callbacks(none, none) { @handed.size == (old self).safe_count() }
+
+  // A period waits for no more processors as it goes on, and not for one that has passed.
+  claim if @tables.grace_periods == old @tables.grace_periods and (old self).is_in_period() {
+    @is_in_period() and every p in 0..@tables.processor_count() {
+      if @tables.is_waiting_for(p) {
+        (old @tables).is_waiting_for(p) and (old self).passer(step) != p
+      }
+    }
+  } else {
+    @covered_count() == @left.size
+  }
+
   match step {
     :begin_read(processor, id) => @begin_read(processor, id)
     :end_read(at) => @end_read(at)
     :tick(processor) => @tables.tick(processor)
     :wake(processor) => @tables.wake(processor)
     :go_idle(processor) => @tables.go_idle(processor)
-    :add_table(table) => _ = @tables.add_table(table)
+    :add_table(table) => _ = @add_table(table)
     :publish(id, table, callback) => @publish(id, table, callback)
     :run_callbacks(limit, failing) => @run_callbacks(limit, failing)
   }
 }
+
+pub fn History.add_table(edit self, table: Int) -> TableId { @tables.add_table(table) }
 
 fn History.begin_read(edit self, processor: Int, id: TableId) {
   table = @tables.latest(id)
@@ -79,4 +134,25 @@ fn History.run_callbacks(edit self, limit: Size?, failing: Int?) {
     @handed.push(Update { callback, replaced: table })
     if callback == failing { fail Jammed {} }
   }) catch _ {}
+}
+
+// Of the callbacks that have been left, this many of the first have run or are ready to.
+pub spec fn History.safe_count(self) -> Int { @handed.size + @tables.ledger().ready }
+
+// And this many will be once the current grace period ends.
+pub spec fn History.covered_count(self) -> Int { @safe_count() + @tables.ledger().waiting }
+
+pub spec fn History.is_in_period(self) -> Bool { @tables.ledger().waiting > 0 }
+
+// Nothing has gone backward, and a period that has ended has served all that it covered.
+spec fn History.has_kept_up_with(self, before: History) -> Bool {
+  @tables.processor_count() == before.tables.processor_count()
+    and @left.size >= before.left.size
+    and @covered_count() >= before.covered_count()
+    and @tables.grace_periods >= before.tables.grace_periods
+    and if @tables.grace_periods == before.tables.grace_periods {
+      @safe_count() == before.safe_count()
+    } else {
+      @safe_count() >= before.covered_count()
+    }
 }

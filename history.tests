@@ -1,6 +1,6 @@
 test "a history has each callback that was handed back, even one that failed" {
   var history = History.new(1)
-  id = history.tables.add_table(10)
+  id = history.add_table(10)
   for n in 1..=3 { history.apply(:publish(id, 10 + n, n)) }
   history.apply(:run_callbacks(none, 2))
   expect history.handed

@@ -1,5 +1,5 @@
 // Laws about whole runs. This file is only here for its proofs, and users can't import it.
-import ./history { Jammed, Step }
+import ./history { History, Jammed, Step }
 import ./rcu { Rcu, Read, TableId }
 
 // Whatever state a read begins in, and whatever any processor does while it's open, its slot still
@@ -38,6 +38,18 @@ pub fn read_through(
   }
 
   reading
+}
+
+// Callbacks run on a busy farm too. If every processor is idle or passes a point outside any read
+// in each of two stretches of steps, the caller can then have every callback that was left before
+// them. There need never be a moment when nobody is reading, and an idle processor needs no step.
+pub fn outlast_readers(edit history: History, first: [Step], second: [Step]) -> Bool {
+  claim if result { history.handed.size >= old history.left.size }
+
+  all_passed_once = history.follow(first)
+  all_passed_again = history.follow(second)
+  history.apply(:run_callbacks(none, none))
+  all_passed_once and all_passed_again
 }
 
 // Once readers have finished, two ticks of each processor that's awake make every callback ready.
