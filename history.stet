@@ -85,7 +85,9 @@ fn History.held_count(self, processor: Int) -> Int {
 
 pub fn History.apply(edit self, step: Step) {
   claim @has_kept_up_with(old self)
-  claim if step is :run_callbacks(none, none) { @handed.size == (old self).safe_count() }
+  claim if step is :run_callbacks(none, none) {
+    @handed.size == (old self).safe_count() and @tables.grace_periods == old @tables.grace_periods
+  }
 
   // A period waits for no more processors as it goes on, and not for one that has passed.
   claim if @tables.grace_periods == old @tables.grace_periods and (old self).is_in_period() {
@@ -144,6 +146,8 @@ pub spec fn History.covered_count(self) -> Int { @safe_count() + @tables.ledger(
 
 pub spec fn History.is_in_period(self) -> Bool { @tables.ledger().waiting > 0 }
 
+pub spec fn History.periods_begun(self) -> Int { @tables.grace_periods + Int(@is_in_period()) }
+
 // Nothing has gone backward, and a period that has ended has served all that it covered.
 spec fn History.has_kept_up_with(self, before: History) -> Bool {
   @tables.processor_count() == before.tables.processor_count()
@@ -153,6 +157,8 @@ spec fn History.has_kept_up_with(self, before: History) -> Bool {
     and if @tables.grace_periods == before.tables.grace_periods {
       @safe_count() == before.safe_count()
     } else {
-      @safe_count() >= before.covered_count()
+      @safe_count() >= before.covered_count() and @covered_count() >= before.left.size
     }
+    and (@tables.grace_periods < before.tables.grace_periods + 2
+      or @safe_count() >= before.left.size)
 }

@@ -52,6 +52,39 @@ pub fn outlast_readers(edit history: History, first: [Step], second: [Step]) -> 
   all_passed_once and all_passed_again
 }
 
+// One grace period serves every update that was waiting when it began. If `beginning` starts a
+// period, then as soon as `grace_periods` has counted that one, the caller can have every callback
+// that had been left by then.
+pub fn share_a_period(edit history: History, beginning: Step, later: [Step]) -> ProofOnly<Bool> {
+  claim result
+
+  spec begun_before = history.periods_begun()
+  history.apply(beginning)
+  spec (period, waiting) = (history.periods_begun(), history.left.size)
+  _ = history.follow(later)
+  history.apply(:run_callbacks(none, none))
+  proof_only(
+    if period > begun_before and history.tables.grace_periods >= period {
+      history.handed.size >= waiting
+    }
+  )
+}
+
+// So a callback waits for at most two periods, however many others there are. None becomes ready
+// unless a period is counted, so the count isn't kept low by leaving some out.
+pub fn wait_two_periods(edit history: History, steps: [Step]) -> ProofOnly<Bool> {
+  claim result
+
+  spec (start, waiting, safe) =
+    (history.tables.grace_periods, history.left.size, history.safe_count())
+  _ = history.follow(steps)
+  history.apply(:run_callbacks(none, none))
+  proof_only(
+    (if history.tables.grace_periods >= start + 2 { history.handed.size >= waiting })
+      and (if history.tables.grace_periods == start { history.handed.size == safe })
+  )
+}
+
 // Once readers have finished, two ticks of each processor that's awake make every callback ready.
 // The idle processors get no step at all.
 pub fn finish_callbacks(edit tables: Rcu<Int, Int>) {
