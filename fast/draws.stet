@@ -2,9 +2,12 @@
 //
 // Each vector lane runs the generator, xoshiro256**, over its own stretch of a block. The lanes
 // then all jump to their stretches of the next block, so the draws are the very ones that `next`
-// gives.
+// gives. The jump isn't proved, so each block checks that every lane stops where the next began.
 
-import random
+part proofs/draws
+
+import random { Rng }
+import ../stream { advanced, is_kept, output, skipped }
 
 const lane_count = 8
 
@@ -15,6 +18,9 @@ pub const block_size = lane_count * lane_size
 
 type Row = [u64; lane_count]
 
+// A generator's state.
+type Words = (u64, u64, u64, u64)
+
 // The four words of each lane's generator.
 pub type Draws {
   a: Row = [0; lane_count],
@@ -23,9 +29,13 @@ pub type Draws {
   d: Row = [0; lane_count],
 }
 
-pub fn Draws.new(start: random.Rng) -> Draws {
+pub fn Draws.new(start: Rng) -> Draws {
+  claim result.is_at(start)
+
   var draws = Draws {}, rng = copy start
   for k in 0..lane_count {
+    invariant if k == 0 { rng == start } else { draws.is_at(start) }
+
     (draws.a[k], draws.b[k], draws.c[k], draws.d[k]) = rng.stand_in()
     for _ in 0..lane_size { _ = rng.next() }
   }
@@ -48,15 +58,68 @@ pub fn least_draw_for(number: u32, bound: u32) -> u32 {
 // bits can't do that. With bounds in the thousands, that's about one draw in 10^15.
 pub fn Draws.fill(edit self, edit block: [u32], bounds: [u32]) -> Bool {
   require block.size == block_size
+  claim every rng: Rng {
+    if result and (old self).is_at(rng) {
+      @is_at(skipped(rng, block_size))
+        and every i in 0..block_size { stands_for(block[i], output(skipped(rng, i)), bounds) }
+    }
+  }
 
   start = copy self
   @generate(edit block)
   for k in 0..lane_count {
-    edit stretch = block[k * lane_size..(k + 1) * lane_size]
-    if not bounds.any(bound => has_close_call(stretch, bound)) { continue }
-    var rng = random.Rng.from_stand_in((start.a[k], start.b[k], start.c[k], start.d[k]))
-      else panic("each lane has a state that an Rng reached")
-    for edit draw in stretch { draw = shorten(rng.next(), bounds) else return false }
+    invariant every i in 0..k * lane_size {
+      stands_for(block[i], word_output(start.ahead(i)), bounds)
+    }
+
+    invariant every i in k * lane_size..block_size { block[i] == top_half(start.lane(0), i) }
+
+    proof lane_is_ahead(start, k)
+    if not correct(edit block[k * lane_size..(k + 1) * lane_size], start.lane(k), bounds) {
+      return false
+    }
+  }
+
+  prove every rng: Rng {
+    every i in 0..=block_size {
+      skipped(rng, i).stand_in() == stepped_by(rng.stand_in(), i)
+        and output(skipped(rng, i)) == word_output(stepped_by(rng.stand_in(), i))
+    }
+  } by {
+    steps_follow_rng(rng, i)
+  }
+
+  true
+}
+
+// Makes a lane's stretch again, one draw at a time, if cutting any of them may have changed it.
+inline fn correct(edit stretch: [u32], start: Words, bounds: [u32]) -> Bool {
+  require stretch.size == lane_size
+  proved require every i in 0..lane_size { stretch[i] == top_half(start, i) }
+  claim if result {
+    every i in 0..lane_size {
+      stands_for(stretch[i], word_output(stepped_by(start, i)), bounds)
+    }
+  }
+
+  if not bounds.any(bound => has_close_call(stretch, bound)) {
+    prove every i in 0..lane_size {
+      stands_for(stretch[i], word_output(stepped_by(start, i)), bounds)
+    } by {
+      top_half_will_do(word_output(stepped_by(start, i)), bounds)
+    }
+
+    return true
+  }
+
+  var rng = Rng.from_stand_in(start) else panic("each lane has a state that an Rng reached")
+  for at in 0..lane_size {
+    invariant rng.stand_in() == stepped_by(start, at)
+    invariant every i in 0..at {
+      stands_for(stretch[i], word_output(stepped_by(start, i)), bounds)
+    }
+
+    stretch[at] = shorten(rng.next(), bounds) else return false
   }
 
   true
@@ -64,6 +127,8 @@ pub fn Draws.fill(edit self, edit block: [u32], bounds: [u32]) -> Bool {
 
 // Rounds a draw down or up to 32 bits, whichever keeps its meaning under every bound.
 fn shorten(draw: u64, bounds: [u32]) -> u32? {
+  claim if result is some(short) { stands_for(short, draw, bounds) }
+
   // `below` may throw such a draw away, which would move all that follow it.
   if bounds.any(bound => draw *% u64(bound) < bound) { return none }
   down = u32(draw >> 32)
@@ -75,12 +140,15 @@ fn shorten(draw: u64, bounds: [u32]) -> u32? {
 // Whether any draw is so near the edge between two numbers that its lost bits might matter.
 simd fn has_close_call(stretch: [u32], bound: u32) -> Bool {
   require stretch.size == lane_size
+  claim result or every draw in stretch { is_clear_of_edges(draw, bound) }
 
   if bound.is_power_of_two() { return false }
 
   // Modulo 2^32, `-draw * bound` is the way to the next edge, and the lost bits add under `bound`.
   var least = [u32.max_value(); 16]
   for at in 0..lane_size by 16 {
+    invariant every i in 0..at { least[i % 16] <= stretch[i] *% (0 -% bound) }
+
     for k in 0..16 { least[k] = min(least[k], stretch[at + k] *% (0 -% bound)) }
   }
 
@@ -90,32 +158,117 @@ simd fn has_close_call(stretch: [u32], bound: u32) -> Bool {
 // Writes the top half of each of a block's draws, and moves on to the next block.
 simd fn Draws.generate(edit self, edit block: [u32]) {
   require block.size == block_size
+  claim (old self).is_chained() and @lane(0) == (old self).ahead(block_size)
+  claim every i in 0..block_size { block[i] == top_half((old self).lane(0), i) }
 
   var lanes = copy self
-  for at in 0..lane_size by 16 {
-    var pairs = [[u64(0); lane_count]; 8]
-    for j in 0..8 {
-      first = lanes.next()
-      second = lanes.next()
-      for k in 0..lane_count {
-        pairs[j][k] = (first[k] >> 32) | (second[k] & 0xffff_ffff_0000_0000)
-      }
+  for turn in 0..lane_size / 16 {
+    invariant lanes.is_past(self, 16 * turn)
+    invariant every k in 0..lane_count {
+      every i in 0..16 * turn { block[k * lane_size + i] == top_half(@lane(k), i) }
     }
 
-    // The compiler makes this a transpose and eight stores.
-    for k in 0..lane_count {
-      var column = [u64(0); 8]
-      for j in 0..8 { column[j] = pairs[j][k] }
-      for j in 0..16 {
-        block[k * lane_size + at + j] = u32.wrap(column[j / 2] >> (32 * (j % 2)))
-      }
+    store_pairs(lanes.next_pairs(proof_only(self), 16 * turn), 16 * turn, edit block)
+  }
+
+  next = (copy lanes).jumped()
+  for k in 0..lane_count {
+    invariant every j in 0..k {
+      lanes.lane(j) == if j + 1 < lane_count { @lane(j + 1) } else { next.lane(0) }
+    }
+
+    follower = if k + 1 < lane_count { @lane(k + 1) } else { next.lane(0) }
+    if lanes.lane(k) != follower { panic("a lane didn't jump to where the one before it stops") }
+  }
+
+  proof lanes_make_a_block(self, block)
+  self = next
+}
+
+// The top halves of each lane's next 16 draws, two to a word.
+inline fn Draws.next_pairs(edit self, start: ProofOnly<Draws>, at: Size) -> [Row; 8] {
+  proved require @is_past(start, at)
+  claim @is_past(start, at + 16)
+  claim every k in 0..lane_count {
+    every i in 0..16 {
+      half_of(result[i / 2][k], i % 2) == top_half(start.lane(k), at + i)
     }
   }
 
-  self = lanes.jumped()
+  var pairs = [[u64(0); lane_count]; 8]
+  for j in 0..8 {
+    invariant @is_past(start, at + 2 * j)
+    invariant every k in 0..lane_count {
+      every i in 0..2 * j {
+        half_of(pairs[i / 2][k], i % 2) == top_half(start.lane(k), at + i)
+      }
+    }
+
+    first = @next()
+    second = @next()
+    for k in 0..lane_count { pairs[j][k] = pair_of(first[k], second[k]) }
+  }
+
+  pairs
+}
+
+inline fn pair_of(first: u64, second: u64) -> u64 {
+  claim half_of(result, 0) == first >> 32 and half_of(result, 1) == second >> 32
+
+  (first >> 32) | (second & 0xffff_ffff_0000_0000)
+}
+
+inline fn half_of(pair: u64, half: Int) -> u32 {
+  require 0 <= half < 2
+
+  u32.wrap(pair >> (32 * half))
+}
+
+// The compiler makes this a transpose and eight stores.
+inline fn store_pairs(pairs: [Row; 8], at: Size, edit block: [u32]) {
+  require block.size == block_size, at <= lane_size - 16
+  claim every k in 0..lane_count {
+    every i in 0..at + 16 {
+      block[k * lane_size + i]
+        == if i < at {
+          (old block)[k * lane_size + i]
+        } else {
+          half_of(pairs[(i - at) / 2][k], (i - at) % 2)
+        }
+    }
+  }
+
+  for k in 0..lane_count {
+    invariant every lane in 0..lane_count {
+      every i in 0..at + 16 {
+        block[lane * lane_size + i]
+          == if i < at or lane >= k {
+            (old block)[lane * lane_size + i]
+          } else {
+            half_of(pairs[(i - at) / 2][lane], (i - at) % 2)
+          }
+      }
+    }
+
+    var column = [u64(0); 8]
+    for j in 0..8 { column[j] = pairs[j][k] }
+    for j in 0..16 {
+      block[k * lane_size + at + j] = half_of(column[j / 2], j % 2)
+    }
+  }
+}
+
+inline fn Draws.lane(self, k: Int) -> Words {
+  require 0 <= k < lane_count
+
+  (@a[k], @b[k], @c[k], @d[k])
 }
 
 inline fn Draws.next(edit self) -> Row {
+  claim every k in 0..lane_count {
+    result[k] == word_output((old self).lane(k)) and @lane(k) == stepped((old self).lane(k))
+  }
+
   var row = [u64(0); lane_count]
   for k in 0..lane_count {
     row[k] = (@b[k] *% 5).rotate_left(7) *% 9
@@ -169,4 +322,16 @@ fn jump_polynomial(distance: Size) -> [u64; 4] {
   }
 
   power
+}
+
+// The next draw will be this generator's.
+pub spec fn Draws.is_at(self, rng: Rng) -> Bool { @lane(0) == rng.stand_in() }
+
+// Under each of the bounds, `below` keeps the draw, and the short one scales to the same number.
+pub spec fn stands_for(short: u32, draw: u64, bounds: [u32]) -> Bool {
+  opaque
+
+  every bound in bounds {
+    is_kept(draw, bound) and scale(short, bound) == draw.mul_high(bound)
+  }
 }
