@@ -14,10 +14,10 @@ import ./rules { RuleTable, Sensor, Stage }
 import ./scheduler { Scheduler }
 
 // A handler judges up to this many measurements by one table, one in each step.
-const longest_read = 8
+internal const longest_read = 8
 
 // Between reads, a handler goes idle with odds of one in this, and then wakes with the same odds.
-const nap_odds = 16
+internal const nap_odds = 16
 
 // So that no step is held up by a large batch. It's more than the one update that a step can make.
 const callbacks_per_step = 4

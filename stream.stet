@@ -42,6 +42,12 @@ pub spec fn skipped(rng: Rng, count: Int) -> Rng {
   if count <= 0 { rng } else { advanced(skipped(rng, count - 1)) }
 }
 
+// A place in a generator's draws. One that's before the first has no draw.
+pub spec data Place { origin: Rng, count: Int }
+
+pub spec fn Place.moved(self, by_count: Int) -> Place { Place { ..self, count: @count + by_count } }
+pub spec fn Place.rng(self, offset: Int) -> Rng { skipped(@origin, @count + offset) }
+
 // Whether `below` is sure to use this output, and not throw it away and draw again.
 pub spec fn is_kept(draw: u64, bound: u32) -> Bool {
   bound.is_power_of_two() or (draw *% u64(bound) >= bound)

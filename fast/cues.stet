@@ -2,9 +2,13 @@
 // cue answers all that a step which starts at that draw might ask. That takes no branches, and
 // can be done far ahead of the steps.
 
-import random
+part proofs/cues
+
+import random { Rng }
+import ../farm { longest_read, nap_odds }
 import ../rules { Sensor, Stage }
-import ./draws { Draws, block_size, least_draw_for }
+import ../stream { Place, advanced, answer, answered, output, skipped }
+import ./draws { Draws, block_size, least_draw_for, scale, stands_for }
 
 pub type Cue = u16
 
@@ -61,9 +65,11 @@ const lookahead = 3
 
 pub type CueMaker {
   source: Draws,
-  steps_per_update: u32 where it >= 1,
+  pub readonly steps_per_update: u32 where it >= 1,
   // The latest block, after the draws from the one before that it had too few to make cues for.
   window: List<u32>,
+  // The draw that the next run's first cue is for.
+  pub readonly place: ProofOnly<Place>,
 } where window.size == overlap + block_size
 
 // Each run of cues begins by repeating the last row of the run before. That's more draws than a
@@ -75,8 +81,13 @@ const overlap = row_size + lookahead
 pub const first_cue = overlap
 
 pub fn CueMaker.new(seed: Int, steps_per_update: u32) -> CueMaker {
+  claim result.is_in_step() and result.steps_per_update == steps_per_update
+  claim result.place == Place { origin: random.new(seed), count: -first_cue }
+
+  origin = random.new(seed)
   CueMaker {
-    source: Draws.new(random.new(seed)),
+    source: Draws.new(origin),
+    place: proof_only(Place { origin, count: -first_cue }),
     steps_per_update,
     window: List.filled(overlap + block_size, 0),
   }
@@ -89,50 +100,174 @@ pub fn run_size(block_count: Size) -> Size { row_size + block_count * block_size
 pub fn CueMaker.fill(edit self, edit cues: [Cue]) -> Bool {
   require cues.size > row_size, (cues.size - row_size) % block_size == 0
 
-  bounds = [
-    16,
-    u32(Stage.all.size * (Sensor.humidity.full_scale + 1)),
-    u32(Sensor.airflow.full_scale + 1),
-    @steps_per_update,
-  ]
+  claim @steps_per_update == old @steps_per_update
+  claim if result and (old self).is_in_step() {
+    is_run(cues, old @place, @steps_per_update)
+      and @is_in_step()
+      and @place == (old @place).moved(cues.size - row_size)
+  }
 
-  for start in 0..cues.size - row_size by block_size {
-    @window.copy_items(block_size, 0, overlap)
-    if not @source.fill(edit @window[overlap..], bounds) { return false }
-    last_update = u32.max_value() / @steps_per_update
-    decode(@window, last_update, edit cues[start..start + run_size(1)])
+  for block in 0..(cues.size - row_size) / block_size {
+    invariant @steps_per_update == old @steps_per_update
+      and @place == (old @place).moved(block * block_size)
+    invariant if (old self).is_in_step() {
+      @is_in_step()
+        and (block == 0
+          or is_run(cues[..block * block_size + row_size], old @place, @steps_per_update))
+    }
+
+    start = block * block_size
+    if not @fill_block(edit cues[start..start + run_size(1)]) { return false }
   }
 
   true
 }
 
+inline fn CueMaker.fill_block(edit self, edit cues: [Cue]) -> Bool {
+  require cues.size == row_size + block_size
+  claim @steps_per_update == old @steps_per_update
+  claim if result { @place == (old @place).moved(block_size) }
+  claim if result and (old self).is_in_step() {
+    is_run(cues, old @place, @steps_per_update) and @is_in_step()
+  }
+
+  @window.copy_items(block_size, 0, overlap)
+  if not @source.fill(edit @window[overlap..], bounds_for(@steps_per_update)) { return false }
+  decode(@window, u32.max_value() / @steps_per_update, edit cues)
+  proof if (old self).is_in_step() {
+    window_is_filled(@window, @place, @steps_per_update)
+    window_makes_a_run(@window, cues, @place, @steps_per_update)
+  }
+
+  @place = proof_only(@place.moved(block_size))
+  true
+}
+
+// Every bound that the farm draws below is one of these, or divides one.
+inline fn bounds_for(steps_per_update: u32) -> [u32; 4] {
+  [
+    16,
+    u32(Stage.all.size * (Sensor.humidity.full_scale + 1)),
+    u32(Sensor.airflow.full_scale + 1),
+    steps_per_update,
+  ]
+}
+
 // `last_update` is the largest draw at which the grower acts.
 simd fn decode(window: [u32], last_update: u32, edit cues: [Cue]) {
   require window.size == cues.size + lookahead, cues.size % row_size == 0
+  claim every i in 0..cues.size { cues[i] == cue_at(window, i, last_update) }
 
-  for start in 0..cues.size by row_size {
-    draws = window[start..start + row_size + lookahead]
-    var row = [u32(0); row_size]
-    for k in 0..row_size { row[k] = ((draws[k + 1] >> 31) << 3) | (draws[k + 2] >> 29) }
-    add_where(edit row, naps, k => draws[k] < (1 << 28))
-    add_where(edit row, updates_after_1, k => draws[k] <= last_update)
-    add_where(edit row, updates_after_2, k => draws[k + 1] <= last_update)
-    add_where(edit row, updates_after_4, k => draws[k + 3] <= last_update)
-    for band in 0..band_count - 1 {
-      add_where(edit row, 1 << band_shifts[0], k => draws[k] > humidity_ends[band])
-      add_where(edit row, 1 << band_shifts[1], k => draws[k] > airflow_ends[band])
-    }
+  for row_number in 0..cues.size / row_size {
+    invariant every i in 0..row_number * row_size { cues[i] == cue_at(window, i, last_update) }
 
-    for stage in 0..2 {
-      add_where(edit row, 1 << stage_shift, k => draws[k] > stage_ends[stage])
-    }
-
+    start = row_number * row_size
+    row = decode_row(window[start..start + row_size + lookahead], last_update)
     for k in 0..row_size { cues[start + k] = u16(row[k]) }
   }
 }
 
-inline fn add_where(edit row: [u32; row_size], amount: u32, applies: fn(Int) -> Bool) {
+inline fn decode_row(draws: [u32], last_update: u32) -> [u32; row_size] {
+  require draws.size == row_size + lookahead
+  claim every k in 0..row_size { result[k] == cue_at(draws, k, last_update) }
+
+  var row = [u32(0); row_size]
+  for k in 0..row_size { row[k] = ((draws[k + 1] >> 31) << 3) | (draws[k + 2] >> 29) }
+  add_where(edit row, naps, k => draws[k] < (1 << 28))
+  add_where(edit row, updates_after_1, k => draws[k] <= last_update)
+  add_where(edit row, updates_after_2, k => draws[k + 1] <= last_update)
+  add_where(edit row, updates_after_4, k => draws[k + 3] <= last_update)
+  spec flags = row
+  for band in 0..band_count - 1 {
+    invariant every k in 0..row_size {
+      row[k]
+        == flags[k]
+          + (bands_below(humidity_ends, band, draws[k]) << band_shifts[0])
+          + (bands_below(airflow_ends, band, draws[k]) << band_shifts[1])
+    }
+
+    add_where(edit row, 1 << band_shifts[0], k => draws[k] > humidity_ends[band])
+    add_where(edit row, 1 << band_shifts[1], k => draws[k] > airflow_ends[band])
+  }
+
+  add_where(edit row, 1 << stage_shift, k => draws[k] > stage_ends[0])
+  add_where(edit row, 1 << stage_shift, k => draws[k] > stage_ends[1])
+  row
+}
+
+inline fn add_where(edit row: [u32; row_size], amount: u32, applies: pure fn(Int) -> Bool) {
+  claim every k in 0..row_size {
+    row[k] == (old row)[k] + if applies(k) { amount } else { 0 }
+  }
+
   for k in 0..row_size {
     row[k] = if applies(k) { row[k] + amount } else { row[k] }
+  }
+}
+
+// The claims above are written in terms of these definitions, which are never compiled.
+
+// A cue has what the plain farm's generator would answer, from this state on. It names the farm's
+// own constants, so it can't be proved if one of them changes and the cues don't.
+pub spec fn is_cue(cue: Cue, rng: Rng, steps_per_update: u32) -> Bool {
+  opaque
+
+  second = advanced(rng)
+  third = advanced(second)
+  steps_per_update >= 1
+    and takes_one_draw(rng, steps_per_update)
+    and (cue & opening_bits) == answer(second, Sensor.all.size) * 8 + answer(third, longest_read)
+    and ((cue >> 3) & 1) == answer(second, Sensor.all.size)
+    and ((cue >> band_shifts[0]) & 7)
+      == band_of(:humidity, answer(rng, Sensor.humidity.full_scale + 1))
+    and ((cue >> band_shifts[1]) & 7)
+      == band_of(:airflow, answer(rng, Sensor.airflow.full_scale + 1))
+    and ((cue & naps) != 0) == (answer(rng, nap_odds) == 0)
+    and ((cue & updates_after_1) != 0) == (answer(rng, steps_per_update) == 0)
+    and ((cue & updates_after_2) != 0) == (answer(second, steps_per_update) == 0)
+    and ((cue & updates_after_4) != 0) == (answer(advanced(third), steps_per_update) == 0)
+    and cue >> stage_shift == answer(rng, Stage.all.size)
+}
+
+// Whatever the farm asks of this generator, it moves on by just one draw.
+pub spec fn takes_one_draw(rng: Rng, steps_per_update: u32) -> Bool {
+  steps_per_update >= 1
+    and answered(rng, Sensor.all.size) == advanced(rng)
+    and answered(rng, Stage.all.size) == advanced(rng)
+    and answered(rng, longest_read) == advanced(rng)
+    and answered(rng, nap_odds) == advanced(rng)
+    and answered(rng, Sensor.humidity.full_scale + 1) == advanced(rng)
+    and answered(rng, Sensor.airflow.full_scale + 1) == advanced(rng)
+    and answered(rng, steps_per_update) == advanced(rng)
+}
+
+pub spec fn is_run(cues: [Cue], place: Place, steps_per_update: u32) -> Bool {
+  every i in 0..cues.size {
+    place.count + i < 0 or is_cue(cues[i], place.rng(i), steps_per_update)
+  }
+}
+
+// The number of bands that end below a measurement.
+pub spec fn band_of(sensor: Sensor, measurement: Int) -> Int {
+  claim 0 <= result < band_count
+
+  ends = match sensor {
+    :humidity => humidity_ends
+    :airflow => airflow_ends
+  }
+
+  var count = 0
+  for band in 0..band_count - 1 {
+    count += Int(scale(ends[band], u32(sensor.full_scale + 1)) < measurement)
+  }
+
+  count
+}
+
+// The window ends with the draws that the next run begins with, and the source carries on from
+// there.
+pub spec fn CueMaker.is_in_step(self) -> Bool {
+  @place.count + overlap >= 0 and @source.is_at(@place.rng(overlap)) and every i in 0..overlap {
+    is_draw(@window[block_size + i], @place, i, @steps_per_update)
   }
 }
