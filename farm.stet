@@ -12,6 +12,7 @@ import ./fast/pipeline
 import ./rcu { Rcu, Read, TableId }
 import ./rules { RuleTable, Sensor, Stage }
 import ./scheduler { Scheduler }
+import ./stream
 
 // A handler judges up to this many measurements by one table, one in each step.
 internal const longest_read = 8
@@ -168,4 +169,11 @@ fn Farm.reclaim(edit self, edit tables: Tables, limit: Size?) {
     shelf.reclaimed_count += 1
     @report.callbacks += 1
   })
+}
+
+// The processor that the scheduler picks for a step, counting from 0.
+internal spec fn Options.pick(self, step: Int) -> Int {
+  claim 0 <= result < @processors
+
+  stream.later_answer(random.stream(@seed, 1), @processors, step)
 }

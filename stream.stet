@@ -22,7 +22,21 @@ pub spec fn answered(rng: Rng, bound: Int) -> Rng {
   asked
 }
 
-// The same for `next`.
+pub spec fn answered_times(rng: Rng, bound: Int, count: Int) -> Rng {
+  require 1 <= bound <= 1 << 56
+
+  if count <= 0 { rng } else { answered(answered_times(rng, bound, count - 1), bound) }
+}
+
+// What `below` returns once it has been asked the same thing `count` times.
+pub spec fn later_answer(rng: Rng, bound: Int, count: Int) -> Int {
+  require 1 <= bound <= 1 << 56
+  claim 0 <= result < bound
+
+  answer(answered_times(rng, bound, count), bound)
+}
+
+// What `next` returns, and the state that it leaves.
 pub spec fn output(rng: Rng) -> u64 {
   opaque
 

@@ -21,17 +21,27 @@ pub fn simulate(options: Options, blocks_per_round: Size = 8) -> Report? {
   if options.processors > planner.most_processors { return none }
   if options.steps_per_update > most_steps_per_update { return none }
   var maker = CueMaker.new(options.seed, u32(options.steps_per_update))
-  var plan = Planner.new(options.seed, options.processors, options.steps)
+  var plan = Planner.new(options)
   var play = Player.new(options.processors)
   var run = List<Cue>.filled(cues.run_size(blocks_per_round), 0), next_run = copy run
   var script = Script.new(), next_script = Script.new()
+  var place = maker.place
   if not maker.fill(edit run) { return none }
   while plan.steps_left > 0 {
+    invariant plan.options == options
+      and plan.is_on_track(place)
+      and cues.is_run(run, place, maker.steps_per_update)
+    invariant maker.is_in_step() and maker.place == place.moved(run.size - cues.row_size)
+    invariant maker.steps_per_update == options.steps_per_update
+    invariant run.size == next_run.size == cues.run_size(blocks_per_round)
+
+    next_place = maker.place
+
     // The player has the most state, so it's the one that stays on this core.
     (_, (is_planned, is_made)) = parallel.both_complete(
       () => play.play(script.events()),
       () => parallel.both_complete(
-        () => plan.plan(run, edit next_script),
+        () => plan.plan(run, place, edit next_script),
         () => maker.fill(edit next_run),
       ),
     )
@@ -39,6 +49,7 @@ pub fn simulate(options: Options, blocks_per_round: Size = 8) -> Report? {
     if not is_planned or not is_made or play.is_lost { return none }
     swap(edit run, edit next_run)
     swap(edit script, edit next_script)
+    place = next_place
   }
 
   play.play(script.events())

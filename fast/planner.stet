@@ -2,9 +2,14 @@
 // seed, and not on the Rcu. What each step is can't be predicted, so the usual ones are looked up
 // in a table and take no branch.
 
-import random
-import ./cues { Cue, band_shifts, row_size }
+part proofs/planner
+
+import random { Rng }
+import ../farm { Options }
+import ../stream { Place, advanced, answer, answered_times, output, skipped }
+import ./cues { Cue, band_shifts, is_cue, is_run, row_size }
 import ./draws { Draws, block_size }
+import ./track { handler_turn, track_after, whole_turn }
 
 // A handler's state, and also the record of a step that needs the Rcu, which is the state that the
 // step left. From the lowest bit up, it has:
@@ -21,13 +26,13 @@ pub const most_processors = 1 << 24
 pub const visiting = 16
 pub const free = 0  // as an event, the read ends
 pub const idle = 1
-const ending = 2         // only a state: the next step ends the read
+pub const ending = 2     // only a state: the next step ends the read
 pub const waking = 3     // only an event
 pub const updating = 8   // only an event, which is added to the sensor times 4 and the stage
 pub const unticked = 32  // added to an event that isn't the last of its step
-const state_bits = 31
+pub const state_bits = 31
 
-const processor_bits: u64 = (most_processors - 1) << 40
+pub const processor_bits: u64 = (most_processors - 1) << 40
 
 pub inline fn processor_of(event: Event) -> Int { Int(event >> 40) }
 pub inline fn measurements_of(event: Event) -> u32 { u32((event >> 8) & 0xffff_ffff) }
@@ -95,6 +100,7 @@ pub fn Script.new() -> Script { Script {} }
 pub fn Script.events(self) -> [Event] { @room[..@size] }
 
 pub type Planner {
+  pub readonly options: ProofOnly<Options>,
   handlers: List<Event>,
   // The scheduler's choices. Those from `next_pick` on are still to come.
   scheduler: Draws,
@@ -104,14 +110,18 @@ pub type Planner {
   pub readonly steps_left: Size,
 }
 
-pub fn Planner.new(seed: Int, processor_count: Size, step_count: Size) -> Planner {
-  require 1 <= processor_count <= most_processors
+pub fn Planner.new(options: Options) -> Planner {
+  require options.processors <= most_processors
+  proved require options.steps_per_update <= u32.max_value()
+  claim result.options == options and result.steps_left == options.steps
+  claim result.is_on_track(Place { origin: random.new(options.seed), count: -cues.first_cue })
 
   Planner {
-    handlers: List.filled_by(processor_count, processor => (u64(processor) << 40) + free),
-    scheduler: Draws.new(random.stream(seed, 1)),
+    options: proof_only(options),
+    handlers: List.filled_by(options.processors, processor => (u64(processor) << 40) + free),
+    scheduler: Draws.new(random.stream(options.seed, 1)),
     picks: List.filled(block_size, 0),
-    steps_left: step_count,
+    steps_left: options.steps,
   }
 }
 
@@ -123,49 +133,93 @@ const most_steps = 1024
 
 // Replaces the script with the events of as many steps as a run of cues has draws for. Returns
 // false if one of the scheduler's draws couldn't be shortened.
-pub fn Planner.plan(edit self, run: [Cue], edit script: Script) -> Bool {
+pub fn Planner.plan(edit self, run: [Cue], place: ProofOnly<Place>, edit script: Script) -> Bool {
+  proved require @is_on_track(place) and run.size >= row_size and is_run(run, place, @pace())
+  claim @options == old @options
+  claim if result {
+    @is_on_track(place.moved(run.size - row_size))
+      and (old self).events_so_far() + script.events() == @events_so_far()
+  }
+
   end = run.size - row_size
   var at = @next_cue
   script.size = 0
   while @steps_left > 0 and at < end {
+    invariant @options == old @options and @has_reached(place, at)
+    invariant (old self).events_so_far() + script.events() == @events_so_far()
+
     if @next_pick == block_size and not @pick_more() { return false }
-    count =
-      min(min(@steps_left, most_steps), min(block_size - @next_pick, (run.size - at) / most_draws))
-    script.room.grow_to(script.size + 2 * count, 0)
-    picks = @picks[@next_pick..@next_pick + count]
-    used = take_steps(picks, run[at..], edit @handlers, edit script.room[script.size..])
-    @next_pick += count
-    @steps_left -= count
-    at += used.draws
-    script.size += used.events
+    at += @plan_some(run[at..], proof_only(place.moved(at)), edit script)
   }
 
   @next_cue = max(at - end, 0)
   true
 }
 
+// Adds the events of as many steps as are sure to have their picks and cues, and returns the number
+// of cues that they took.
+inline fn Planner.plan_some(
+  edit self,
+  run: [Cue],
+  place: ProofOnly<Place>,
+  edit script: Script,
+) -> Size {
+  proved require @steps_left > 0 and @has_reached(place, 0) and is_run(run, place, @pace())
+  claim @options == old @options and @has_reached(place, result) and result <= run.size
+  claim every before: List<Event> {
+    if before + (old script).events() == (old self).events_so_far() {
+      before + script.events() == @events_so_far()
+    }
+  }
+
+  count = min(min(@steps_left, most_steps), min(block_size - @next_pick, run.size / most_draws))
+  script.room.grow_to(script.size + 2 * count, 0)
+  picks = @picks[@next_pick..@next_pick + count]
+  course: ProofOnly<Course> =
+    proof_only(Course { options: @options, first_step: @steps_taken(), place })
+  used = take_steps(picks, run, edit @handlers, edit script.room[script.size..], course)
+  @next_pick += count
+  @steps_left -= count
+  script.size += used.events
+  used.draws
+}
+
 // The events after the last step, when each handler in turn ends its read and goes idle.
 pub fn Planner.closing_events(self) -> List<Event> {
+  claim every place: Place {
+    if @is_on_track(place) {
+      result == track.closing(track_after(@options, @steps_taken()).handlers, @options.processors)
+    }
+  }
+
   var events = List<Event>()
-  for handler in @handlers {
+  for processor, handler in @handlers {
+    invariant events == track.closing(@handlers, processor)
+
     (state, rest) = (handler & state_bits, handler & ~u64(state_bits))
-    if state != free and state != idle { events.push(rest + free + unticked) }
-    events.push(rest + idle + unticked)
+    if state != free and state != idle { events.push(rest | free | unticked) }
+    events.push(rest | idle | unticked)
   }
 
   events
 }
 
 fn Planner.pick_more(edit self) -> Bool {
+  proved require @has_picks() and @next_pick == block_size
+  claim if result { @has_picks() }
+
   processor_count = u32(@handlers.size)
   if not @scheduler.fill(edit @picks, [processor_count]) { return false }
+  proof draws_are_picks(@picks, random.stream(@options.seed, 1), processor_count, @steps_taken())
   scale_all(edit @picks, processor_count)
   @next_pick = 0
   true
 }
 
 simd fn scale_all(edit picks: [u32], bound: u32) {
-  for edit pick in picks { pick = draws.scale(pick, bound) }
+  claim every i in 0..picks.size { picks[i] == draws.scale((old picks)[i], bound) }
+
+  for edit draw in picks { draw = draws.scale(draw, bound) }
 }
 
 // How many picks, cues and events some steps have used.
@@ -173,16 +227,46 @@ type Progress { steps: Size = 0, draws: Size = 0, events: Size = 0 }
   where draws <= most_draws * steps and events <= 2 * steps
 
 // Takes a step for each pick.
-fn take_steps(picks: [u32], run: [Cue], edit handlers: [Event], edit events: [Event]) -> Progress {
+fn take_steps(
+  picks: [u32],
+  run: [Cue],
+  edit handlers: [Event],
+  edit events: [Event],
+  course: ProofOnly<Course>,
+) -> Progress {
   require run.size >= most_draws * picks.size, events.size >= 2 * picks.size
+  proved require course.has_inputs(picks, run) and course.has_reached(handlers, [], 0, 0)
+  claim result.steps == picks.size
+  claim course.has_reached(handlers, events[..result.events], picks.size, result.draws)
 
   var used = Progress {}
   loop {
-    used = take_usual_steps(picks, run, edit handlers, edit events, used)
+    invariant used.steps <= picks.size
+    invariant course.has_reached(handlers, events[..used.events], used.steps, used.draws)
+
+    used = take_usual_steps(picks, run, edit handlers, edit events, used, course)
     if used.steps == picks.size { return used }
+    proof step_follows_track(
+      course,
+      picks,
+      run,
+      handlers,
+      events[..used.events],
+      used.steps,
+      used.draws,
+    )
+    spec (earlier_handlers, earlier_events) = (handlers, events[..used.events])
     edit handler = handlers[picks[used.steps]]
-    (draw_count, event_count) =
-      take_unusual_step(edit handler, run, used.draws, edit events[used.events..used.events + 2])
+    (draw_count, event_count) = take_unusual_step(
+      edit handler,
+      run,
+      used.draws,
+      edit events[used.events..used.events + 2],
+      course,
+    )
+    spec turn = course.turn(earlier_handlers[picks[used.steps]], used.draws)
+    prove handlers == earlier_handlers.with_item_at(picks[used.steps], turn.handler)
+    prove events[..used.events + event_count] == earlier_events + turn.events
     used = Progress {
       steps: used.steps + 1,
       draws: used.draws + draw_count,
@@ -199,23 +283,35 @@ simd fn take_usual_steps(
   edit handlers: [Event],
   edit events: [Event],
   used: Progress,
+  course: ProofOnly<Course>,
 ) -> Progress {
   require run.size >= most_draws * picks.size,
     events.size >= 2 * picks.size,
     used.steps <= picks.size
+  proved require course.has_inputs(picks, run)
+  proved require course.has_reached(handlers, events[..used.events], used.steps, used.draws)
+  claim result.steps <= picks.size
+  claim course.has_reached(handlers, events[..result.events], result.steps, result.draws)
 
   var at = Int(used.draws), count = Int(used.events)
   for i in used.steps..picks.size {
     // This is why neither the cues nor the events can run out, so the loop needn't check them.
     invariant 0 <= at <= most_draws * i and 0 <= count <= 2 * i
+    invariant course.has_reached(handlers, events[..count], i, at)
 
+    proof step_follows_track(course, picks, run, handlers, events[..count], i, at)
+    spec (earlier_handlers, earlier_events) = (handlers, events[..count])
+    spec turn = course.turn(handlers[picks[i]], at)
     edit handler = handlers[picks[i]]
     (move, cue) = (moves[handler & state_bits], u64(run[at]))
     if (cue & move.unusual) != 0 { return Progress { steps: i, draws: at, events: count } }
+    proof usual_move_is_a_turn(course, run, handler, at)
     handler = move.applied(handler, cue)
     events[count] = handler
     at += move.draw_count
     count += move.event_count
+    prove handlers == earlier_handlers.with_item_at(picks[i], turn.handler)
+    prove events[..count] == earlier_events + turn.events
   }
 
   Progress { steps: picks.size, draws: at, events: count }
@@ -227,9 +323,25 @@ fn take_unusual_step(
   run: [Cue],
   at: Size,
   edit events: [Event],
+  course: ProofOnly<Course>,
 ) -> (Int, Int) {
   require at + most_draws <= run.size, events.size == 2
   claim 1 <= result.0 <= most_draws and 0 <= result.1 <= 2
+  proved require course.has_cues(run)
+  spec turn = course.turn(old handler, at)
+  claim handler == turn.handler
+    and events[..result.1] == turn.events
+    and course.place.rng(at + result.0) == turn.rng
+
+  proof {
+    cues_from(course, run, at)
+    move_is_a_handler_turn(handler, run[at], course.place.rng(at), course.pace())
+    stream.skips_add_up(
+      course.place.origin,
+      course.place.count + at,
+      moves[handler & state_bits].draw_count - 1,
+    )
+  }
 
   (move, cue, processor) = (moves[handler & state_bits], u64(run[at]), handler & processor_bits)
   var draw_count = move.draw_count, event_count = move.event_count
@@ -250,4 +362,16 @@ fn take_unusual_step(
   events[0] |= unticked
   events[event_count] = processor | u64(updating + sensor * 4 + stage)
   (draw_count + 2, event_count + 1)
+}
+
+// The claims above are written in terms of these definitions, which are never compiled.
+
+pub spec fn Planner.steps_taken(self) -> Int { @options.steps - @steps_left }
+
+// The planner has got where the track has, and its next run of cues has to start at this place.
+pub spec fn Planner.is_on_track(self, place: Place) -> Bool { @has_reached(place, @next_cue) }
+
+pub spec fn Planner.events_so_far(self) -> [Event] {
+  if @options.processors > most_processors { return [] }
+  track_after(@options, @steps_taken()).events
 }

@@ -2,10 +2,11 @@ import ./cues { CueMaker }
 
 fn planned_events(seed: Int, processors: Size, steps: Size, steps_per_update: Size) -> List<Event> {
   var maker = CueMaker.new(seed, u32(steps_per_update))
-  var planner = Planner.new(seed, processors, steps)
+  var planner = Planner.new(Options { seed, processors, steps, steps_per_update })
   var run = List<Cue>.filled(cues.run_size(1), 0), script = Script.new(), events = List<Event>()
   while planner.steps_left > 0 {
-    expect maker.fill(edit run) and planner.plan(run, edit script)
+    place = maker.place
+    expect maker.fill(edit run) and planner.plan(run, place, edit script)
     events.extend(script.events())
   }
 
