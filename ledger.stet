@@ -13,6 +13,8 @@ pub spec data Ledger {
   slot_count: Int,
 }
 
+pub spec fn Ledger.backlog(self) -> Int { @ready + @waiting + @next }
+
 pub spec fn Ledger.is_owed(self) -> Bool {
   any p in 0..@owing.size { @owing[p] }
 }

@@ -393,11 +393,17 @@ spec fn Rcu.has_reported(self, before: Rcu<Table, Callback>, processor: Int) -> 
     }
 }
 
-// These let proved.stet state its laws without the private fields.
+// These let other files state their claims without the private fields.
 internal spec fn Rcu.holds(self, reading: Read, table: Table) -> Bool {
   @owns_read(reading)
     and @protects(reading.processor, reading.slot)
     and identical(@pool.get(reading.slot), some(table))
+}
+
+internal spec fn Rcu.has_latest(self, id: TableId, table: Table) -> Bool {
+  @owns_table(id)
+    and id.index < @published.size
+    and identical(@pool.get(@published[id.index]), some(table))
 }
 
 internal spec fn Rcu.open_read_count(self, processor: Int) -> Int {

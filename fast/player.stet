@@ -5,11 +5,16 @@
 // measurements as the visit ends, since its table is the same throughout. A processor is only
 // ticked if a grace period has just begun, since at any other time `end_read` has reported for it.
 
+part proofs/player
+
 import ../farm { Report }
+import ../ledger { Ledger }
 import ../rcu { Rcu, Read, TableId }
 import ../rules { Sensor, Stage }
+import ../world { Tally, Version, first_world }
 import ./cues
 import ./planner { Event, processor_of }
+import ./playback { Playback, is_beginning, is_ending, is_update }
 
 // Twice a table's edition, plus its sensor. It's also the callback that's left for the table.
 type Label = Int
@@ -53,23 +58,56 @@ pub type Player {
   outdated_reads: Int = 0,
   measurements: Int = 0,
   total_power: Int = 0,
+  // What has been played so far.
+  pub readonly playback: ProofOnly<Playback>,
 }
+  claim @playback.is_garbled or @is_like(@playback)
 
 pub fn Player.new(processor_count: Size) -> Player {
+  require processor_count >= 1
+  claim result.playback == Playback { world: first_world(processor_count) }
+
   // No read or id leaves a Player, so any stamp will do.
   var tables = Rcu<Edition, Label>.with_stamp(processor_count, 0)
   humidity = tables.add_table(Edition { label: 0, powers: recipes[0] })
   airflow = tables.add_table(Edition { label: 1, powers: recipes[4] })
-  for processor in 0..processor_count { tables.wake(processor) }
-  Player { tables, ids: [humidity, airflow], visits: List.filled_by(processor_count, _ => none) }
+  spec asleep = tables.ledger()
+  for processor in 0..processor_count {
+    invariant tables.ledger() == Ledger { ..asleep, awake: tables.ledger().awake }
+    invariant every p in 0..processor { tables.ledger().awake[p] }
+
+    tables.wake(processor)
+  }
+
+  Player {
+    tables,
+    ids: [humidity, airflow],
+    visits: List.filled_by(processor_count, _ => none),
+    playback: proof_only(Playback { world: first_world(processor_count) }),
+  }
 }
 
 pub fn Player.play(edit self, events: [Event]) {
-  for chunk in events.chunks(chunk_size) { @play_chunk(chunk) }
+  claim @has_played(old @playback, events)
+
+  for chunk in 0..events.size.ceil_div(chunk_size) {
+    invariant @has_played(old @playback, events[..min(chunk * chunk_size, events.size)])
+
+    (start, end) = (chunk * chunk_size, min((chunk + 1) * chunk_size, events.size))
+    proof {
+      playback.plays_add_up(old @playback, events[..start], events[start..end])
+      playback.stays_garbled((old @playback).played(events[..start]), events[start..end])
+      prove events[..start] + events[start..end] == events[..end]
+    }
+
+    @play_chunk(events[start..end])
+  }
 }
 
 // Runs the callbacks that are left after the planner's closing events.
 pub fn Player.finish(edit self) -> Report {
+  claim (old @playback).is_garbled or (old @playback).world.is_reported_by(result)
+
   @reclaim()
   if @next_to_reclaim != @latest { panic("a callback never ran") }
   Report {
@@ -89,10 +127,12 @@ pub fn Player.finish(edit self) -> Report {
 // until a table is replaced or that read ends.
 simd fn Player.play_chunk(edit self, events: [Event]) {
   require events.size <= chunk_size
+  claim @has_played(old @playback, events)
 
   var beginnings = [Event(0); chunk_size], others = [u16(0); chunk_size], beginning_count = 0
   for at, event in events {
     invariant 0 <= beginning_count <= at
+    invariant is_split(events, at, beginnings, others, at - beginning_count)
 
     beginnings[beginning_count] = event
     others[at - beginning_count] = u16(at)
@@ -100,84 +140,218 @@ simd fn Player.play_chunk(edit self, events: [Event]) {
   }
 
   var begun = 0
-  for i, at in others[..events.size - beginning_count] {
+  other_count = events.size - beginning_count
+  proof gap_is_put_off(old @playback, old @playback, events, beginnings, others, other_count, 0, 0)
+  for i, at in others[..other_count] {
+    spec reached = gap_end(events.size, others, other_count, i)
+
+    invariant 0 <= begun <= reached - i <= beginning_count
+    invariant has_put_off(
+      @playback,
+      beginnings[begun..reached - i],
+      (old @playback).played(events[..reached]),
+    )
+
     (event, due) = (events[at], Int(at) - i)
-    processor = processor_of(event)
-    if (event & 15) == planner.free {
-      if @visits[processor] is none { @begin_visits(beginnings[replace(edit begun, due)..due]) }
-      @end_visit(event)
-    } else if (event & planner.updating) != 0 {
-      @begin_visits(beginnings[replace(edit begun, due)..due])
-      @update(event)
+    spec in_order = (old @playback).played(events[..at])
+    if @is_held_up(event) { @begin_visits(beginnings[replace(edit begun, due)..due]) }
+    proof event_can_go_first(@playback, beginnings[begun..due], event, in_order)
+    @play_event(event)
+    proof {
+      prove (old @playback).played(events[..at + 1]) == in_order.after(event) by {
+        prove events[..at + 1][..at] == events[..at]
+      }
 
-      // With no other callback waiting, this one has begun a grace period.
-      if @tables.backlog() == 1 { @end_step(processor) }
-    } else if (event & 15) == planner.waking {
-      @tables.wake(processor)
-    } else {
-      @tables.go_idle(processor)
-    }
-
-    if @tables.grace_periods != @periods_seen and (event & planner.unticked) == 0 {
-      @end_step(processor)
+      gap_is_put_off(
+        old @playback,
+        @playback,
+        events,
+        beginnings,
+        others,
+        other_count,
+        i + 1,
+        begun,
+      )
     }
   }
 
   @begin_visits(beginnings[begun..beginning_count])
 }
 
-inline fn Player.begin_visits(edit self, events: [Event]) {
-  for event in events {
-    (processor, sensor) = (processor_of(event), Int((event >> 3) & 1))
-    @visits[processor] = Visit {
-      reading: @tables.begin_read(processor, @ids[sensor]),
-      label: @latest[sensor],
-    }
+// Whether an event has to come after the beginnings that have been put off.
+inline fn Player.is_held_up(self, event: Event) -> Bool {
+  claim @playback.is_garbled or result == needs_beginnings(@playback, event)
+
+  if (event & 15) == planner.free {
+    @visits[processor_of(event)] is none
+  } else {
+    (event & planner.updating) != 0
   }
 }
 
+// Plays any event but a beginning.
+inline fn Player.play_event(edit self, event: Event) {
+  proved require not is_beginning(event)
+  claim (old @playback).after(event).is_garbled or @playback == (old @playback).after(event)
+
+  processor = processor_of(event)
+  if (event & 15) == planner.free {
+    @end_visit(event)
+  } else if (event & planner.updating) != 0 {
+    @update(event)
+
+    // With no other callback waiting, this one has begun a grace period.
+    if @tables.backlog() == 1 { @end_step(processor) }
+  } else {
+    @wake_or_go_idle(event)
+  }
+
+  if @tables.grace_periods != @periods_seen and (event & planner.unticked) == 0 {
+    @end_step(processor)
+  }
+}
+
+inline fn Player.begin_visits(edit self, events: [Event]) {
+  proved require every event in events { is_beginning(event) }
+  claim @playback == (old @playback).played(events)
+
+  for at, event in events {
+    invariant @playback == (old @playback).played(events[..at])
+
+    prove events[..at + 1][..at] == events[..at]
+    @begin_visit(event)
+  }
+}
+
+inline fn Player.begin_visit(edit self, event: Event) {
+  claim @playback == (old @playback).begun(event)
+
+  (processor, sensor) = (processor_of(event), Int((event >> 3) & 1))
+  @visits[processor] = Visit {
+    reading: @tables.begin_read(processor, @ids[sensor]),
+    label: @latest[sensor],
+  }
+
+  @playback = proof_only(@playback.begun(event))
+}
+
 inline fn Player.end_visit(edit self, event: Event) {
+  claim @playback == (old @playback).ended(event)
+
   Visit { reading, label } = @visits[processor_of(event)].take() else panic("a visit has begun")
   held = @tables.get(reading)
   if held.label != label { panic("a table changed under its reader") }
   measurements = planner.measurements_of(event)
-  @measurements += (measurements & 0x8888_8888).count_ones()
+  @measurements += count_of(measurements)
   @total_power += total_power(held.powers, measurements)
   @tables.end_read(reading)
   @reads += 1
   @outdated_reads += Int(label < @latest[label & 1])
+  proof if not @playback.is_garbled
+      and @playback.world.visit(processor_of(event)) is some(version) {
+    prove is_label(label, version)
+    prove (label & 1) == Int(version.sensor)
+    unfold tally_of(version, event)
+    prove @tables.ledger() == @playback.ended(event).world.ledger
+    prove @outdated_reads == @playback.ended(event).world.outdated_reads
+    prove @measurements == @playback.ended(event).world.tally.count
+    prove @total_power == @playback.ended(event).world.tally.power
+    prove every p in 0..@visits.size { @has_visit(p, @playback.ended(event).world.visits[p]) }
+  }
+
+  @playback = proof_only(@playback.ended(event))
 }
 
+inline fn count_of(measurements: u32) -> Int { (measurements & 0x8888_8888).count_ones() }
+
 inline fn total_power(powers: Powers, measurements: u32) -> Int {
+  claim result == power_of_first(powers, measurements, 8)
+
   spread = (u64(measurements) << 28) | u64(measurements)
   var total = 0
-  for k in 0..8 { total += powers[u8.wrap(spread >> (8 * k)) & 15] }
+  for k in 0..8 {
+    invariant total == power_of_first(powers, measurements, k)
+
+    prove (u8.wrap(spread >> (8 * k)) & 15) == nibble(measurements, k) by { cases k }
+    total += powers[u8.wrap(spread >> (8 * k)) & 15]
+  }
+
   total
 }
 
 inline fn Player.update(edit self, event: Event) {
+  claim @playback == (old @playback).updated(event)
+
   sensor = Int((event >> 2) & 1)
   retired = @latest[sensor]
   @latest[sensor] += 2
   @tables.publish(@ids[sensor], Edition { label: retired + 2, powers: recipes[event & 7] }, retired)
+  @playback = proof_only(@playback.updated(event))
+}
+
+inline fn Player.wake_or_go_idle(edit self, event: Event) {
+  proved require not is_ending(event) and not is_update(event)
+  claim @playback == (old @playback).acted(event)
+
+  processor = processor_of(event)
+  if (event & 15) == planner.waking { @tables.wake(processor) } else { @tables.go_idle(processor) }
+  @playback = proof_only(@playback.acted(event))
 }
 
 // The plain farm runs only four callbacks in a step. That's more than a step can add, so running
 // them all at once leaves the pool just as large.
 fn Player.end_step(edit self, processor: Int) {
+  claim @playback == (old @playback).step_ended(processor)
+
   @reclaim()
   @tables.tick(processor)
 
   // If only this processor is awake, its tick can end a period. Those callbacks belong at the end
   // of the next step, but the events don't say where that is.
   if @tables.grace_periods != @periods_seen { @is_lost = true }
+  @playback = proof_only((old @playback).step_ended(processor))
 }
 
 fn Player.reclaim(edit self) {
+  claim @playback == (old @playback).reclaimed()
+
   @periods_seen = @tables.grace_periods
   @tables.run_callbacks((take label, take retired) => {
     if retired.label != label { panic("a callback was given the wrong table") }
     if label != @next_to_reclaim[label & 1] { panic("a callback was repeated or skipped") }
     @next_to_reclaim[label & 1] += 2
   })
+
+  @playback = proof_only(@playback.reclaimed())
+}
+
+// The claims above are written in terms of these definitions, which are never compiled.
+
+// Putting off some beginnings has made no difference.
+pub spec fn Player.has_played(self, start: Playback, events: [Event]) -> Bool {
+  start.played(events).is_garbled or @playback == start.played(events)
+}
+
+// What the player makes of the measurements in an event, if its visit holds this table.
+pub spec fn tally_of(held: Version, event: Event) -> Tally {
+  opaque
+
+  measurements = planner.measurements_of(event)
+  Tally { count: count_of(measurements), power: power_of_first(powers_of(held), measurements, 8) }
+}
+
+spec fn power_of_first(powers: Powers, measurements: u32, count: Int) -> Int {
+  if not 0 < count <= 8 { return 0 }
+  power_of_first(powers, measurements, count - 1) + powers[nibble(measurements, count - 1)]
+}
+
+// `total_power` takes the even nibbles, and then the odd ones.
+spec fn nibble(measurements: u32, k: Int) -> Int {
+  require 0 <= k < 8
+
+  (measurements >> (8 * (k % 4) + 4 * (k / 4))) & 15
+}
+
+spec fn powers_of(version: Version) -> Powers {
+  recipes[Int(version.sensor) * 4 + Int(version.stage)]
 }
