@@ -7,12 +7,17 @@
 
 pub module
 
+part proofs/farm
+
 import random
+import ./farm_model { Headway, Model, last_world, model_after }
 import ./fast/pipeline
+import ./ledger { Ledger }
 import ./rcu { Rcu, Read, TableId }
 import ./rules { RuleTable, Sensor, Stage }
 import ./scheduler { Scheduler }
 import ./stream
+import ./world { Version }
 
 // A handler judges up to this many measurements by one table, one in each step.
 internal const longest_read = 8
@@ -21,7 +26,7 @@ internal const longest_read = 8
 internal const nap_odds = 16
 
 // So that no step is held up by a large batch. It's more than the one update that a step can make.
-const callbacks_per_step = 4
+internal const callbacks_per_step = 4
 
 // A shorter run would be over before the fast farm had filled its buffers and started its threads.
 const fewest_fast_steps = 150_000
@@ -76,28 +81,64 @@ pub fn simulate_farm(options: Options = Options {}) -> Report uses nothing {
 
 // The farm, one step at a time. This says what a run is, and fast/ has to give the same report.
 fn plain_farm(options: Options) -> Report {
+  claim last_world(options).is_reported_by(result)
+
   // No read or id leaves this function, so any stamp will do.
   var tables = Tables.with_stamp(options.processors, 0), scheduler = Scheduler.new(options.seed)
-  var farm = Farm.new(edit tables, options.seed)
+  var farm = Farm.new(edit tables, options)
   scheduler.run(edit tables, options.steps, (edit rcu, processor) => {
+    spec done = scheduler.taken.count
+
+    invariant scheduler.taken.same_size_count == done
+      and tables.processor_count() == options.processors
+    invariant farm.is_like(tables, model_after(options, done))
+
+    prove processor == options.pick(done)
     farm.run_handler(edit rcu, processor)
-    if farm.rng.below(options.steps_per_update) == 0 { farm.update(edit rcu) }
+    farm.run_grower(edit rcu, options.steps_per_update)
     farm.reclaim(edit rcu, callbacks_per_step)
+    proof tick_ends_the_step(farm, rcu, options, done)
   })
 
   for processor in 0..options.processors {
+    invariant farm.is_like(tables, model_after(options, options.steps).closed(processor))
+    invariant farm.visits.size == options.processors
+      and every p in 0..processor { farm.visits[p] is none }
+
     farm.end_visit(edit tables, processor)
     tables.go_idle(processor)
   }
 
+  proof nothing_is_under_way(
+    farm,
+    tables,
+    model_after(options, options.steps).closed(options.processors),
+  )
   farm.reclaim(edit tables, none)
   if farm.report.callbacks != farm.report.updates { panic("a callback never ran") }
   Report { ..farm.report, grace_periods: tables.grace_periods, slots: tables.slot_count() }
 }
 
-fn Farm.new(edit tables: Tables, seed: Int) -> Farm {
+fn Farm.new(edit tables: Tables, options: Options) -> Farm {
+  proved require tables.is_new() and tables.processor_count() == options.processors
+  claim result.is_like(tables, model_after(options, 0))
+
   var shelves = List<Shelf>()
-  for sensor in Sensor.all {
+  for count, sensor in Sensor.all {
+    invariant shelves.size == count
+      and tables.is_moving()
+      and tables.processor_count() == options.processors
+    invariant tables.ledger()
+      == Ledger { ..(old tables).ledger(), table_count: count, slot_count: count }
+    invariant every p in 0..options.processors { tables.open_read_count(p) == 0 }
+    invariant every i in 0..count {
+      has_latest(tables, shelves[i], Sensor.all[i], Version {
+        sensor: Sensor.all[i],
+        edition: 0,
+        stage: :colonizing,
+      }) and every j in 0..i { shelves[j].id != shelves[i].id }
+    }
+
     first = Edition {
       label: Label { sensor, edition: 0 },
       rules: rules.recipe(sensor, :colonizing),
@@ -106,15 +147,41 @@ fn Farm.new(edit tables: Tables, seed: Int) -> Farm {
     shelves.push(Shelf { id: tables.add_table(first) })
   }
 
-  for processor in 0..tables.processor_count() { tables.wake(processor) }
+  spec asleep = tables.ledger()
+  for processor in 0..tables.processor_count() {
+    invariant tables.ledger() == Ledger { ..asleep, awake: tables.ledger().awake }
+    invariant every p in 0..processor { tables.ledger().awake[p] }
+
+    tables.wake(processor)
+  }
+
+  proof {
+    unfold model_after(options, 0)
+    spec first = model_after(options, 0)
+    prove tables.ledger().awake == first.world.ledger.awake
+    prove tables.ledger().owing == first.world.ledger.owing
+    prove tables.ledger() == first.world.ledger
+    prove has_latest(tables, shelves[0], :humidity, first.world.humidity)
+    prove has_latest(tables, shelves[1], :airflow, first.world.airflow)
+    prove first.headways.sum(headway => headway.tally.count) == 0
+    prove first.headways.sum(headway => headway.tally.power) == 0
+    prove every p in 0..options.processors {
+      has_visit(tables, p, none, first.world.visits[p], first.headways[p])
+    }
+  }
+
   Farm {
-    rng: random.new(seed),
+    rng: random.new(options.seed),
     shelves,
     visits: List.filled_by(tables.processor_count(), _ => none),
   }
 }
 
 fn Farm.run_handler(edit self, edit tables: Tables, processor: Int) {
+  claim every model: Model {
+    if (old self).is_like(old tables, model) { @is_like(tables, model.handled(processor)) }
+  }
+
   if edit @visits[processor] is some(visit) {
     if visit.measurements_left == 0 { return @end_visit(edit tables, processor) }
     held = tables.get(visit.reading)
@@ -132,6 +199,11 @@ fn Farm.run_handler(edit self, edit tables: Tables, processor: Int) {
 }
 
 fn Farm.begin_visit(edit self, edit tables: Tables, processor: Int) {
+  proved require @visits.get(processor) is not some(some(_))
+  claim every model: Model {
+    if (old self).is_like(old tables, model) { @is_like(tables, model.begun(processor)) }
+  }
+
   sensor = Sensor.all[@rng.below(Sensor.all.size)]
   shelf = @shelves[Int(sensor)]
   @visits[processor] = Visit {
@@ -143,14 +215,30 @@ fn Farm.begin_visit(edit self, edit tables: Tables, processor: Int) {
 
 // Ends the processor's read, if it has one.
 fn Farm.end_visit(edit self, edit tables: Tables, processor: Int) {
+  claim every model: Model {
+    if (old self).is_like(old tables, model) { @is_like(tables, model.ended(processor)) }
+  }
+
   Visit { reading, label, .. } = @visits[processor].take() else return
   tables.end_read(reading)
   @report.reads += 1
   if label.edition < @shelves[Int(label.sensor)].latest_edition { @report.outdated_reads += 1 }
 }
 
+fn Farm.run_grower(edit self, edit tables: Tables, steps_per_update: Positive) {
+  claim every model: Model {
+    if (old self).is_like(old tables, model) { @is_like(tables, model.grown(steps_per_update)) }
+  }
+
+  if @rng.below(steps_per_update) == 0 { @update(edit tables) }
+}
+
 // The grower switches one sensor's table to the recipe for some stage.
 fn Farm.update(edit self, edit tables: Tables) {
+  claim every model: Model {
+    if (old self).is_like(old tables, model) { @is_like(tables, model.updated()) }
+  }
+
   sensor = Sensor.all[@rng.below(Sensor.all.size)]
   stage = Stage.all[@rng.below(Stage.all.size)]
   edit shelf = @shelves[Int(sensor)]
@@ -162,6 +250,12 @@ fn Farm.update(edit self, edit tables: Tables) {
 }
 
 fn Farm.reclaim(edit self, edit tables: Tables, limit: Size?) {
+  claim every model: Model {
+    if (old self).is_like(old tables, model) {
+      @is_like(tables, model.reclaimed(limit else model.world.ledger.ready))
+    }
+  }
+
   tables.run_callbacks(limit, (take label, take retired) => {
     edit shelf = @shelves[Int(label.sensor)]
     if retired.label != label { panic("a callback was given the wrong table") }

@@ -95,8 +95,7 @@ pub fn Rcu.new(processor_count: Size) -> Rcu<Table, Callback> uses Random {
 // apart, so give each its own, unless no read or id could ever pass between them.
 pub fn Rcu.with_stamp(processor_count: Size, stamp: Stamp) -> Rcu<Table, Callback> {
   require processor_count >= 1
-  claim result.processor_count() == processor_count and result.is_moving() and result.backlog() == 0
-  claim every p in 0..processor_count { result.is_idle(p) }
+  claim result.processor_count() == processor_count and result.is_new()
 
   Rcu {
     stamp,
@@ -161,6 +160,7 @@ pub fn Rcu.go_idle(edit self, processor: Int) {
 // any time, and each processor that's awake needs it now and then.
 pub fn Rcu.tick(edit self, processor: Int) {
   claim if (old self).is_moving() { @has_reported(old self, processor) }
+  claim @has_same_tables(old self)
 
   if @is_reading(processor) { return }
   if not @tree.is_last_in_group(processor) { return @tree.report_in_group(processor) }
@@ -384,7 +384,7 @@ spec fn pending_flags(tree: MaskTree) -> [Bool] {
 }
 
 // A call has counted as a point outside any read, unless the processor is still in one.
-spec fn Rcu.has_reported(self, before: Rcu<Table, Callback>, processor: Int) -> Bool {
+internal spec fn Rcu.has_reported(self, before: Rcu<Table, Callback>, processor: Int) -> Bool {
   @ledger()
     == if @open_read_count(processor) > 0 {
       before.ledger()
@@ -398,6 +398,28 @@ internal spec fn Rcu.holds(self, reading: Read, table: Table) -> Bool {
   @owns_read(reading)
     and @protects(reading.processor, reading.slot)
     and identical(@pool.get(reading.slot), some(table))
+}
+
+internal spec fn Rcu.is_new(self) -> Bool {
+  @is_moving()
+    and (@published.size, @backlog(), @slot_count(), @grace_periods) == (0, 0, 0, 0)
+    and every p in 0..@processor_count() { @is_idle(p) }
+}
+
+// Every read is as it was, and so is every published table.
+internal spec fn Rcu.has_same_tables(self, before: Rcu<Table, Callback>) -> Bool {
+  @processor_count() == before.processor_count()
+    and (every p in 0..@processor_count() { @open_read_count(p) == before.open_read_count(p) })
+    and (every reading: Read {
+      every table: Table {
+        if before.holds(reading, table) { @holds(reading, table) }
+      }
+    })
+    and (every id: TableId {
+      every table: Table {
+        if before.has_latest(id, table) { @has_latest(id, table) }
+      }
+    })
 }
 
 internal spec fn Rcu.has_latest(self, id: TableId, table: Table) -> Bool {

@@ -4,8 +4,16 @@ pub module
 
 import random
 import ./rcu { Rcu }
+import ./stream
 
-pub type Scheduler { rng: random.Rng }
+pub type Scheduler {
+  rng: random.Rng,
+  internal readonly taken: ProofOnly<Steps> = proof_only(Steps {}),
+}
+
+// For proofs, the steps of the latest run. A step could swap in an Rcu of another size, which would
+// change the picks, so those that began with the first size are counted too.
+internal spec data Steps { count: Int = 0, same_size_count: Int = 0 }
 
 // The order comes from its own stream of the seed, so a handler's `random.new(seed)` won't echo it.
 pub fn Scheduler.new(seed: Int) -> Scheduler { Scheduler { rng: random.stream(seed, 1) } }
@@ -18,9 +26,20 @@ pub fn Scheduler.run<Table: Owned, Callback: Owned, E>(
   step_count: Size,
   step: fn(edit Rcu<Table, Callback>, Int) fails E,
 ) fails E uses nothing {
-  for _ in 0..step_count {
-    processor = @rng.below(tables.processor_count())
+  spec first_size = tables.processor_count()
+  @taken = proof_only(Steps {})
+  for done in 0..step_count {
+    invariant @taken.same_size_count <= @taken.count == done
+    invariant if @taken.same_size_count == done {
+      @rng == stream.answered_times(old @rng, first_size, done)
+    }
+
+    size = tables.processor_count()
+    processor = @rng.below(size)
     step(edit tables, processor)
     tables.tick(processor)
+    @taken = proof_only(
+      Steps { count: done + 1, same_size_count: @taken.same_size_count + Int(size == first_size) }
+    )
   }
 }
