@@ -2,8 +2,8 @@
 // keeps replacing them. The run panics if a table changes under a reader, or if a callback is
 // repeated, skipped or given the wrong table.
 //
-// The code in fast/ is built around the numbers here and the order of the random draws. So change
-// it whenever you change those, or the tests that compare the two farms will fail.
+// The code in fast/ is built around the numbers here and the order of the random draws. If you
+// change those, change it and farm_model.stet too, or the proof that the two farms agree will fail.
 
 pub module
 
@@ -75,6 +75,8 @@ type Farm {
 // Runs the farm for the given steps. Then every handler ends its read and goes idle, and the
 // remaining callbacks run. It uses no port, so nothing but the options can affect the report.
 pub fn simulate_farm(options: Options = Options {}) -> Report uses nothing {
+  claim if plain_farm(options) returns report { result == report }
+
   if options.steps < fewest_fast_steps { return plain_farm(options) }
   pipeline.simulate(options) else plain_farm(options)
 }

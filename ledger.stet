@@ -59,3 +59,55 @@ pub spec fn Ledger.ended(self) -> Ledger {
 spec fn with_flag(flags: [Bool], at: Int, flag: Bool) -> [Bool] {
   if 0 <= at < flags.size { flags.with_item_at(at, flag) } else { flags }
 }
+
+// A period is under way just when a callback needs one, and it waits only for those who are awake.
+pub spec fn Ledger.is_moving(self) -> Bool {
+  @is_owed() == (@waiting > 0)
+    and (@waiting > 0 or @next == 0)
+    and @ready >= 0
+    and @waiting >= 0
+    and @next >= 0
+    and @table_count <= @slot_count
+    and @owing.size == @awake.size
+    and every p in 0..@owing.size { @awake[p] or not @owing[p] }
+}
+
+// A change that keeps things moving, and makes no callback ready unless it ends a period.
+pub spec fn Ledger.follows(self, before: Ledger) -> Bool {
+  @is_moving()
+    and @awake.size == before.awake.size
+    and @periods >= before.periods
+    and @ready >= before.ready
+    and (@periods > before.periods or @ready == before.ready)
+}
+
+pub proof fn reports_keep_moving(start: Ledger, processor: Int) {
+  require start.is_moving(), 0 <= processor < start.owing.size
+
+  spec (passed, idled) = (start.passed(processor), start.idled(processor))
+  claim start.woken(processor).follows(start)
+  claim passed.follows(start) and (passed.periods > start.periods or not passed.owing[processor])
+  claim idled.follows(start) and (idled.periods > start.periods or not idled.owing[processor])
+  claim start.owing[processor] or passed == start
+  claim (passed.table_count, passed.slot_count) == (start.table_count, start.slot_count)
+  claim (idled.table_count, idled.slot_count) == (start.table_count, start.slot_count)
+
+  prove start.owing[processor] or with_flag(start.owing, processor, false) == start.owing
+}
+
+pub proof fn publishing_keeps_moving(start: Ledger) {
+  require start.is_moving()
+  claim start.published().follows(start) and start.published().awake == start.awake
+}
+
+// Running callbacks sooner makes no difference to the grace periods.
+pub proof fn reports_ignore_callbacks(start: Ledger, processor: Int, count: Int) {
+  claim start.reclaimed(count).passed(processor) == start.passed(processor).reclaimed(count)
+  claim start.reclaimed(count).idled(processor) == start.idled(processor).reclaimed(count)
+}
+
+// Nor to the size of the pool, if that has a slot to spare anyway.
+pub proof fn publishing_ignores_callbacks(start: Ledger, count: Int) {
+  require count == 0 or (count > 0 and start.table_count < start.slot_count)
+  claim start.reclaimed(count).published() == start.published().reclaimed(count)
+}

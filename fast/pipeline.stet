@@ -6,9 +6,13 @@
 
 import parallel
 import ../farm { Options, Report }
+import ../farm_model { last_world }
+import ./agreement { first_playback }
 import ./cues { Cue, CueMaker }
-import ./planner { Planner, Script }
+import ./planner { Event, Planner, Script }
+import ./playback { Playback }
 import ./player { Player }
+import ./track
 
 // Past this, so many draws have to be made again one at a time that the plain farm is as fast.
 const most_steps_per_update = 1_000_000
@@ -17,6 +21,7 @@ const most_steps_per_update = 1_000_000
 // cores' meeting at its end, and only tests make it shorter.
 pub fn simulate(options: Options, blocks_per_round: Size = 8) -> Report? {
   require blocks_per_round >= 1
+  claim if result is some(report) { last_world(options).is_reported_by(report) }
 
   if options.processors > planner.most_processors { return none }
   if options.steps_per_update > most_steps_per_update { return none }
@@ -34,7 +39,13 @@ pub fn simulate(options: Options, blocks_per_round: Size = 8) -> Report? {
     invariant maker.is_in_step() and maker.place == place.moved(run.size - cues.row_size)
     invariant maker.steps_per_update == options.steps_per_update
     invariant run.size == next_run.size == cues.run_size(blocks_per_round)
+    invariant is_behind(
+      play.playback,
+      script.events(),
+      first_playback(options).played(plan.events_so_far()),
+    )
 
+    spec (played, planned, unplayed) = (play.playback, plan.events_so_far(), script.events())
     next_place = maker.place
 
     // The player has the most state, so it's the one that stays on this core.
@@ -47,12 +58,30 @@ pub fn simulate(options: Options, blocks_per_round: Size = 8) -> Report? {
     )
 
     if not is_planned or not is_made or play.is_lost { return none }
+    proof {
+      playback.plays_add_up(first_playback(options), planned, next_script.events())
+      playback.stays_garbled(first_playback(options).played(planned), next_script.events())
+    }
+
     swap(edit run, edit next_run)
     swap(edit script, edit next_script)
     place = next_place
   }
 
+  proof {
+    agreement.runs_agree(options)
+    playback.stays_garbled(
+      first_playback(options).played(plan.events_so_far()),
+      track.closing(track.track_after(options, options.steps).handlers, options.processors),
+    )
+  }
+
   play.play(script.events())
   play.play(plan.closing_events())
   if play.is_lost { none } else { play.finish() }
+}
+
+// The player is a script behind the planner.
+spec fn is_behind(played: Playback, script: [Event], planned: Playback) -> Bool {
+  planned.is_garbled or played.played(script) == planned
 }

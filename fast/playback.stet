@@ -67,7 +67,10 @@ pub spec fn Playback.acted(self, event: Event) -> Playback {
 
 pub spec fn Playback.ended(self, event: Event) -> Playback {
   held = @world.visit(processor_of(event)) else return Playback { ..self, is_garbled: true }
-  Playback { ..self, world: @world.ended(processor_of(event), player.tally_of(held, event)) }
+  Playback {
+    ..self,
+    world: @world.ended(processor_of(event), player.tally_of(held, planner.measurements_of(event))),
+  }
 }
 
 pub spec fn Playback.updated(self, event: Event) -> Playback {

@@ -8,6 +8,7 @@
 part proofs/player
 
 import ../farm { Report }
+import ../farm_model
 import ../ledger { Ledger }
 import ../rcu { Rcu, Read, TableId }
 import ../rules { Sensor, Stage }
@@ -251,7 +252,7 @@ inline fn Player.end_visit(edit self, event: Event) {
       and @playback.world.visit(processor_of(event)) is some(version) {
     prove is_label(label, version)
     prove (label & 1) == Int(version.sensor)
-    unfold tally_of(version, event)
+    unfold tally_of(version, measurements)
     prove @tables.ledger() == @playback.ended(event).world.ledger
     prove @outdated_reads == @playback.ended(event).world.outdated_reads
     prove @measurements == @playback.ended(event).world.tally.count
@@ -333,10 +334,9 @@ pub spec fn Player.has_played(self, start: Playback, events: [Event]) -> Bool {
 }
 
 // What the player makes of the measurements in an event, if its visit holds this table.
-pub spec fn tally_of(held: Version, event: Event) -> Tally {
+pub spec fn tally_of(held: Version, measurements: u32) -> Tally {
   opaque
 
-  measurements = planner.measurements_of(event)
   Tally { count: count_of(measurements), power: power_of_first(powers_of(held), measurements, 8) }
 }
 

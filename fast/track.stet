@@ -100,8 +100,14 @@ pub spec fn closing(handlers: [Event], count: Int) -> [Event] {
   require count <= handlers.size
 
   if count <= 0 { return [] }
-  (state, rest) = (handlers[count - 1] & state_bits, handlers[count - 1] & ~u64(state_bits))
-  before = closing(handlers, count - 1)
-  (if state >= ending { before + [rest | free | unticked] } else { before })
-    + [rest | idle | unticked]
+  closing(handlers, count - 1) + last_events(handlers[count - 1])
+}
+
+pub spec fn last_events(handler: Event) -> [Event] {
+  (state, rest) = (handler & state_bits, handler & ~u64(state_bits))
+  if state >= ending {
+    [rest | free | unticked, rest | idle | unticked]
+  } else {
+    [rest | idle | unticked]
+  }
 }

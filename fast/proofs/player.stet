@@ -155,3 +155,86 @@ proof fn event_overtakes_one(now: Playback, beginning: Event, event: Event) {
   prove processor_of(event) != processor_of(beginning)
   prove now.acted(event).begun(beginning) == now.begun(beginning).acted(event)
 }
+
+// The lowest `count` nibbles are still empty.
+pub spec fn has_room(measurements: u32, count: Int) -> Bool {
+  0 <= count <= 8 and (u64(measurements) & u64((1 << (4 * count)) - 1)) == 0
+}
+
+pub spec fn with_band(measurements: u32, place: Int, band: Int) -> u32 {
+  require 0 <= place < 8, 0 <= band < 8
+
+  measurements | (u32(8 + band) <<% (4 * place))
+}
+
+pub proof fn nothing_is_tallied(held: Version, count: Int) {
+  require 0 <= count <= 8
+  claim tally_of(held, 0) == Tally {} and has_room(0, count)
+
+  unfold power_of_first(powers_of(held), 0, 8) 9
+}
+
+// Noting a measurement's band adds just what the plain farm's rule table would give.
+pub proof fn measurement_is_tallied(
+  held: Version,
+  measurements: u32,
+  place: Int,
+  measurement: Int,
+) {
+  require 0 <= place < 8,
+    has_room(measurements, place + 1),
+    0 <= measurement <= held.sensor.full_scale
+
+  spec band = cues.band_of(held.sensor, measurement)
+  spec (before, after) =
+    (tally_of(held, measurements), tally_of(held, with_band(measurements, place, band)))
+  claim has_room(with_band(measurements, place, band), place)
+  claim after == Tally {
+    count: before.count + 1,
+    power: before.power + farm_model.power_for(held, measurement),
+  }
+
+  band_has_its_power(held, measurement)
+  band_is_counted(measurements, place, band)
+  band_is_added(powers_of(held), measurements, place, band)
+}
+
+// This is where the recipes' limits matter. It goes through each recipe as it's written.
+proof fn band_has_its_power(held: Version, measurement: Int) {
+  require 0 <= measurement <= held.sensor.full_scale
+  claim powers_of(held)[0] == 0
+  claim powers_of(held)[8 + cues.band_of(held.sensor, measurement)]
+      == farm_model.power_for(held, measurement) by {
+    unfold farm_model.power_for(held, measurement)
+    cases held.sensor, held.stage
+  }
+}
+
+proof fn band_is_counted(measurements: u32, place: Int, band: Int) {
+  require 0 <= place < 8, 0 <= band < 8, has_room(measurements, place + 1)
+  claim count_of(with_band(measurements, place, band)) == count_of(measurements) + 1 by {
+    cases place
+  }
+
+  claim has_room(with_band(measurements, place, band), place) by { cases place }
+}
+
+proof fn band_is_added(powers: Powers, measurements: u32, place: Int, band: Int) {
+  require 0 <= place < 8, 0 <= band < 8, has_room(measurements, place + 1), powers[0] == 0
+
+  spec noted = with_band(measurements, place, band)
+  claim power_of_first(powers, noted, 8)
+    == power_of_first(powers, measurements, 8) + powers[8 + band]
+
+  turn = place / 2 + 4 * (place % 2)
+  prove nibble(measurements, turn) == 0 and nibble(noted, turn) == 8 + band by { cases place }
+  prove every k in 0..8 { k == turn or nibble(noted, k) == nibble(measurements, k) } by {
+    cases place, k
+  }
+
+  prove every count in 0..=8 {
+    power_of_first(powers, noted, count)
+      == power_of_first(powers, measurements, count)
+        + if count > turn { powers[8 + band] } else { 0 }
+  }
+}
