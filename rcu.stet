@@ -7,6 +7,7 @@
 pub module
 
 import clock
+import cost
 import ./batches { Batches }
 import ./ledger { Ledger }
 import ./mask_tree { MaskTree }
@@ -189,6 +190,7 @@ pub fn Rcu.begin_read(edit self, processor: Int, id: TableId) -> Read {
 
   claim @ledger() == (old self).ledger()
   claim never allocates
+  claim cost.steps() == 0
 
   @activity[processor] += 1
   Read { stamp: @stamp, processor, slot: @published[id.index] }
@@ -199,6 +201,7 @@ pub fn Rcu.get(self, reading: Read) -> read Table {
   from self
   require @owns_read(reading)
   claim never allocates
+  claim cost.steps() == 0
 
   @pool.get(reading.slot) else panic("a table outlives its reads")
 }
@@ -211,6 +214,7 @@ pub fn Rcu.end_read(edit self, take reading: Read) {
 
   claim if (old self).is_moving() { @has_reported(old self, old reading.processor) }
   claim never allocates
+  claim terminates
 
   if not @is_reading(reading.processor) { panic("a processor counts each of its open reads") }
   @activity[reading.processor] -= 1
