@@ -3,7 +3,7 @@
 // repeated, skipped or given the wrong table.
 //
 // The code in fast/ is built around the numbers here and the order of the random draws. If you
-// change those, change it and farm_model.stet too, or the proof that the two farms agree will fail.
+// change those, change it and farm_model.stet too, or the proof that the farms agree will fail.
 
 pub module
 
@@ -133,13 +133,7 @@ fn Farm.new(edit tables: Tables, options: Options) -> Farm {
     invariant tables.ledger()
       == Ledger { ..(old tables).ledger(), table_count: count, slot_count: count }
     invariant every p in 0..options.processors { tables.open_read_count(p) == 0 }
-    invariant every i in 0..count {
-      has_latest(tables, shelves[i], Sensor.all[i], Version {
-        sensor: Sensor.all[i],
-        edition: 0,
-        stage: :colonizing,
-      }) and every j in 0..i { shelves[j].id != shelves[i].id }
-    }
+    invariant has_first_tables(tables, shelves)
 
     first = Edition {
       label: Label { sensor, edition: 0 },
@@ -157,21 +151,7 @@ fn Farm.new(edit tables: Tables, options: Options) -> Farm {
     tables.wake(processor)
   }
 
-  proof {
-    unfold model_after(options, 0)
-    spec first = model_after(options, 0)
-    prove tables.ledger().awake == first.world.ledger.awake
-    prove tables.ledger().owing == first.world.ledger.owing
-    prove tables.ledger() == first.world.ledger
-    prove has_latest(tables, shelves[0], :humidity, first.world.humidity)
-    prove has_latest(tables, shelves[1], :airflow, first.world.airflow)
-    prove first.headways.sum(headway => headway.tally.count) == 0
-    prove first.headways.sum(headway => headway.tally.power) == 0
-    prove every p in 0..options.processors {
-      has_visit(tables, p, none, first.world.visits[p], first.headways[p])
-    }
-  }
-
+  proof start_is_the_models(tables, shelves, options)
   Farm {
     rng: random.new(options.seed),
     shelves,

@@ -91,8 +91,6 @@ pub proof fn reports_keep_moving(start: Ledger, processor: Int) {
   claim start.owing[processor] or passed == start
   claim (passed.table_count, passed.slot_count) == (start.table_count, start.slot_count)
   claim (idled.table_count, idled.slot_count) == (start.table_count, start.slot_count)
-
-  prove start.owing[processor] or with_flag(start.owing, processor, false) == start.owing
 }
 
 pub proof fn publishing_keeps_moving(start: Ledger) {

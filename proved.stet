@@ -19,6 +19,7 @@ pub fn read_through(
 
   reading = tables.begin_read(processor, id)
   for step in steps {
+    // The read has its table after every step, and not just the last.
     invariant tables.holds(reading, (old tables).latest(id))
     invariant others.count(other => tables.owns_read(other) and other.processor == processor)
       < tables.open_read_count(processor)

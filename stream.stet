@@ -72,10 +72,7 @@ pub proof fn kept_is_scaled(rng: Rng, bound: u32) {
   claim answer(rng, bound) == output(rng).mul_high(bound)
   claim answered(rng, bound) == advanced(rng)
 
-  if bound.is_power_of_two() {
-    prove bound == u32(1) << bound.trailing_zeros()
-    prove (1 << 64) % bound == 0 by { cases bound.trailing_zeros() }
-  }
+  if bound.is_power_of_two() { prove (1 << 64) % bound == 0 }
 }
 
 pub proof fn skips_add_up(rng: Rng, first: Int, second: Int) {

@@ -106,15 +106,7 @@ proof fn steps_agree(options: Options, count: Int) {
 
   decreases count
 
-  unfold model_after(options, count)
-  unfold track_after(options, count)
-  if count == 0 {
-    prove every p in 0..options.processors {
-      is_encoded(track.handlers[p], p, none, true, Headway {})
-    } by {
-      first_handler(p)
-    }
-  } else {
+  if count > 0 {
     steps_agree(options, count - 1)
     (before, processor) = (track_after(options, count - 1), options.pick(count - 1))
     turn = whole_turn(before.handlers[processor], before.rng, options.steps_per_update)
@@ -127,11 +119,6 @@ proof fn steps_agree(options: Options, count: Int) {
       options.steps_per_update,
     )
   }
-}
-
-proof fn first_handler(processor: Int) {
-  require 0 <= processor < planner.most_processors
-  claim is_encoded(u64(processor << 40), processor, none, true, Headway {})
 }
 
 proof fn step_agrees(model: Model, handlers: [Event], start: Playback, processor: Int, pace: Int) {
@@ -148,9 +135,7 @@ proof fn step_agrees(model: Model, handlers: [Event], start: Playback, processor
   handler_agrees(model, handlers, processor)
   deed_agrees(model.world, start, own.events, handled.world, processor)
   grown = handled.grown(pace)
-  ledger.publishing_keeps_moving(handled.world.ledger)
   awake_stay(grown.world, processor)
-  prove are_encoded(handlers.with_item_at(processor, own.handler), grown)
   if stream.answer(own.rng, pace) != 0 {
     plain_step_agrees(model.world, start, own.events, handled.world, processor)
   } else {
@@ -170,11 +155,7 @@ proof fn step_agrees(model: Model, handlers: [Event], start: Playback, processor
       Sensor.all[sensor],
       Stage.all[stage],
     )
-    if own.events.size == 0 {
-      plays_one(start, update)
-    } else {
-      plays_two(start, own.events[0], update)
-    }
+    if own.events.size > 0 { plays_two(start, own.events[0], update) }
   }
 }
 
@@ -227,9 +208,7 @@ proof fn handler_agrees(model: Model, handlers: [Event], processor: Int) {
 
   handler = handlers[processor]
   if model.world.visit(processor) is some(held) {
-    if model.headways[processor].measurements_left == 0 {
-      ending_agrees(model, handler, processor, held)
-    } else {
+    if model.headways[processor].measurements_left != 0 {
       measuring_agrees(model, handler, processor, held)
     }
   } else {
@@ -267,30 +246,17 @@ spec fn is_turn_of(model: Model, handler: Event, processor: Int) -> Bool {
     }
 }
 
-proof fn ending_agrees(model: Model, handler: Event, processor: Int, held: Version) {
-  require has_handler(model, handler, processor), model.world.visit(processor) == held
-  require model.headways[processor].measurements_left == 0
-  claim is_turn_of(model, handler, processor)
-
-  unfold handler_turn(handler, model.rng)
-  unfold model.handled(processor)
-  code_is_read_back(handler, handler & ~u64(state_bits), 0)
-}
-
 proof fn measuring_agrees(model: Model, handler: Event, processor: Int, held: Version) {
   require has_handler(model, handler, processor), model.world.visit(processor) == held
   require model.headways[processor].measurements_left != 0
   claim is_turn_of(model, handler, processor)
 
-  unfold handler_turn(handler, model.rng)
-  unfold model.handled(processor)
   measurement = stream.answer(model.rng, held.sensor.full_scale + 1)
   band = cues.band_of(held.sensor, measurement)
   place = model.headways[processor].measurements_left - 1
   prove (handler & 7) == place
   band_is_read_back(handler, band)
   player.measurement_is_tallied(held, measurements_of(handler), place, measurement)
-  prove handler_turn(handler, model.rng).handler == track.measured(handler, band)
 }
 
 proof fn resting_agrees(model: Model, handler: Event, processor: Int) {
@@ -335,14 +301,10 @@ proof fn band_is_read_back(handler: Event, band: Int) {
   require (handler & state_bits) >= visiting, (handler & 0xe0) == 0, 0 <= band < 8
 
   spec (next, place) = (track.measured(handler, band), handler & 7)
-  claim processor_of(next) == processor_of(handler) and (next & 0xe0) == 0 by { cases place }
-  claim (next & state_bits) == if place == 0 { ending } else { (handler & state_bits) - 1 } by {
-    cases place
-  }
+  claim processor_of(next) == processor_of(handler) and (next & 0xe0) == 0
+  claim (next & state_bits) == if place == 0 { ending } else { (handler & state_bits) - 1 }
 
-  claim measurements_of(next) == player.with_band(measurements_of(handler), place, band) by {
-    cases place
-  }
+  claim measurements_of(next) == player.with_band(measurements_of(handler), place, band)
 }
 
 spec fn is_update_of(event: Event, processor: Int, sensor: Sensor, stage: Stage) -> Bool {
@@ -363,8 +325,6 @@ proof fn update_is_read_back(handler: Event, sensor: Int, stage: Int) {
     Sensor.all[sensor],
     Stage.all[stage],
   )
-
-  code_is_read_back(handler, handler & processor_bits, planner.updating + sensor * 4 + stage)
 }
 
 // Partway through a step, the player hasn't run any more callbacks, and will do so if a period has
@@ -398,11 +358,6 @@ proof fn deed_agrees(
 
   ledger.reports_keep_moving(before.ledger, processor)
   ledger.reports_ignore_callbacks(before.ledger, processor, before.ledger.ready)
-  if events.first() is some(event) {
-    prove is_midway(now, after, before.ledger, processor) by {
-      cases is_beginning(event), playback.is_ending(event), (event & 15) == planner.waking
-    }
-  }
 }
 
 proof fn plain_step_agrees(
@@ -418,11 +373,6 @@ proof fn plain_step_agrees(
 
   deed_agrees(before, start, events, after, processor)
   step_ends(done(start, events), after, before.ledger, processor)
-  if events.first() is some(event) {
-    plays_one(start, event)
-    prove events == [event]
-    unfold start.after(event)
-  }
 }
 
 proof fn update_agrees(
@@ -444,26 +394,13 @@ proof fn update_agrees(
 
   (updated, next) = (now.updated(event), world.updated(sensor, stage))
   ledger.publishing_keeps_moving(world.ledger)
+
+  // This is why the pool is as large in both farms.
   if not now.is_lost {
     ledger.publishing_ignores_callbacks(world.ledger, start.ready)
   }
 
-  prove is_midway(updated, next, start, processor)
   step_ends(updated, next, start, processor)
-  unfold now.after(event)
-  if updated.world.ledger.backlog() == 1 {
-    ended = updated.step_ended(processor)
-    prove ended.is_lost or ended.world.ledger.periods == ended.periods_seen
-    if ended.is_lost { stays_lost(ended, ticked(next, processor), processor) }
-  } else if not now.is_lost and next.ledger.periods == start.periods {
-    prove world.ledger.is_owed()
-    prove is_quiet(next, start, processor)
-  }
-}
-
-proof fn stays_lost(playback: Playback, world: World, processor: Int) {
-  require playback.is_lost, is_level(playback, world)
-  claim is_level(playback.step_ended(processor), world)
 }
 
 // The player can end a step at any time, and can leave that out if the step was quiet.
@@ -474,40 +411,25 @@ proof fn step_ends(now: Playback, world: World, start: Ledger, processor: Int) {
       or (world.ledger.periods == start.periods and is_quiet(world, start, processor)) {
     is_level(now, ticked(world, processor))
   }
-
-  count = min(world.ledger.ready, callbacks_per_step)
-  reclaimed = world.ledger.reclaimed(count)
-  prove reclaimed.is_moving()
-  ledger.reports_keep_moving(reclaimed, processor)
-  ledger.reports_ignore_callbacks(reclaimed, processor, world.ledger.ready - count)
-  prove now.is_lost
-    or now.reclaimed().world.ledger == reclaimed.reclaimed(world.ledger.ready - count)
 }
 
 proof fn plays_one(start: Playback, event: Event) {
   claim start.played([event]) == start.after(event)
-
-  unfold start.played([event]) 2
 }
 
 proof fn plays_two(start: Playback, event: Event, update: Event) {
   claim start.played([event | unticked, update]) == done(start, [event]).after(update)
 
   unticked_is_done(start, event)
-  plays_one(start, event | unticked)
-  prove [event | unticked, update][..1] == [event | unticked]
 }
 
 proof fn unticked_is_done(start: Playback, event: Event) {
   claim start.after(event | unticked) == done(start, [event])
 
   marked = event | unticked
-  prove processor_of(marked) == processor_of(event)
-    and measurements_of(marked) == measurements_of(event)
   prove (marked & 15) == (event & 15) and (marked & 3) == (event & 3) and (marked & unticked) != 0
   prove is_beginning(marked) == is_beginning(event) and is_update(marked) == is_update(event)
   prove ((marked >> 3) & 1) == ((event >> 3) & 1) and ((marked >> 2) & 1) == ((event >> 2) & 1)
-  unfold start.after(marked)
 }
 
 proof fn closings_agree(model: Model, handlers: [Event], start: Playback, lead: Int, count: Int) {
@@ -555,7 +477,5 @@ proof fn handler_closes(model: Model, handler: Event, start: Playback, lead: Int
   unfold now.after(nap)
   prove is_ahead(now.after(nap), ended.idled(processor), lead)
   plays_one(start, end)
-  plays_one(start, nap)
-  prove [end, nap][..1] == [end]
   prove start.played(track.last_events(handler)) == now.after(nap)
 }

@@ -159,8 +159,6 @@ simd fn decode(window: [u32], last_update: u32, edit cues: [Cue]) {
   claim every i in 0..cues.size { cues[i] == cue_at(window, i, last_update) }
 
   for row_number in 0..cues.size / row_size {
-    invariant every i in 0..row_number * row_size { cues[i] == cue_at(window, i, last_update) }
-
     start = row_number * row_size
     row = decode_row(window[start..start + row_size + lookahead], last_update)
     for k in 0..row_size { cues[start + k] = u16(row[k]) }

@@ -34,8 +34,6 @@ pub fn Draws.new(start: Rng) -> Draws {
 
   var draws = Draws {}, rng = copy start
   for k in 0..lane_count {
-    invariant if k == 0 { rng == start } else { draws.is_at(start) }
-
     (draws.a[k], draws.b[k], draws.c[k], draws.d[k]) = rng.stand_in()
     for _ in 0..lane_size { _ = rng.next() }
   }
@@ -115,9 +113,6 @@ inline fn correct(edit stretch: [u32], start: Words, bounds: [u32]) -> Bool {
   var rng = Rng.from_stand_in(start) else panic("each lane has a state that an Rng reached")
   for at in 0..lane_size {
     invariant rng.stand_in() == stepped_by(start, at)
-    invariant every i in 0..at {
-      stands_for(stretch[i], word_output(stepped_by(start, i)), bounds)
-    }
 
     stretch[at] = shorten(rng.next(), bounds) else return false
   }
@@ -147,8 +142,6 @@ simd fn has_close_call(stretch: [u32], bound: u32) -> Bool {
   // Modulo 2^32, `-draw * bound` is the way to the next edge, and the lost bits add under `bound`.
   var least = [u32.max_value(); 16]
   for at in 0..lane_size by 16 {
-    invariant every i in 0..at { least[i % 16] <= stretch[i] *% (0 -% bound) }
-
     for k in 0..16 { least[k] = min(least[k], stretch[at + k] *% (0 -% bound)) }
   }
 
@@ -163,6 +156,7 @@ simd fn Draws.generate(edit self, edit block: [u32]) {
 
   var lanes = copy self
   for turn in 0..lane_size / 16 {
+    // Every lane has made 16 draws in each turn so far.
     invariant lanes.is_past(self, 16 * turn)
     invariant every k in 0..lane_count {
       every i in 0..16 * turn { block[k * lane_size + i] == top_half(@lane(k), i) }

@@ -45,7 +45,7 @@ pub fn simulate(options: Options, blocks_per_round: Size = 8) -> Report? {
       first_playback(options).played(plan.events_so_far()),
     )
 
-    spec (played, planned, unplayed) = (play.playback, plan.events_so_far(), script.events())
+    spec planned = plan.events_so_far()
     next_place = maker.place
 
     // The player has the most state, so it's the one that stays on this core.

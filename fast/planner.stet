@@ -241,9 +241,6 @@ fn take_steps(
 
   var used = Progress {}
   loop {
-    invariant used.steps <= picks.size
-    invariant course.has_reached(handlers, events[..used.events], used.steps, used.draws)
-
     used = take_usual_steps(picks, run, edit handlers, edit events, used, course)
     if used.steps == picks.size { return used }
     proof step_follows_track(
@@ -255,7 +252,6 @@ fn take_steps(
       used.steps,
       used.draws,
     )
-    spec (earlier_handlers, earlier_events) = (handlers, events[..used.events])
     edit handler = handlers[picks[used.steps]]
     (draw_count, event_count) = take_unusual_step(
       edit handler,
@@ -264,9 +260,6 @@ fn take_steps(
       edit events[used.events..used.events + 2],
       course,
     )
-    spec turn = course.turn(earlier_handlers[picks[used.steps]], used.draws)
-    prove handlers == earlier_handlers.with_item_at(picks[used.steps], turn.handler)
-    prove events[..used.events + event_count] == earlier_events + turn.events
     used = Progress {
       steps: used.steps + 1,
       draws: used.draws + draw_count,
@@ -297,11 +290,11 @@ simd fn take_usual_steps(
   for i in used.steps..picks.size {
     // This is why neither the cues nor the events can run out, so the loop needn't check them.
     invariant 0 <= at <= most_draws * i and 0 <= count <= 2 * i
+
+    // Each pass takes one step along the track.
     invariant course.has_reached(handlers, events[..count], i, at)
 
     proof step_follows_track(course, picks, run, handlers, events[..count], i, at)
-    spec (earlier_handlers, earlier_events) = (handlers, events[..count])
-    spec turn = course.turn(handlers[picks[i]], at)
     edit handler = handlers[picks[i]]
     (move, cue) = (moves[handler & state_bits], u64(run[at]))
     if (cue & move.unusual) != 0 { return Progress { steps: i, draws: at, events: count } }
@@ -310,8 +303,6 @@ simd fn take_usual_steps(
     events[count] = handler
     at += move.draw_count
     count += move.event_count
-    prove handlers == earlier_handlers.with_item_at(picks[i], turn.handler)
-    prove events[..count] == earlier_events + turn.events
   }
 
   Progress { steps: picks.size, draws: at, events: count }

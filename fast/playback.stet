@@ -103,12 +103,7 @@ pub proof fn plays_add_up(start: Playback, first: [Event], second: [Event]) {
   claim start.played(first).played(second) == start.played(first + second)
   decreases second.size
 
-  if second.size > 0 {
-    plays_add_up(start, first, second[..second.size - 1])
-    prove (first + second)[..first.size + second.size - 1] == first + second[..second.size - 1]
-  } else {
-    prove first + second == first
-  }
+  if second.size > 0 { plays_add_up(start, first, second[..second.size - 1]) }
 }
 
 pub proof fn stays_garbled(start: Playback, events: [Event]) {

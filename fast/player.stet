@@ -72,9 +72,7 @@ pub fn Player.new(processor_count: Size) -> Player {
   var tables = Rcu<Edition, Label>.with_stamp(processor_count, 0)
   humidity = tables.add_table(Edition { label: 0, powers: recipes[0] })
   airflow = tables.add_table(Edition { label: 1, powers: recipes[4] })
-  spec asleep = tables.ledger()
   for processor in 0..processor_count {
-    invariant tables.ledger() == Ledger { ..asleep, awake: tables.ledger().awake }
     invariant every p in 0..processor { tables.ledger().awake[p] }
 
     tables.wake(processor)
@@ -92,13 +90,10 @@ pub fn Player.play(edit self, events: [Event]) {
   claim @has_played(old @playback, events)
 
   for chunk in 0..events.size.ceil_div(chunk_size) {
-    invariant @has_played(old @playback, events[..min(chunk * chunk_size, events.size)])
-
     (start, end) = (chunk * chunk_size, min((chunk + 1) * chunk_size, events.size))
     proof {
       playback.plays_add_up(old @playback, events[..start], events[start..end])
       playback.stays_garbled((old @playback).played(events[..start]), events[start..end])
-      prove events[..start] + events[start..end] == events[..end]
     }
 
     @play_chunk(events[start..end])
@@ -132,6 +127,7 @@ simd fn Player.play_chunk(edit self, events: [Event]) {
 
   var beginnings = [Event(0); chunk_size], others = [u16(0); chunk_size], beginning_count = 0
   for at, event in events {
+    // This is why neither array can fill up, so the loop needn't check them.
     invariant 0 <= beginning_count <= at
     invariant is_split(events, at, beginnings, others, at - beginning_count)
 
@@ -142,11 +138,9 @@ simd fn Player.play_chunk(edit self, events: [Event]) {
 
   var begun = 0
   other_count = events.size - beginning_count
-  proof gap_is_put_off(old @playback, old @playback, events, beginnings, others, other_count, 0, 0)
   for i, at in others[..other_count] {
     spec reached = gap_end(events.size, others, other_count, i)
 
-    invariant 0 <= begun <= reached - i <= beginning_count
     invariant has_put_off(
       @playback,
       beginnings[begun..reached - i],
@@ -159,10 +153,6 @@ simd fn Player.play_chunk(edit self, events: [Event]) {
     proof event_can_go_first(@playback, beginnings[begun..due], event, in_order)
     @play_event(event)
     proof {
-      prove (old @playback).played(events[..at + 1]) == in_order.after(event) by {
-        prove events[..at + 1][..at] == events[..at]
-      }
-
       gap_is_put_off(
         old @playback,
         @playback,
@@ -252,11 +242,7 @@ inline fn Player.end_visit(edit self, event: Event) {
       and @playback.world.visit(processor_of(event)) is some(version) {
     prove is_label(label, version)
     prove (label & 1) == Int(version.sensor)
-    unfold tally_of(version, measurements)
     prove @tables.ledger() == @playback.ended(event).world.ledger
-    prove @outdated_reads == @playback.ended(event).world.outdated_reads
-    prove @measurements == @playback.ended(event).world.tally.count
-    prove @total_power == @playback.ended(event).world.tally.power
     prove every p in 0..@visits.size { @has_visit(p, @playback.ended(event).world.visits[p]) }
   }
 
@@ -271,9 +257,7 @@ inline fn total_power(powers: Powers, measurements: u32) -> Int {
   spread = (u64(measurements) << 28) | u64(measurements)
   var total = 0
   for k in 0..8 {
-    invariant total == power_of_first(powers, measurements, k)
-
-    prove (u8.wrap(spread >> (8 * k)) & 15) == nibble(measurements, k) by { cases k }
+    prove (u8.wrap(spread >> (8 * k)) & 15) == nibble(measurements, k)
     total += powers[u8.wrap(spread >> (8 * k)) & 15]
   }
 

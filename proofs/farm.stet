@@ -52,6 +52,38 @@ spec fn has_latest(tables: Tables, shelf: Shelf, sensor: Sensor, version: Versio
     and tables.has_latest(shelf.id, Edition { label, rules: rules.recipe(sensor, version.stage) })
 }
 
+spec fn has_first_tables(tables: Tables, shelves: [Shelf]) -> Bool {
+  shelves.size <= Sensor.all.size and every i in 0..shelves.size {
+    sensor = Sensor.all[i]
+    has_latest(tables, shelves[i], sensor, Version { sensor, edition: 0, stage: :colonizing })
+      and every j in 0..i { shelves[j].id != shelves[i].id }
+  }
+}
+
+proof fn start_is_the_models(tables: Tables, shelves: [Shelf], options: Options) {
+  spec first = model_after(options, 0)
+
+  require tables.processor_count() == options.processors
+    and tables.is_moving()
+    and tables.backlog() == 0
+  require shelves.size == 2 and has_first_tables(tables, shelves)
+  require every p in 0..options.processors {
+    tables.ledger().awake[p] and tables.open_read_count(p) == 0
+  }
+
+  claim tables.ledger().awake == first.world.ledger.awake
+    and tables.ledger().owing == first.world.ledger.owing
+  claim has_latest(tables, shelves[0], :humidity, first.world.humidity)
+  claim has_latest(tables, shelves[1], :airflow, first.world.airflow)
+  claim first.headways.sum(headway => headway.tally.count) == 0
+  claim first.headways.sum(headway => headway.tally.power) == 0
+  claim every p in 0..options.processors {
+    has_visit(tables, p, none, first.world.visits[p], first.headways[p])
+  }
+
+  unfold model_after(options, 0)
+}
+
 proof fn tick_ends_the_step(farm: Farm, tables: Tables, options: Options, step: Int) {
   spec processor = options.pick(step)
   spec model = model_after(options, step)
@@ -77,8 +109,4 @@ proof fn nothing_is_under_way(farm: Farm, tables: Tables, model: Model) {
   require farm.is_like(tables, model), every visit in farm.visits { visit is none }
   claim model.headways.sum(headway => headway.tally.count) == 0
   claim model.headways.sum(headway => headway.tally.power) == 0
-
-  prove every p in 0..model.headways.size {
-    farm.visits[p] is none and model.headways[p] == Headway {}
-  }
 }

@@ -120,14 +120,10 @@ proof fn draw_answers(short: u32, rng: Rng, steps_per_update: u32) {
 
 proof fn bands_agree(short: u32) {
   claim band_of(:humidity, scale(short, u32(Sensor.humidity.full_scale + 1)))
-      == bands_below(humidity_ends, band_count - 1, short) by {
-    unfold bands_below(humidity_ends, band_count - 1, short) 8
-  }
+    == bands_below(humidity_ends, band_count - 1, short)
 
   claim band_of(:airflow, scale(short, u32(Sensor.airflow.full_scale + 1)))
-      == bands_below(airflow_ends, band_count - 1, short) by {
-    unfold bands_below(airflow_ends, band_count - 1, short) 8
-  }
+    == bands_below(airflow_ends, band_count - 1, short)
 }
 
 // A short draw that will do for a bound will do for any number that divides it.
@@ -136,8 +132,6 @@ proof fn divisor_answers(short: u32, rng: Rng, bound: u32, factor: u32) {
   require scale(short, u32(bound * factor)) == output(rng).mul_high(u64(bound * factor))
   require bound.is_power_of_two() or output(rng) *% u64(bound * factor) >= bound * factor
   claim answer(rng, bound) == scale(short, bound) and answered(rng, bound) == advanced(rng)
-
-  prove stream.is_kept(output(rng), bound)
 
   stream.kept_is_scaled(rng, bound)
   factor_cancels(short * bound, factor, 1 << 32)

@@ -30,11 +30,6 @@ spec fn Draws.is_chained(self) -> Bool {
   every k in 1..lane_count { @lane(k) == stepped_by(@lane(k - 1), lane_size) }
 }
 
-proof fn steps_add_up(words: Words, first: Int, second: Int) {
-  require first >= 0, second >= 0
-  claim stepped_by(stepped_by(words, first), second) == stepped_by(words, first + second)
-}
-
 proof fn lane_is_ahead(draws: Draws, k: Int) {
   require draws.is_chained(), 0 <= k < lane_count
   claim every i in 0..=lane_size {
@@ -42,12 +37,6 @@ proof fn lane_is_ahead(draws: Draws, k: Int) {
   }
 
   if k > 0 { lane_is_ahead(draws, k - 1) }
-  prove draws.lane(k) == draws.ahead(k * lane_size)
-  prove every i in 0..=lane_size {
-    stepped_by(draws.lane(k), i) == draws.ahead(k * lane_size + i)
-  } by {
-    steps_add_up(draws.lane(0), k * lane_size, i)
-  }
 }
 
 proof fn lanes_make_a_block(draws: Draws, block: [u32]) {
@@ -58,8 +47,6 @@ proof fn lanes_make_a_block(draws: Draws, block: [u32]) {
 
   claim every i in 0..block_size { block[i] == top_half(draws.lane(0), i) } by {
     lane_is_ahead(draws, i / lane_size)
-    prove block[i / lane_size * lane_size + i % lane_size]
-      == top_half(draws.lane(i / lane_size), i % lane_size)
   }
 
   claim stepped_by(draws.lane(lane_count - 1), lane_size) == draws.ahead(block_size)
@@ -67,21 +54,11 @@ proof fn lanes_make_a_block(draws: Draws, block: [u32]) {
   lane_is_ahead(draws, lane_count - 1)
 }
 
-proof fn words_follow_rng(rng: Rng) {
-  claim output(rng) == word_output(rng.stand_in())
-  claim advanced(rng).stand_in() == stepped(rng.stand_in())
-}
-
 proof fn steps_follow_rng(rng: Rng, count: Int) {
   claim skipped(rng, count).stand_in() == stepped_by(rng.stand_in(), count)
   claim output(skipped(rng, count)) == word_output(stepped_by(rng.stand_in(), count))
 
-  if count > 0 {
-    steps_follow_rng(rng, count - 1)
-    words_follow_rng(skipped(rng, count - 1))
-  }
-
-  words_follow_rng(skipped(rng, count))
+  if count > 0 { steps_follow_rng(rng, count - 1) }
 }
 
 spec fn is_clear_of_edges(short: u32, bound: u32) -> Bool {

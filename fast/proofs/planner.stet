@@ -43,8 +43,6 @@ proof fn draws_are_picks(shorts: [u32], origin: Rng, bound: u32, first_step: Int
   if shorts.size > 0 {
     last = shorts.size - 1
     draws_are_picks(shorts[..last], origin, bound, first_step)
-    prove draws.stands_for(shorts[last], output(skipped(start, last)), [bound])
-    prove [bound][0] == bound
     stream.kept_is_scaled(skipped(start, last), bound)
   }
 }
@@ -111,8 +109,6 @@ proof fn step_follows_track(
       )
     }
   }
-
-  unfold track_after(course.options, course.first_step + i + 1)
 }
 
 // A step has a cue for each draw that it may take.
@@ -152,18 +148,13 @@ proof fn move_is_a_handler_turn(handler: Event, cue: Cue, rng: Rng, pace: u32) {
   claim is_like_its_move(handler, u64(cue), rng, pace)
 
   unfold skipped(rng, 3) 4
-  unfold handler_turn(handler, rng)
   unfold is_cue(cue, rng, pace)
   flags_of(cue)
   state = handler & state_bits
   if state >= visiting {
     move_measures(handler, u64(cue))
-    prove is_like_its_move(handler, u64(cue), rng, pace)
   } else {
     move_does_not_measure(handler, u64(cue))
-    prove if state == free { is_like_its_move(handler, u64(cue), rng, pace) }
-    prove if state == idle { is_like_its_move(handler, u64(cue), rng, pace) }
-    prove if state >= ending { is_like_its_move(handler, u64(cue), rng, pace) }
   }
 }
 
@@ -233,8 +224,6 @@ proof fn move_does_not_measure(handler: Event, cue: u64) {
       and move.unusual == cues.updates_after_1
       and move.draw_count == 1
       and move.event_count == 1
-  } by {
-    cases state
   }
 }
 

@@ -95,12 +95,6 @@ proof fn gap_is_put_off(
   claim from <= to <= events.size - count + i
   claim has_put_off(now, beginnings[begun..to - i], start.played(events[..to]))
 
-  prove every k in 0..to - from {
-    is_beginning(events[from + k]) and beginnings[from + k - i] == events[from + k]
-  }
-
-  prove beginnings[begun..to - i] == beginnings[begun..from - i] + events[from..to]
-  prove events[..to] == events[..from] + events[from..to]
   playback.plays_add_up(start, events[..from], events[from..to])
   playback.plays_add_up(now, beginnings[begun..from - i], events[from..to])
   playback.stays_garbled(start.played(events[..from]), events[from..to])
@@ -113,7 +107,6 @@ proof fn event_can_go_first(now: Playback, beginnings: [Event], event: Event, in
   claim in_order.after(event).is_garbled or not now.after(event).is_garbled
 
   playback.stays_garbled(now, beginnings)
-  playback.stays_garbled(now.after(event), beginnings)
   if beginnings.size > 0 and not in_order.after(event).is_garbled {
     event_overtakes(now, beginnings, event)
   }
@@ -148,10 +141,7 @@ proof fn event_overtakes_one(now: Playback, beginning: Event, event: Event) {
   require not now.after(beginning).after(event).is_garbled
   claim now.after(event).after(beginning) == now.after(beginning).after(event)
 
-  unfold now.after(beginning)
   unfold now.after(event)
-  unfold now.after(event).after(beginning)
-  unfold now.after(beginning).after(event)
   prove processor_of(event) != processor_of(beginning)
   prove now.acted(event).begun(beginning) == now.begun(beginning).acted(event)
 }
@@ -170,8 +160,6 @@ pub spec fn with_band(measurements: u32, place: Int, band: Int) -> u32 {
 pub proof fn nothing_is_tallied(held: Version, count: Int) {
   require 0 <= count <= 8
   claim tally_of(held, 0) == Tally {} and has_room(0, count)
-
-  unfold power_of_first(powers_of(held), 0, 8) 9
 }
 
 // Noting a measurement's band adds just what the plain farm's rule table would give.
@@ -212,11 +200,9 @@ proof fn band_has_its_power(held: Version, measurement: Int) {
 
 proof fn band_is_counted(measurements: u32, place: Int, band: Int) {
   require 0 <= place < 8, 0 <= band < 8, has_room(measurements, place + 1)
-  claim count_of(with_band(measurements, place, band)) == count_of(measurements) + 1 by {
-    cases place
-  }
+  claim count_of(with_band(measurements, place, band)) == count_of(measurements) + 1
 
-  claim has_room(with_band(measurements, place, band), place) by { cases place }
+  claim has_room(with_band(measurements, place, band), place)
 }
 
 proof fn band_is_added(powers: Powers, measurements: u32, place: Int, band: Int) {
@@ -227,10 +213,8 @@ proof fn band_is_added(powers: Powers, measurements: u32, place: Int, band: Int)
     == power_of_first(powers, measurements, 8) + powers[8 + band]
 
   turn = place / 2 + 4 * (place % 2)
-  prove nibble(measurements, turn) == 0 and nibble(noted, turn) == 8 + band by { cases place }
-  prove every k in 0..8 { k == turn or nibble(noted, k) == nibble(measurements, k) } by {
-    cases place, k
-  }
+  prove nibble(measurements, turn) == 0 and nibble(noted, turn) == 8 + band
+  prove every k in 0..8 { k == turn or nibble(noted, k) == nibble(measurements, k) }
 
   prove every count in 0..=8 {
     power_of_first(powers, noted, count)
