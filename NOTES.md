@@ -7,6 +7,9 @@
 - **When has a reader finished?** We say when its processor has no read open. A processor that
   always begins one read before it ends another never passes a point outside any read, so it holds
   up reclamation as one endless read would.
+- **May the package need a grant?** We say yes. Only something from outside can tell apart two Rcus
+  that have had the same calls, so `Rcu.new` uses Random, and an importer has to grant that.
+  `Rcu.with_stamp` needs no grant, but leaves it to the caller to choose different stamps.
 
 ## Rules that must always hold
 1. A table that my handler is reading is never reclaimed or changed under it, even if the table was
@@ -16,7 +19,8 @@
    was left for.
 4. An idle processor never holds up a callback.
 5. One grace period serves every update that was waiting when it began.
-6. The same seed gives the same run.
+6. The same seed gives the same run, whether the plain farm or the fast one takes it.
+7. A read or an id from one Rcu is refused by any other that has a different stamp.
 
 ## Other rules that a user would notice
 - The pool grows as needed and never shrinks. A reader that never finishes keeps every table that's

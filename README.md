@@ -93,25 +93,44 @@ is about 0.7 MB smaller in memory. With only AVX2, each farm took under 2 s.
   that the fast farm gives up, as it does when a lone processor is awake to end a grace period.
 
 ## What's proved
-These are about calls that return. The laws about whole runs, in proved.stet, use Int tables.
+These are about calls that return, so they don't rule out a panic. The laws about whole runs, in
+history.stet and proved.stet, use Int tables and callbacks, and cover any calls in any order.
 - A read gets the latest table, and that table stays in its slot, unchanged, until the read ends,
-  whatever any processor does meanwhile.
-- Once no read is open, two rounds of ticks for the processors that are awake let `run_callbacks`
-  empty the backlog. Idle processors need no step.
-- `publish` queues its callback once, with the table that it replaced. Only `run_callbacks` removes
-  one, and it takes the oldest first.
+  whatever any processor does meanwhile. That holds even if the caller has reads from other Rcus, so
+  long as their stamps differ.
+- `run` is handed the callbacks that were left, oldest first, each once and with the table that it
+  replaced. Those that it hasn't had are all in the backlog, even after one has failed.
+- Callbacks run on a busy farm. Take any two stretches of steps, in each of which every processor is
+  idle at some point, gets a tick outside any read, or ends its last open read. `run_callbacks` then
+  hands over every callback that was left before them. Idle processors need no step.
+- One grace period serves every update that was waiting when it began. A callback is ready once two
+  more periods have been counted, and none becomes ready unless one is.
+- The pool grows only when all of its slots are in use.
 - The root is empty exactly when no processor has yet to report.
-- `begin_read`, `get` and `end_read` never allocate.
+- `begin_read` and `get` run no loop, `end_read` always ends, and none of them allocates.
 - `power_for` gives what a plain search for the first rule that fits would.
+- `simulate_farm` gives `plain_farm`'s report, for every seed and size at which both return. The
+  proof goes by the farm's constants and recipes as they're written, and fails if one changes in a
+  way that fast/ doesn't follow. It takes the `random` package's claims as given, and that stages
+  which run side by side do what they would in turn.
+
+The farms' proof is long, but you needn't read it to trust that claim. Each farm is tied to
+farm_model.stet. Each stage in fast/ claims what it makes, in the terms of stream.stet, track.stet
+and playback.stet, and fast/agreement.stet shows that those add up to the model's run.
 
 ## What's only tested or checked at run time
+- Checked as it compiles: ending a read twice, or using it afterward, is refused. `simulate_farm`
+  and `Scheduler.run` use no port, so nothing outside can change a seed's run. The build stops if a
+  sensor's recipes have more than seven distinct limits between them.
+- Checked on every call: using a read or an id with another Rcu, reading on an idle processor, going
+  idle in a read, or naming a processor that doesn't exist panics. That `Rcu.new` gives each Rcu its
+  own stamp is only tested. Two get the same one with odds of one in 2^63.
+- Checked as a farm runs: each callback and its table, and that they've all run by the end. The
+  plain farm checks a read's table at each measurement, and the fast one does so as the read ends.
+  The fast one's vector generator jumps ahead by an unproved formula, and checks every jump.
 - Tested against a plain model, on generated runs and on every seven-step interleaving of two
-  processors: that `run` is called exactly once with each callback and its table, that callbacks
-  keep running while other reads come and go, and that updates share grace periods.
-- Tested against the plain farm, on generated seeds and sizes, and against recorded reports: that
-  the fast farm gives the same report, on one core or several.
-- Also tested: the reuse of slots, that a seed repeats its run, the farm's rules, and the speed.
-- Ending a read twice, or using it afterward, doesn't compile.
-- Reading on an idle processor, going idle in a read, or naming a processor that doesn't exist panics.
-- The farm checks each callback as it runs. The plain farm checks a read's table at each
-  measurement, and the fast one does so as the read ends, when it judges all of its measurements.
+  processors: the rules above once more, and that calls which keep to them don't panic.
+- Tested against the plain farm and recorded reports: that the fast farm finishes an ordinary run,
+  on one core or several, and doesn't panic or give up.
+- Also tested: that a seed gives the run that it always has, that the scheduler is fair, what the
+  recipes say, and the speed.
