@@ -77,7 +77,8 @@ vary by a quarter or so.
 | The same, with random processors and measurements | `--load scheduled --steps 500000000` | 4.2 s | 4.2 s | 1.2 MB |
 
 Only `simulate_farm` uses threads, and `STET_CORES=1` turns them off. A program that doesn't call it
-is about 0.7 MB smaller in memory. With only AVX2, each farm took under 2 s.
+is about 0.7 MB smaller in memory. With only AVX2, each farm took under 2 s. Since the table was
+made, checking each id's stamp has added about 7% to the short reads, or half a nanosecond each.
 
 ## How it works
 - **The tree** has up to 64 members in each group, and two masks for each: who is awake, and who has
