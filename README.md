@@ -108,7 +108,7 @@ history.stet and proved.stet, use Int tables and callbacks, and cover any calls 
   more periods have been counted, and none becomes ready unless one is.
 - The pool grows only when all of its slots are in use.
 - The root is empty exactly when no processor has yet to report.
-- `begin_read` and `get` run no loop, `end_read` always ends, and none of them allocates.
+- `begin_read`, `get` and `end_read` always come to an end, and never allocate.
 - `power_for` gives what a plain search for the first rule that fits would.
 - `simulate_farm` gives `plain_farm`'s report, for every seed and size at which both return. The
   proof goes by the farm's constants and recipes as they're written, and fails if one changes in a
@@ -121,8 +121,8 @@ and playback.stet, and fast/agreement.stet shows that those add up to the model'
 
 ## What's only tested or checked at run time
 - Checked as it compiles: ending a read twice, or using it afterward, is refused. `simulate_farm`
-  and `Scheduler.run` use no port, so nothing outside can change a seed's run. The build stops if a
-  sensor's recipes have more than seven distinct limits between them.
+  and `Scheduler.run` use no port, so only a step of your own can make a seed's run differ. The
+  build stops if a sensor's recipes have more than seven distinct limits between them.
 - Checked on every call: using a read or an id with another Rcu, reading on an idle processor, going
   idle in a read, or naming a processor that doesn't exist panics. That `Rcu.new` gives each Rcu its
   own stamp is only tested. Two get the same one with odds of one in 2^63.

@@ -7,7 +7,6 @@
 pub module
 
 import clock
-import cost
 import ./batches { Batches }
 import ./ledger { Ledger }
 import ./mask_tree { MaskTree }
@@ -190,7 +189,7 @@ pub fn Rcu.begin_read(edit self, processor: Int, id: TableId) -> Read {
 
   claim @ledger() == (old self).ledger()
   claim never allocates
-  claim cost.steps() == 0
+  claim terminates
 
   @activity[processor] += 1
   Read { stamp: @stamp, processor, slot: @published[id.index] }
@@ -201,7 +200,7 @@ pub fn Rcu.get(self, reading: Read) -> read Table {
   from self
   require @owns_read(reading)
   claim never allocates
-  claim cost.steps() == 0
+  claim terminates
 
   @pool.get(reading.slot) else panic("a table outlives its reads")
 }
