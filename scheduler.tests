@@ -31,3 +31,19 @@ test "its ticks end a grace period, but not under a reader" {
   tables.end_read(reading)
   expect tables.grace_periods == 1
 }
+
+data Unplugged {}
+
+test "a handler that always fails, and never reads, holds up no callback" {
+  var scheduler = Scheduler.new(42), tables = Rcu<Text, Int>.new(8), ran = List<Int>()
+  for processor in 0..8 { tables.wake(processor) }
+  tables.publish(tables.add_table("damp"), "dry", 1)
+  for _ in 0..100 {
+    scheduler.run(edit tables, 100, (edit _, processor) => {
+      if processor == 3 { fail Unplugged {} }
+    }) catch _ {}
+  }
+
+  tables.run_callbacks((take callback, _) => ran.push(callback))
+  expect ran == [1]
+}
