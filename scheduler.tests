@@ -47,3 +47,41 @@ test "a handler that always fails, and never reads, holds up no callback" {
   tables.run_callbacks((take callback, _) => ran.push(callback))
   expect ran == [1]
 }
+
+// What a handler does with its step, and whether it then fails.
+data Turn { deed: Deed, is_failing: Bool }
+type Deed = rest | wake | go_idle | publish
+
+fn Deed.act(self, edit tables: Rcu<Int, Int>, processor: Int) {
+  match self {
+    :rest => {}
+    :wake => tables.wake(processor)
+    :go_idle => tables.go_idle(processor)
+    :publish => tables.publish(tables.add_table(0), 1, 1)
+  }
+}
+
+test "each step gets its processor and then its tick, whichever steps fail" (
+  seed: Int,
+  turns: List<Turn>,
+) {
+  var scheduler = Scheduler.new(seed), tables = Rcu<Int, Int>.new(10), failure_count = 0, done = 0
+  var by_hand = Rcu<Int, Int>.new(10)
+  picks = order(seed, [turns.size])
+  while done < turns.size {
+    scheduler.run(edit tables, turns.size - done, (edit rcu, processor) => {
+      expect processor == picks[done] and rcu.grace_periods == by_hand.grace_periods
+      turn = turns[done]
+      done += 1
+      turn.deed.act(edit rcu, processor)
+      turn.deed.act(edit by_hand, processor)
+      by_hand.tick(processor)
+      if turn.is_failing { fail Unplugged {} }
+    }) catch _ {
+      failure_count += 1
+    }
+  }
+
+  expect tables.grace_periods == by_hand.grace_periods
+  expect failure_count == turns.count(turn => turn.is_failing)
+}
