@@ -28,3 +28,5 @@
 - Callbacks belong to no processor, and run only inside `run_callbacks`.
 - A callback that fails counts as having run, and the rest are kept for the next call.
 - The scheduler picks each step's processor at random, with equal odds, whether or not it's idle.
+- A step that fails ends `Scheduler.run`, once its processor has had its tick. The next call carries on
+  with the next pick.

@@ -20,6 +20,9 @@ pub fn Scheduler.new(seed: Int) -> Scheduler { Scheduler { rng: random.stream(se
 
 // For each step, picks a processor at random, calls `step` with it, and then ticks it. Idle
 // processors are picked too, which is their chance to wake. A later call carries on from here.
+//
+// A step that fails ends the run, but still gets its tick. Otherwise a handler that always failed
+// would hold up every callback.
 pub fn Scheduler.run<Table: Owned, Callback: Owned, E>(
   edit self,
   edit tables: Rcu<Table, Callback>,
@@ -36,7 +39,11 @@ pub fn Scheduler.run<Table: Owned, Callback: Owned, E>(
 
     size = tables.processor_count()
     processor = @rng.below(size)
-    step(edit tables, processor)
+    step(edit tables, processor) catch failure {
+      tables.tick(processor)
+      fail failure
+    }
+
     tables.tick(processor)
     @taken = proof_only(
       Steps { count: done + 1, same_size_count: @taken.same_size_count + Int(size == first_size) }
