@@ -1,7 +1,7 @@
 #!/bin/sh
-# A read can't be ended twice, looked at once it's over, or forged, and an Rcu can't be copied.
-# Reading on an idle processor, going idle in a read, or using a read or an id with another Rcu
-# stops the program.
+# A read can't be lost, ended twice, looked at once it's over, or forged, and an Rcu can't be
+# copied. Reading on an idle processor, going idle in a read, or using a read or an id with another
+# Rcu stops the program.
 set -e
 mkdir -p tmp/misuse
 
@@ -9,6 +9,10 @@ mkdir -p tmp/misuse
 build() {
   cat > tmp/misuse/main.stet <<END
 import ../../rcu
+
+data Garbled {}
+
+fn measure(text: Str) -> Int { text.to_int() else fail Garbled {} }
 
 fn main() {
   var tables = rcu.Rcu<Int, Int>.new(1)
@@ -35,6 +39,10 @@ panics() {
 
 build 'Console.print("{tables.get(reading)}"); tables.end_read(reading)'
 [ "$(tmp/misuse/main)" = 7 ]
+
+# A handler that fails in a read has to end it first, or no callback would ever run again.
+refused not-finished \
+  'Console.print("{measure("?") < tables.get(reading)}"); tables.end_read(reading)'
 
 refused use-after-move 'tables.end_read(reading); tables.end_read(reading)'
 refused use-after-move 'tables.end_read(reading); Console.print("{tables.get(reading)}")'
