@@ -18,10 +18,10 @@ pub type Stamp = Int
 // Names one published table, through all of its replacements. Using it with another Rcu panics.
 pub type TableId { stamp: Stamp, index: Size }
 
-// An open read, which holds one version of a table. It can't be copied, and `end_read` uses it up,
-// so code that ends a read twice or looks at its table afterward doesn't compile. Using it with
-// another Rcu panics. One that's dropped without `end_read` is a reader that never finishes.
-pub unique type Read { stamp: Stamp, pub readonly processor: Int, slot: Size }
+// An open read, which holds one version of a table. It can't be copied or dropped, and only
+// `end_read` uses it up. So code doesn't compile if it loses a read, even by failing, or ends one
+// twice, or looks at its table afterward. Using it with another Rcu panics.
+pub unique type Read { stamp: Stamp, pub readonly processor: Int, slot: Size } must finish
 
 // How many reads a processor has open, or `idle`. With both in one word, a read needs one load.
 type Activity = Int where idle <= it
