@@ -36,6 +36,10 @@ fn main() {
 | `run_callbacks(run)`, `run_callbacks(limit, run)` | Frees the slots that are safe to reclaim, and passes `run` each callback with its old table, oldest first. |
 | `backlog()`, `slot_count()`, `grace_periods` | Counts the callbacks still to run, the pool's slots, and the periods that have ended. |
 
+Every `Read` has to reach `end_read`, or your code doesn't compile, since a lost one would stop all
+reclamation. So if a call can fail during a read, write `catch e { tables.end_read(reading); fail e }`
+after it. To be rid of a list that held reads, empty it with `for … in take`, as farm.stet does.
+
 Using a `Read` or a `TableId` with another `Rcu` panics, and `owns_read` and `owns_table` say whether
 it would. To tell them apart, `Rcu.new` gives each a random 63-bit stamp, which affects nothing else.
 To do without Random, call `Rcu.with_stamp(processor_count, stamp)`, with a different stamp for each.
@@ -120,9 +124,9 @@ farm_model.stet. Each stage in fast/ claims what it makes, in the terms of strea
 and playback.stet, and fast/agreement.stet shows that those add up to the model's run.
 
 ## What's only tested or checked at run time
-- Checked as it compiles: ending a read twice, or using it afterward, is refused. `simulate_farm`
-  and `Scheduler.run` use no port, so only a step of your own can make a seed's run differ. The
-  build stops if a sensor's recipes have more than seven distinct limits between them.
+- Checked as it compiles: losing a read, ending it twice or using it afterward is refused.
+  `simulate_farm` and `Scheduler.run` use no port, so only a step of your own can make a seed's run
+  differ. The build stops if a sensor's recipes have more than seven distinct limits between them.
 - Checked on every call: using a read or an id with another Rcu, reading on an idle processor, going
   idle in a read, or naming a processor that doesn't exist panics. That `Rcu.new` gives each Rcu its
   own stamp is only tested. Two get the same one with odds of one in 2^63.

@@ -117,6 +117,10 @@ fn plain_farm(options: Options) -> Report {
     model_after(options, options.steps).closed(options.processors),
   )
   farm.reclaim(edit tables, none)
+  for visit in take farm.visits {
+    if visit is not none { panic("a read never ended") }
+  }
+
   if farm.report.callbacks != farm.report.updates { panic("a callback never ran") }
   Report { ..farm.report, grace_periods: tables.grace_periods, slots: tables.slot_count() }
 }
@@ -144,19 +148,18 @@ fn Farm.new(edit tables: Tables, options: Options) -> Farm {
   }
 
   spec asleep = tables.ledger()
+  var visits = List<Visit?>()
   for processor in 0..tables.processor_count() {
     invariant tables.ledger() == Ledger { ..asleep, awake: tables.ledger().awake }
     invariant every p in 0..processor { tables.ledger().awake[p] }
+    invariant visits.size == processor and every visit in visits { visit is none }
 
     tables.wake(processor)
+    visits.push(none)
   }
 
   proof start_is_the_models(tables, shelves, options)
-  Farm {
-    rng: random.new(options.seed),
-    shelves,
-    visits: List.filled_by(tables.processor_count(), _ => none),
-  }
+  Farm { rng: random.new(options.seed), shelves, visits }
 }
 
 fn Farm.run_handler(edit self, edit tables: Tables, processor: Int) {
@@ -188,11 +191,13 @@ fn Farm.begin_visit(edit self, edit tables: Tables, processor: Int) {
 
   sensor = Sensor.all[@rng.below(Sensor.all.size)]
   shelf = @shelves[Int(sensor)]
-  @visits[processor] = Visit {
+  visit = Visit {
     reading: tables.begin_read(processor, shelf.id),
     label: Label { sensor, edition: shelf.latest_edition },
     measurements_left: @rng.between(1, longest_read),
   }
+
+  none = replace(edit @visits[processor], visit) else panic("a handler makes one visit at a time")
 }
 
 // Ends the processor's read, if it has one.

@@ -44,6 +44,11 @@ pub fn History.new(processor_count: Size) -> History {
   History { tables: Rcu.new(processor_count) }
 }
 
+// Ends the reads that are still open.
+pub fn History.close(take self) {
+  for Held { reading, .. } in take @held { @tables.end_read(reading) }
+}
+
 // Takes the steps, and says whether every processor was idle at first or else passed a point
 // outside any read. Each may do so in its own time, and begin another read at once.
 pub fn History.follow(edit self, steps: [Step]) -> Bool {

@@ -7,4 +7,5 @@ test "a history has each callback that was handed back, even one that failed" {
     == [Update { callback: 1, replaced: 10 }, Update { callback: 2, replaced: 11 }]
   history.apply(:run_callbacks(none, 2))
   expect history.handed == history.left
+  history.close()
 }

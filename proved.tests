@@ -13,4 +13,6 @@ test "callbacks outlast readers who overlap, so that someone is always reading" 
   } else {
     expect not outlast_readers(edit history, turns, turns[..2]) and history.handed.size == 1
   }
+
+  history.close()
 }

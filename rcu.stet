@@ -215,11 +215,12 @@ pub fn Rcu.end_read(edit self, take reading: Read) {
   claim never allocates
   claim terminates
 
-  if not @is_reading(reading.processor) { panic("a processor counts each of its open reads") }
-  @activity[reading.processor] -= 1
+  Read { processor, .. } = take reading
+  if not @is_reading(processor) { panic("a processor counts each of its open reads") }
+  @activity[processor] -= 1
 
   // A busy processor may begin its next read at once, and never get a tick between the two.
-  @tick(reading.processor)
+  @tick(processor)
 }
 
 // Writers

@@ -65,12 +65,13 @@ test "a processor reports only when its last read ends, in either order" {
   var rcu = all_awake(1)
   humidity = rcu.add_table("damp")
   airflow = rcu.add_table("still")
-  var reads: List<Read> = [rcu.begin_read(0, humidity), rcu.begin_read(0, airflow)]
+  var first = rcu.begin_read(0, humidity), last = rcu.begin_read(0, airflow)
+  if each(false, true) { swap(edit first, edit last) }
   rcu.publish(airflow, "breezy", 1)
-  rcu.end_read(reads.remove(each(0, 1)))
+  rcu.end_read(first)
   rcu.tick(0)
   expect reclaimed(edit rcu) == []
-  rcu.end_read(reads.remove(0))
+  rcu.end_read(last)
   expect reclaimed(edit rcu) == [(1, "still")] and rcu.latest(humidity) == "damp"
 }
 
@@ -140,6 +141,7 @@ test "two Rcus that have had the same calls still know their own reads and ids" 
   reading = first.begin_read(0, first_id)
   expect first.owns_read(reading) and not second.owns_read(reading)
   expect second.owns_table(second_id) and not second.owns_table(first_id)
+  first.end_read(reading)
 }
 
 test "an Rcu can be given its stamp" {

@@ -25,9 +25,20 @@ pub fn simulate(options: Options, blocks_per_round: Size = 8) -> Report? {
 
   if options.processors > planner.most_processors { return none }
   if options.steps_per_update > most_steps_per_update { return none }
+  var play = Player.new(options.processors)
+  report = run_stages(options, blocks_per_round, edit play)
+  play.close()
+  report
+}
+
+// This may give up while the player has reads open, so its caller closes the player.
+fn run_stages(options: Options, blocks_per_round: Size, edit play: Player) -> Report? {
+  proved require blocks_per_round >= 1 and options.steps_per_update <= most_steps_per_update
+  proved require play.playback == first_playback(options)
+  claim if result is some(report) { last_world(options).is_reported_by(report) }
+
   var maker = CueMaker.new(options.seed, u32(options.steps_per_update))
   var plan = Planner.new(options)
-  var play = Player.new(options.processors)
   var run = List<Cue>.filled(cues.run_size(blocks_per_round), 0), next_run = copy run
   var script = Script.new(), next_script = Script.new()
   var place = maker.place

@@ -72,16 +72,19 @@ pub fn Player.new(processor_count: Size) -> Player {
   var tables = Rcu<Edition, Label>.with_stamp(processor_count, 0)
   humidity = tables.add_table(Edition { label: 0, powers: recipes[0] })
   airflow = tables.add_table(Edition { label: 1, powers: recipes[4] })
+  var visits = List<Visit?>()
   for processor in 0..processor_count {
     invariant every p in 0..processor { tables.ledger().awake[p] }
+    invariant visits.size == processor and every visit in visits { visit is none }
 
     tables.wake(processor)
+    visits.push(none)
   }
 
   Player {
     tables,
     ids: [humidity, airflow],
-    visits: List.filled_by(processor_count, _ => none),
+    visits,
     playback: proof_only(Playback { world: first_world(processor_count) }),
   }
 }
@@ -115,6 +118,13 @@ pub fn Player.finish(edit self) -> Report {
     callbacks: @next_to_reclaim.sum(label => label / 2),
     grace_periods: @tables.grace_periods,
     slots: @tables.slot_count(),
+  }
+}
+
+// Ends any reads that are still open, as they are in a run that was given up.
+pub fn Player.close(take self) {
+  for visit in take @visits {
+    if take visit is some(Visit { reading, .. }) { @tables.end_read(reading) }
   }
 }
 
@@ -218,11 +228,9 @@ inline fn Player.begin_visit(edit self, event: Event) {
   claim @playback == (old @playback).begun(event)
 
   (processor, sensor) = (processor_of(event), Int((event >> 3) & 1))
-  @visits[processor] = Visit {
-    reading: @tables.begin_read(processor, @ids[sensor]),
-    label: @latest[sensor],
-  }
+  visit = Visit { reading: @tables.begin_read(processor, @ids[sensor]), label: @latest[sensor] }
 
+  none = replace(edit @visits[processor], visit) else panic("a handler makes one visit at a time")
   @playback = proof_only(@playback.begun(event))
 }
 

@@ -43,6 +43,8 @@ build 'Console.print("{tables.get(reading)}"); tables.end_read(reading)'
 # A handler that fails in a read has to end it first, or no callback would ever run again.
 refused not-finished \
   'Console.print("{measure("?") < tables.get(reading)}"); tables.end_read(reading)'
+build 'measured = measure("?") catch e { tables.end_read(reading); fail e }
+  Console.print("{measured < tables.get(reading)}"); tables.end_read(reading)'
 
 refused use-after-move 'tables.end_read(reading); tables.end_read(reading)'
 refused use-after-move 'tables.end_read(reading); Console.print("{tables.get(reading)}")'
@@ -62,8 +64,10 @@ twin='var twin = rcu.Rcu<Int, Int>.new(1)
   own = twin.begin_read(0, id)
   '
 panics 'end_read: require @owns_read' "$twin"'twin.publish(id, 9, 0); twin.end_read(reading)
-  twin.run_callbacks((_, _) => {}); _ = twin.add_table(10); Console.print("{twin.get(own)}")'
-panics 'get: require @owns_read' "$twin"'Console.print("{tables.get(reading)} {tables.get(own)}")'
+  twin.run_callbacks((_, _) => {}); _ = twin.add_table(10); Console.print("{twin.get(own)}")
+  twin.end_read(own)'
+panics 'get: require @owns_read' "$twin"'Console.print("{tables.get(reading)} {tables.get(own)}")
+  tables.end_read(reading); twin.end_read(own)'
 twin="$twin"'twin.end_read(own); tables.end_read(reading); '
 panics 'begin_read: require @owns_table' "$twin"'tables.end_read(tables.begin_read(0, id))'
 panics 'latest: require @owns_table' "$twin"'Console.print("{tables.latest(id)}")'

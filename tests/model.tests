@@ -135,7 +135,8 @@ fn Trial.run_callbacks(edit self, limit: Size) {
 }
 
 // Once readers finish, two ticks of each processor that's awake are enough for every callback.
-fn Trial.finish(edit self) {
+// Returns the number of grace periods that the trial had.
+fn Trial.finish(take self) -> Size {
   @run_callbacks(@version_count)
   while not @held.is_empty() {
     @end(0)
@@ -150,6 +151,8 @@ fn Trial.finish(edit self) {
 
   @run_callbacks(@version_count)
   expect @ran.size == @version_count - 2 and @rcu.backlog() == 0
+  for _ in take @held { panic("every read has ended") }
+  @rcu.grace_periods
 }
 
 // These four are on two levels of a tree of three, and the other 4,996 stay idle.
@@ -158,7 +161,7 @@ fn deep_trial() -> Trial { Trial.new(5000, [0, 2000, 4081, 4082]) }
 test "any steps agree with the model and do no harm" (steps: List<Step>) {
   var trial = deep_trial()
   for step in steps { trial.apply(step) }
-  trial.finish()
+  _ = trial.finish()
 }
 
 test "so does a long run, with many grace periods" (seed: u32) {
@@ -177,8 +180,7 @@ test "so does a long run, with many grace periods" (seed: u32) {
     })
   }
 
-  trial.finish()
-  expect trial.rcu.grace_periods > 0
+  expect trial.finish() > 0
 }
 
 // Tries every way to extend the steps by up to `depth` more. Callbacks run as soon as they can,
@@ -203,7 +205,7 @@ fn explore(edit steps: List<Step>, depth: Int) {
     )
   }
 
-  trial.finish()
+  _ = trial.finish()
   if depth == 0 { return }
   for step in choices {
     steps.push(step)
