@@ -102,7 +102,8 @@ These are about calls that return, so they don't rule out a panic. The laws abou
 history.stet and proved.stet, use Int tables and callbacks, and cover any calls in any order.
 - A read gets the latest table, and that table stays in its slot, unchanged, until the read ends,
   whatever any processor does meanwhile. That holds even if the caller has reads from other Rcus, so
-  long as their stamps differ.
+  long as their stamps differ: an Rcu keeps the stamp that it's given, and owns no read or id that
+  came from one with another.
 - `run` is handed the callbacks that were left, oldest first, each once and with the table that it
   replaced. Those that it hasn't had are all in the backlog, even after one has failed.
 - Callbacks run on a busy farm. Take any two stretches of steps, in each of which every processor is

@@ -1,6 +1,6 @@
 // Laws about whole runs. This file is only here for its proofs, and users can't import it.
 import ./history { History, Jammed, Step }
-import ./rcu { Rcu, Read, TableId }
+import ./rcu { Rcu, Read, Stamp, TableId }
 
 // Whatever state a read begins in, and whatever any processor does while it's open, its slot still
 // has the table that was the latest when it began. The steps may begin other reads, and may end
@@ -39,6 +39,24 @@ pub fn read_through(
   }
 
   reading
+}
+
+// `read_through` goes by `owns_read` to say which reads are from other Rcus, so this says that it
+// and `owns_table` are right. Whatever state two Rcus are in, one never takes the other's id or
+// read for its own, if their stamps differ.
+pub fn is_taken_for_own(
+  edit tables: Rcu<Int, Int>,
+  other: Rcu<Int, Int>,
+  stamp: Stamp,
+  processor: Int,
+) -> Bool {
+  claim if (old tables).has_stamp(stamp) and not other.has_stamp(stamp) { not result }
+
+  id = tables.add_table(0)
+  reading = tables.begin_read(processor, id)
+  is_taken = other.owns_table(id) or other.owns_read(reading)
+  tables.end_read(reading)
+  is_taken
 }
 
 // Callbacks run on a busy farm too. If every processor is idle or passes a point outside any read

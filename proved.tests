@@ -16,3 +16,10 @@ test "callbacks outlast readers who overlap, so that someone is always reading" 
 
   history.close()
 }
+
+test "an Rcu takes another's id or read for its own only if they share a stamp" {
+  var tables = Rcu<Int, Int>.with_stamp(1, 7)
+  tables.wake(0)
+  stamp = each(7, 8)
+  expect is_taken_for_own(edit tables, Rcu.with_stamp(1, stamp), 7, 0) == (stamp == 7)
+}

@@ -96,6 +96,7 @@ pub fn Rcu.new(processor_count: Size) -> Rcu<Table, Callback> uses Random {
 pub fn Rcu.with_stamp(processor_count: Size, stamp: Stamp) -> Rcu<Table, Callback> {
   require processor_count >= 1
   claim result.processor_count() == processor_count and result.is_new()
+  claim result.has_stamp(stamp)
 
   Rcu {
     stamp,
@@ -403,6 +404,8 @@ internal spec fn Rcu.holds(self, reading: Read, table: Table) -> Bool {
     and @protects(reading.processor, reading.slot)
     and identical(@pool.get(reading.slot), some(table))
 }
+
+internal spec fn Rcu.has_stamp(self, stamp: Stamp) -> Bool { @stamp == stamp }
 
 internal spec fn Rcu.is_new(self) -> Bool {
   @is_moving()
