@@ -29,22 +29,24 @@ fn main() {
 | Call | What it does |
 |-|-|
 | `wake(processor)`, `go_idle(processor)` | Only a processor that's awake may read, and no grace period waits for one that's idle. |
-| `begin_read(processor, id)`, `get(reading)`, `end_read(reading)` | Holds the latest version of a table for as many steps as you like. Reads may nest. |
+| `begin_read(processor, id)`, `get(reading)`, `end_read(reading)` | Holds the latest version of a table for as many steps as you like. Reads may nest, but a processor that always has one open stalls reclamation. |
 | `tick(processor)` | Reports the processor if it's outside any read, as `end_read` does. **Each processor that's awake has to keep getting one or the other,** or reclamation stalls. |
 | `add_table(table)`, `latest(id)` | Publishes a first version, and shows a writer the one to copy. |
 | `publish(id, table, callback)` | Replaces a table, without waiting. |
-| `run_callbacks(run)`, `run_callbacks(limit, run)` | Frees the slots that are safe to reclaim, and passes `run` each callback with its old table, oldest first. |
+| `run_callbacks(run)`, `run_callbacks(limit, run)` | Frees the slots that are safe to reclaim, and passes `run` each callback with its old table, oldest first. Any that are left when the `Rcu` is dropped never run. |
 | `backlog()`, `slot_count()`, `grace_periods` | Counts the callbacks still to run, the pool's slots, and the periods that have ended. |
 
 Every `Read` has to reach `end_read`, or your code doesn't compile, since a lost one would stop all
-reclamation. So if a call can fail during a read, write `catch e { tables.end_read(reading); fail e }`
-after it. To be rid of a list that held reads, empty it with `for … in take`, as farm.stet does.
+reclamation. So if a call can fail during a read, follow it with
+`catch e { tables.end_read(reading); fail e }`. To keep reads in a list, put them in with `push` or
+`replace`, and use the list up with `for … in take`, as farm.stet does.
 
 Using a `Read` or a `TableId` with another `Rcu` panics, and `owns_read` and `owns_table` say whether
 it would. To tell them apart, `Rcu.new` gives each a random 63-bit stamp, which affects nothing else.
 To do without Random, call `Rcu.with_stamp(processor_count, stamp)`, with a different stamp for each.
 
-A `Scheduler` interleaves your own handlers from a seed, and ticks each processor after its step:
+A `Scheduler` interleaves your own handlers from a seed, and ticks each processor after its step,
+even one that fails:
 
 ```stet
 import farm/rcu { Rcu }
@@ -138,5 +140,5 @@ and playback.stet, and fast/agreement.stet shows that those add up to the model'
   processors: the rules above once more, and that calls which keep to them don't panic.
 - Tested against the plain farm and recorded reports: that the fast farm finishes an ordinary run,
   on one core or several, and doesn't panic or give up.
-- Also tested: that a seed gives the run that it always has, that the scheduler is fair, what the
-  recipes say, and the speed.
+- Also tested: that a seed gives the run that it always has, that the scheduler is fair and ticks a
+  step that fails, what the recipes say, and the speed.
