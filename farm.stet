@@ -136,7 +136,8 @@ fn Farm.new(edit tables: Tables, options: Options) -> Farm {
       and tables.processor_count() == options.processors
     invariant tables.ledger()
       == Ledger { ..(old tables).ledger(), table_count: count, slot_count: count }
-    invariant every p in 0..options.processors { tables.open_read_count(p) == 0 }
+
+    // Each shelf so far has its sensor's first table, under an id of its own.
     invariant has_first_tables(tables, shelves)
 
     first = Edition {
@@ -147,12 +148,9 @@ fn Farm.new(edit tables: Tables, options: Options) -> Farm {
     shelves.push(Shelf { id: tables.add_table(first) })
   }
 
-  spec asleep = tables.ledger()
   var visits = List<Visit?>()
   for processor in 0..tables.processor_count() {
-    invariant tables.ledger() == Ledger { ..asleep, awake: tables.ledger().awake }
     invariant every p in 0..processor { tables.ledger().awake[p] }
-    invariant visits.size == processor and every visit in visits { visit is none }
 
     tables.wake(processor)
     visits.push(none)

@@ -130,7 +130,6 @@ proof fn step_agrees(model: Model, handlers: [Event], start: Playback, processor
   claim turn.rng == next.rng and are_encoded(handlers.with_item_at(processor, turn.handler), next)
   claim is_level(start.played(turn.events), next.world)
 
-  unfold whole_turn(handlers[processor], model.rng, pace)
   (own, handled) = (handler_turn(handlers[processor], model.rng), model.handled(processor))
   handler_agrees(model, handlers, processor)
   deed_agrees(model.world, start, own.events, handled.world, processor)
@@ -429,7 +428,6 @@ proof fn unticked_is_done(start: Playback, event: Event) {
   marked = event | unticked
   prove (marked & 15) == (event & 15) and (marked & 3) == (event & 3) and (marked & unticked) != 0
   prove is_beginning(marked) == is_beginning(event) and is_update(marked) == is_update(event)
-  prove ((marked >> 3) & 1) == ((event >> 3) & 1) and ((marked >> 2) & 1) == ((event >> 2) & 1)
 }
 
 proof fn closings_agree(model: Model, handlers: [Event], start: Playback, lead: Int, count: Int) {

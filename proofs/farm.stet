@@ -80,8 +80,6 @@ proof fn start_is_the_models(tables: Tables, shelves: [Shelf], options: Options)
   claim every p in 0..options.processors {
     has_visit(tables, p, none, first.world.visits[p], first.headways[p])
   }
-
-  unfold model_after(options, 0)
 }
 
 proof fn tick_ends_the_step(farm: Farm, tables: Tables, options: Options, step: Int) {
