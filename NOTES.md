@@ -1,36 +1,49 @@
 # Notes
 
 ## Open questions about the spec
-- **How small is a step?** We take each call of the package as indivisible, so a report climbs the
-  tree in one go, and every processor sees a new table at once. A read spans as many steps as its
-  handler likes. Locks and weak memory ordering aren't simulated.
-- **When has a reader finished?** We say when its processor has no read open. A processor that
-  always begins one read before it ends another never passes a point outside any read, so it holds
-  up reclamation as one endless read would, though each of its reads does finish. Counting each
-  period's reads apart would let those callbacks run, but would add work to every read.
-- **May an Rcu be dropped while callbacks wait?** We say yes. Its tables are freed, and those
-  callbacks never run, so a caller who needs them has to get `backlog()` to 0 first. The other way
-  is to make every owner of an Rcu close it, as every reader has to end its read.
-- **May the package need a grant?** We say yes. Only something from outside can tell apart two Rcus
-  that have had the same calls, so `Rcu.new` uses Random, and an importer has to grant that.
-  `Rcu.with_stamp` needs no grant, but leaves it to the caller to choose different stamps. If two
-  Rcus share one, ending a read on the wrong one can reclaim a table under a reader, with no panic.
+- **Should a limit bound the pool if a set-aside handler keeps beginning reads that it never ends?**
+  We say no. Each of those reads keeps its own table back, and rule 1 comes first. A handler that's
+  stuck begins no more reads, so rule 9 holds for it.
 
 ## Rules that must always hold
 1. A table that my handler is reading is never reclaimed or changed under it, even if the table was
-   retired midway through a grace period.
-2. A read never waits, and gets the table that was published last.
-3. Provided readers finish, each callback that I leave runs exactly once, with the table that it
-   was left for.
+   retired midway through a grace period, and whichever processors are set aside, whenever.
+2. A read never waits, and gets the table that was published last, even on a processor that's set
+   aside.
+3. Once its grace period is over, and the reads that kept it back have ended, each callback that I
+   leave runs exactly once, with the table that it was left for.
 4. An idle processor never holds up a callback.
 5. One grace period serves every update that was waiting when it began.
 6. The same seed gives the same run, whether the plain farm or the fast one takes it.
 7. A read or an id from one Rcu is refused by any other that has a different stamp.
 8. A handler that fails holds up no callback. It can't lose its read, and its step is still ticked.
+9. A handler that's set aside holds up only the callbacks of the tables that it keeps back, however
+   long it stays stuck. So with a waiting limit, and callbacks being run, it can't keep the pool
+   growing.
+10. No update is ever refused or delayed.
 
 ## Other rules that a user would notice
+- A call is one indivisible step. Locks and weak memory ordering aren't simulated.
+- A processor whose reads always overlap holds up callbacks, unless it's set aside.
+- Dropping an Rcu with a backlog is allowed, and those callbacks never run.
+- `Rcu.new` needs the Random grant for its stamp, and `Rcu.with_stamp` lets the caller choose one.
+  If two Rcus share a stamp, ending a read on the wrong one can reclaim a table under a reader.
 - The pool grows as needed and never shrinks. A reader that never finishes keeps every table that's
-  retired from then on, since `publish` is never refused.
+  retired from then on, until it's set aside.
+- The holdouts are the processors that the current grace period is still waiting for. They, and the
+  processors that are set aside, are listed in rising order, and asking changes nothing.
+- Setting aside a processor with no read open is a tick, and doing it twice changes nothing.
+  Otherwise no grace period waits for it until it has no read open, and then only those that begin
+  afterward.
+- Until the last of them ends, the reads that were open when a processor was set aside keep back
+  every table that was then the latest, or still waiting for a grace period, and no others. A read
+  that it begins later keeps back only its own table, until that read ends.
+- Callbacks that can run go oldest first. Those that are kept back are passed over, stay in the
+  backlog, don't count toward a run's limit, and don't make the others slow.
+- When an update leaves at least the waiting limit of callbacks waiting for a grace period, that
+  moment's holdouts are set aside. The next period's are left alone until a later update.
+- There's no waiting limit at first, and one under 1 is refused. Only `publish` counts as an update,
+  so neither giving a limit nor `add_table` sets anyone aside.
 - Callbacks belong to no processor, and run only inside `run_callbacks`.
 - A callback that fails counts as having run, and the rest are kept for the next call.
 - The scheduler picks each step's processor at random, with equal odds, whether or not it's idle.
