@@ -66,6 +66,21 @@ pub fn MaskTree.is_pending(self, processor: Int) -> Bool {
   (@groups[group_of(processor)].pending & bit_of(processor)) != 0
 }
 
+// The processors that have yet to report, in rising order.
+pub fn MaskTree.pending_processors(self) -> List<Int> {
+  claim @lists_pending(result, @processor_count)
+
+  var found = List<Int>()
+  for g, group in @groups {
+    if group.pending == 0 { continue }
+    for processor in g * fanout..min((g + 1) * fanout, @processor_count) {
+      if @is_pending(processor) { found.push(processor) }
+    }
+  }
+
+  found
+}
+
 // Makes every processor that's awake pending. If they're all idle, the tree stays clear.
 pub fn MaskTree.start_period(edit self) {
   require @is_clear()
@@ -199,6 +214,15 @@ fn bit_of(position: Int) -> u64 {
   require position >= 0
 
   u64(1) << (position % fanout)
+}
+
+// The list has just the pending processors that come before `end`, in rising order.
+pub spec fn MaskTree.lists_pending(self, list: [Int], end: Int) -> Bool {
+  (every p in list { 0 <= p < min(end, @processor_count) and @is_pending(p) })
+    and (every p in 0..min(end, @processor_count) { list.has(p) or not @is_pending(p) })
+    and every j in 0..list.size {
+      every i in 0..j { list[i] < list[j] }
+    }
 }
 
 spec fn pending_at(groups: [Group], position: Int) -> Bool {

@@ -20,6 +20,7 @@ test "the root empties on the last report, and no sooner" {
   var tree = all_awake(count), order = List.filled_by(count, i => i), rng = random.new(count)
   rng.shuffle(edit order)
   tree.start_period()
+  expect tree.pending_processors() == order.sorted()
   for processor in order {
     expect not tree.is_clear() and tree.is_pending(processor)
     report_as_a_tick_does(edit tree, processor)
@@ -77,6 +78,7 @@ test "the tree agrees with a flag for each processor" (steps: List<Step>) {
     }
 
     expect tree.is_clear() == not pending.has(true)
+    expect tree.pending_processors() == watched.filter(processor => tree.is_pending(processor))
     for i, processor in watched {
       expect tree.is_awake(processor) == awake[i] and tree.is_pending(processor) == pending[i]
     }

@@ -176,6 +176,13 @@ simd fn Rcu.report_upward(edit self, processor: Int) {
   @advance()
 }
 
+// The processors that the current grace period is still waiting for, in rising order.
+pub fn Rcu.holdouts(self) -> List<Int> {
+  claim @tree.lists_pending(result, @processor_count())
+
+  @tree.pending_processors()
+}
+
 // Readers
 
 // Begins a read of the latest version of a table. A processor may have several reads open, and may

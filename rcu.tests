@@ -149,3 +149,21 @@ test "an Rcu can be given its stamp" {
   id = first.add_table("damp")
   expect first.owns_table(id) and not Names.with_stamp(1, 2).owns_table(id)
 }
+
+test "the holdouts are the processors that the current period is still waiting for" {
+  var rcu = Names.new(5000)
+  id = rcu.add_table("A")
+  for processor in [4999, 3, 70] { rcu.wake(processor) }
+  expect rcu.holdouts() == []
+  reading = rcu.begin_read(70, id)
+  rcu.publish(id, "B", 1)
+  expect rcu.holdouts() == [3, 70, 4999]
+  rcu.tick(3)
+  rcu.tick(70)
+  rcu.wake(8)
+  expect rcu.holdouts() == [70, 4999]
+  rcu.tick(4999)
+  expect rcu.holdouts() == [70]
+  rcu.end_read(reading)
+  expect rcu.holdouts() == [] and reclaimed(edit rcu) == [(1, "A")]
+}

@@ -105,7 +105,7 @@ fn Trial.apply(edit self, step: Step) {
   }
 
   @model.settle()
-  expect @rcu.grace_periods == @model.periods
+  expect @rcu.grace_periods == @model.periods and @rcu.holdouts() == @model.owing.sorted()
   expect @held.all(held => @rcu.get(held.reading) == held.version)
   for processor in @processors {
     expect @rcu.is_idle(processor) == not @model.awake.has(processor)
