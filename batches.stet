@@ -4,18 +4,31 @@
 //     waiting    they were here when the current grace period began
 //     next       they came midway through it, so they need the one after
 //
-// A batch moves on by changing a count, however many callbacks it has.
+// A batch moves on by changing a count, however many callbacks it has. Callbacks are numbered from
+// 0 as they're added, and one that's ready can be passed over, to be removed later by its number.
 
 pub type Batches<T: Owned> {
-  pub readonly queue: Deque<T>,
-  pub readonly ready_count: Size,
-  pub readonly waiting_count: Size,
+  pub readonly passed_over: Map<Size, T> = Map(),
+  pub readonly queue: Deque<T> = Deque(),
+  pub readonly front: Size = 0,        // the number of the first in the queue
+  pub readonly ready_count: Size = 0,  // in the queue
+  pub readonly waiting_count: Size = 0,
 }
   claim @ready_count + @waiting_count <= @queue.size
 
-pub fn Batches.new() -> Batches<T> { Batches { queue: Deque(), ready_count: 0, waiting_count: 0 } }
+pub fn Batches.new() -> Batches<T> { Batches {} }
 
+pub fn Batches.size(self) -> Size { @passed_over.size + @queue.size }
 pub fn Batches.next_count(self) -> Size { @queue.size - @ready_count - @waiting_count }
+
+// How many callbacks have ever been added, and how many of those have had their grace period.
+pub fn Batches.added_count(self) -> Size { @front + @queue.size }
+pub fn Batches.safe_count(self) -> Size { @front + @ready_count }
+
+// Returns none if the callback has been removed, or has yet to be added.
+pub fn Batches.get(self, number: Size) -> read T? {
+  if number < @front { @passed_over.get(number) } else { @queue.get(number - @front) }
+}
 
 // Adds a callback to the next batch, and never to one whose grace period has begun.
 pub fn Batches.add(edit self, take item: T) {
@@ -44,20 +57,21 @@ pub fn Batches.end_period(edit self) {
   @waiting_count = 0
 }
 
-// Removes the oldest callback, if it's ready.
-pub fn Batches.take_ready(edit self) -> T? {
-  claim (result is none) == (old @ready_count == 0)
-  claim if result is some(item) {
-    identical(item, (old @queue)[0])
-      and @queue.size == old @queue.size - 1
-      and @ready_count == old @ready_count - 1
-      and @waiting_count == old @waiting_count
-      and every i in 0..@queue.size { identical(@queue[i], (old @queue)[i + 1]) }
-  } else {
-    identical(self, old self)
+// Moves the callback at the front out of the way of those behind it. It has to be ready.
+pub fn Batches.pass_over(edit self) {
+  number = @front
+  item = @remove(number)
+  @passed_over[number] = item
+}
+
+// Removes a callback that has been passed over, or the one at the front if that's ready.
+pub inline fn Batches.remove(edit self, number: Size) -> T {
+  if number < @front {
+    return @passed_over.swap_remove(number) else panic("a callback is removed only once")
   }
 
-  if @ready_count == 0 { return none }
+  if number > @front or @ready_count == 0 { panic("a callback waits for its turn") }
+  @front += 1
   @ready_count -= 1
-  @queue.pop_front()
+  @queue.pop_front() else panic("a callback that's ready is in the queue")
 }

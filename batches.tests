@@ -1,6 +1,6 @@
 fn drain(edit batches: Batches<Int>) -> List<Int> {
   var taken = List<Int>()
-  while batches.take_ready() is some(item) { taken.push(item) }
+  while batches.ready_count > 0 { taken.push(batches.remove(batches.front)) }
   taken
 }
 
@@ -27,4 +27,16 @@ test "callbacks that are ready can be left while later periods go by" {
   }
 
   expect drain(edit batches) == [1, 2] and batches.waiting_count == 1
+}
+
+test "a callback that's passed over keeps its number, and doesn't block those behind it" {
+  var batches = Batches<Int>.new()
+  for item in 10..13 { batches.add(item) }
+  batches.start_period()
+  batches.end_period()
+  batches.pass_over()
+  expect drain(edit batches) == [11, 12] and batches.size() == 1
+  expect batches.get(0) == 10 and batches.get(1) is none
+  expect batches.remove(0) == 10 and batches.size() == 0
+  expect batches.safe_count() == 3 and batches.added_count() == 3
 }

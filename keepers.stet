@@ -2,6 +2,7 @@
 //
 // A read is early if it was open when its processor was set aside, and late if it began afterward.
 // Nobody noted which tables the early ones have, so they share a Hold on all that they could have.
+import hint
 
 // Covers each table that was the latest, or was still waiting for a grace period, at some moment.
 // Tables and callbacks are both numbered as they arrive, so two counts say which those are.
@@ -30,6 +31,8 @@ pub type Keepers {
 }
 
 pub fn Keepers.new() -> Keepers { Keepers {} }
+
+pub fn Keepers.is_empty(self) -> Bool { @asides.is_empty() }
 
 // The processors that are set aside, in rising order.
 pub fn Keepers.processors(self) -> List<Int> { @asides.keys().sorted() }
@@ -61,6 +64,9 @@ pub fn Keepers.set_aside(edit self, processor: Int, read_count: Size, safe_count
 }
 
 pub fn Keepers.begin_late_read(edit self, processor: Int, slot: Size) {
+  // Inlined, this would crowd the registers of every handler's loop.
+  hint.no_inline()
+
   edit aside = @asides.get(processor) else panic("the processor is set aside")
   aside.late_count += 1
   @tenants[slot].late_count += 1

@@ -7,10 +7,13 @@
 pub module
 
 import clock
+import hint
 import ./batches { Batches }
+import ./keepers { Keepers }
 import ./ledger { Ledger }
 import ./mask_tree { MaskTree }
 import ./pool { Pool }
+import ./waitlist { Waitlist }
 
 // Tells one Rcu from another. It's only ever compared, so it has no bearing on how a run goes.
 pub type Stamp = Int
@@ -21,11 +24,18 @@ pub type TableId { stamp: Stamp, index: Size }
 // An open read, which holds one version of a table. It can't be copied or dropped, and only
 // `end_read` uses it up. So code doesn't compile if it loses a read, even by failing, or ends one
 // twice, or looks at its table afterward. Using it with another Rcu panics.
-pub unique type Read { stamp: Stamp, pub readonly processor: Int, slot: Size } must finish
+pub unique type Read {
+  stamp: Stamp,
+  pub readonly processor: Int,
+  slot: Size,
+  is_late: Bool,  // whether it began while its processor was set aside
+} must finish
 
-// How many reads a processor has open, or `idle`. With both in one word, a read needs one load.
-type Activity = Int where idle <= it
+// How many reads a processor has open, or `idle`, or `aside` if the Keepers are counting them. With
+// all of that in one word, an ordinary read needs one load.
+type Activity = Int where aside <= it
 const idle = -1
+const aside = -2
 
 type Retired<Callback: Owned> { slot: Size, callback: Callback }
 
@@ -38,6 +48,8 @@ pub unique type Rcu<Table: Owned, Callback: Owned> {
   activity: List<Activity>,  // for each processor
   tree: MaskTree,
   batches: Batches<Retired<Callback>>,
+  keepers: Keepers,
+  waitlist: Waitlist,
   // The number of grace periods that have ended.
   pub readonly grace_periods: Size,
 } where activity.size == tree.processor_count
@@ -105,6 +117,8 @@ pub fn Rcu.with_stamp(processor_count: Size, stamp: Stamp) -> Rcu<Table, Callbac
     activity: List.filled(processor_count, idle),
     tree: MaskTree.new(processor_count),
     batches: Batches.new(),
+    keepers: Keepers.new(),
+    waitlist: Waitlist.new(),
     grace_periods: 0,
   }
 }
@@ -113,7 +127,7 @@ pub fn Rcu.processor_count(self) -> Size { @activity.size }
 
 // The number of callbacks that haven't run yet. Each keeps an old table in its slot, so a writer
 // that has to bound its memory can hold off while this is high.
-pub fn Rcu.backlog(self) -> Size { @batches.queue.size }
+pub fn Rcu.backlog(self) -> Size { @batches.size() }
 
 // The size of the pool, which is the most tables that have been alive at once.
 pub fn Rcu.slot_count(self) -> Size { @pool.capacity() }
@@ -125,12 +139,13 @@ pub fn Rcu.owns_read(self, reading: Read) -> Bool { reading.stamp == @stamp }
 // Processors
 
 pub fn Rcu.is_idle(self, processor: Int) -> Bool {
-  // Comparing with 0, and not with `idle`, lets the compiler drop a short read's check in
-  // `end_read`.
-  @activity[processor] < 0
+  // Comparing with 0 first, and not with `idle`, lets `begin_read` make do with one test.
+  @activity[processor] < 0 and @activity[processor] != aside
 }
 
-pub fn Rcu.is_reading(self, processor: Int) -> Bool { @activity[processor] > 0 }
+pub fn Rcu.is_reading(self, processor: Int) -> Bool {
+  @activity[processor] > 0 or @activity[processor] == aside
+}
 
 // Lets a processor read. Until it goes idle again, each new grace period waits for it to pass a
 // point outside any read. Waking one that's awake changes nothing.
@@ -163,7 +178,8 @@ pub fn Rcu.tick(edit self, processor: Int) {
   claim if (old self).is_moving() { @has_reported(old self, processor) }
   claim @has_same_tables(old self)
 
-  if @is_reading(processor) { return }
+  // One that's set aside has nothing to report, so it needs no test of its own.
+  if @activity[processor] > 0 { return }
   if not @tree.is_last_in_group(processor) { return @tree.report_in_group(processor) }
   @report_upward(processor)
 }
@@ -183,6 +199,23 @@ pub fn Rcu.holdouts(self) -> List<Int> {
   @tree.pending_processors()
 }
 
+// Carries on without a processor that may be stuck in a read. No grace period waits for it, not
+// even the current one, until it has no read open. If it has none now, this is just a tick.
+//
+// Until the last of its open reads ends, they keep back the callback of each table that's now the
+// latest or is waiting for a grace period. Any read that it begins later keeps back only its own.
+pub fn Rcu.set_aside(edit self, processor: Int) {
+  read_count = @activity[processor]
+  if read_count <= 0 { return @tick(processor) }
+  @keepers.set_aside(processor, read_count, @batches.safe_count())
+  @activity[processor] = aside
+  @tree.go_idle(processor)
+  @advance()
+}
+
+// The processors that are set aside, in rising order.
+pub fn Rcu.set_aside_processors(self) -> List<Int> { @keepers.processors() }
+
 // Readers
 
 // Begins a read of the latest version of a table. A processor may have several reads open, and may
@@ -199,8 +232,16 @@ pub fn Rcu.begin_read(edit self, processor: Int, id: TableId) -> Read {
   claim never allocates
   claim terminates
 
-  @activity[processor] += 1
-  Read { stamp: @stamp, processor, slot: @published[id.index] }
+  var is_late = false
+  if @activity[processor] < 0 {
+    hint.cold_path()
+    @keepers.begin_late_read(processor, @published[id.index])
+    is_late = true
+  } else {
+    @activity[processor] += 1
+  }
+
+  Read { stamp: @stamp, processor, slot: @published[id.index], is_late }
 }
 
 // The table that was the latest when the read began, whatever has been published since.
@@ -223,12 +264,32 @@ pub fn Rcu.end_read(edit self, take reading: Read) {
   claim never allocates
   claim terminates
 
-  Read { processor, .. } = take reading
-  if not @is_reading(processor) { panic("a processor counts each of its open reads") }
-  @activity[processor] -= 1
+  Read { processor, slot, is_late, .. } = take reading
+  if @activity[processor] == 1 {
+    @activity[processor] = 0
 
-  // A busy processor may begin its next read at once, and never get a tick between the two.
-  @tick(processor)
+    // A busy processor may begin its next read at once, and never get a tick between the two.
+    @tick(processor)
+  } else if @activity[processor] > 1 {
+    @activity[processor] -= 1
+  } else {
+    hint.cold_path()
+    @end_read_aside(processor, slot, is_late)
+  }
+}
+
+simd fn Rcu.end_read_aside(edit self, processor: Int, slot: Size, is_late: Bool) {
+  if @activity[processor] != aside { panic("a processor counts each of its open reads") }
+  ended = if is_late {
+    @keepers.end_late_read(processor, slot)
+  } else {
+    @keepers.end_early_read(processor)
+  }
+
+  if ended is some(keeper) { @waitlist.release(keeper) }
+  if not @keepers.restore(processor) { return }
+  @activity[processor] = 0
+  @tree.wake(processor)
 }
 
 // Writers
@@ -238,7 +299,9 @@ pub fn Rcu.add_table(edit self, take table: Table) -> TableId {
   claim @owns_table(result) and identical(@latest(result), old table)
   claim @ledger() == (old self).ledger().stored()
 
-  @published.push(@pool.store(table))
+  slot = @pool.store(table)
+  @keepers.note_published(slot)
+  @published.push(slot)
   TableId { stamp: @stamp, index: @published.size - 1 }
 }
 
@@ -268,14 +331,18 @@ pub fn Rcu.publish(edit self, id: TableId, take table: Table, take callback: Cal
   claim every i in 0..last { identical(@batches.queue[i], (old @batches.queue)[i]) }
   claim @ledger() == (old self).ledger().published()
 
-  slot = replace(edit @published[id.index], @pool.store(table))
+  fresh = @pool.store(table)
+  slot = replace(edit @published[id.index], fresh)
+  @keepers.note_published(fresh)
+  @keepers.note_retired(slot, @batches.added_count())
   @batches.add(Retired { slot, callback })
   if @tree.is_clear() { @advance() }
 }
 
 // Frees the slots of the old tables that are safe to reclaim, oldest first, and passes each table
 // to `run` with its callback. Given a `limit`, it stops after that many. Callbacks belong to no
-// processor, so this works even when they're all idle.
+// processor, so this works even when they're all idle. Those that are kept back for a processor
+// that's set aside are passed over, and don't count toward the limit.
 //
 // If `run` fails, that callback counts as having run, and the rest are kept for the next call.
 pub fn Rcu.run_callbacks<Table: Owned, Callback: Owned, E>(
@@ -302,9 +369,49 @@ pub fn Rcu.run_callbacks<Table: Owned, Callback: Owned, E>(
         and identical(@pool.get(@batches.queue[i].slot), (old @pool).get(@batches.queue[i].slot))
     }
 
-    Retired { slot, callback } = @batches.take_ready() else return
+    number = next_to_run(edit @batches, edit @waitlist, @keepers) else return
+    Retired { slot, callback } = @batches.remove(number)
     run(callback, @pool.release(slot))
   }
+}
+
+// The number of the oldest callback that can run. Any that it passes over join the waitlist.
+inline fn next_to_run<Callback: Owned>(
+  edit batches: Batches<Retired<Callback>>,
+  edit waitlist: Waitlist,
+  keepers: Keepers,
+) -> Size? {
+  if not keepers.is_empty() or not batches.passed_over.is_empty() {
+    return first_not_kept(edit batches, edit waitlist, keepers)
+  }
+
+  if batches.ready_count > 0 { batches.front } else { none }
+}
+
+fn first_not_kept<Callback: Owned>(
+  edit batches: Batches<Retired<Callback>>,
+  edit waitlist: Waitlist,
+  keepers: Keepers,
+) -> Size? {
+  hint.no_inline()
+
+  // Those that were passed over before are older than any in the queue.
+  while waitlist.take_due() is some(number) {
+    keeper = keepers.keeper_of(slot_of(batches, number)) else return number
+    waitlist.block(number, keeper)
+  }
+
+  while batches.ready_count > 0 {
+    keeper = keepers.keeper_of(slot_of(batches, batches.front)) else return batches.front
+    waitlist.block(batches.front, keeper)
+    batches.pass_over()
+  }
+
+  none
+}
+
+fn slot_of<Callback: Owned>(batches: Batches<Retired<Callback>>, number: Size) -> Size {
+  (batches.get(number) else panic("the callback has yet to run")).slot
 }
 
 // Ends the grace period if the root is empty, and starts another if callbacks need one.

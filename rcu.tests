@@ -162,8 +162,8 @@ test "the holdouts are the processors that the current period is still waiting f
   rcu.tick(70)
   rcu.wake(8)
   expect rcu.holdouts() == [70, 4999]
-  rcu.tick(4999)
-  expect rcu.holdouts() == [70]
+  rcu.set_aside(4999)
+  expect rcu.holdouts() == [70] and rcu.set_aside_processors() == []
   rcu.end_read(reading)
   expect rcu.holdouts() == [] and reclaimed(edit rcu) == [(1, "A")]
 }

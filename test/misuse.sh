@@ -1,7 +1,7 @@
 #!/bin/sh
 # A read can't be lost, ended twice, looked at once it's over, or forged, and an Rcu can't be
-# copied. Reading on an idle processor, going idle in a read, or using a read or an id with another
-# Rcu stops the program.
+# copied. Reading on an idle processor, going idle in a read, setting aside a processor that doesn't
+# exist, or using a read or an id with another Rcu stops the program.
 set -e
 mkdir -p tmp/misuse
 
@@ -49,13 +49,17 @@ build 'measured = measure("?") catch e { tables.end_read(reading); fail e }
 refused use-after-move 'tables.end_read(reading); tables.end_read(reading)'
 refused use-after-move 'tables.end_read(reading); Console.print("{tables.get(reading)}")'
 refused private-field \
-  'tables.end_read(reading); tables.end_read(rcu.Read { stamp: 0, processor: 0, slot: 0 })'
+  'tables.end_read(reading); tables.end_read(rcu.Read { stamp: 0, processor: 0, slot: 0, is_late: false })'
 refused unmet-trait \
   'tables.end_read(reading); var other = copy tables; other.tick(0); tables.tick(0)'
 
 panics 'go_idle: require not @is_reading' 'tables.go_idle(0); tables.end_read(reading)'
 panics 'begin_read: require not @is_idle' \
   'tables.end_read(reading); tables.go_idle(0); tables.end_read(tables.begin_read(0, tables.add_table(8)))'
+panics 'go_idle: require not @is_reading' \
+  'tables.set_aside(0); tables.go_idle(0); tables.end_read(reading)'
+panics 'set_aside' 'tables.set_aside(1); tables.end_read(reading)'
+panics 'set_aside' 'tables.set_aside(-1); tables.end_read(reading)'
 
 # The twin has had the same calls as the first Rcu, so only their stamps tell them apart.
 twin='var twin = rcu.Rcu<Int, Int>.new(1)

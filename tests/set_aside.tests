@@ -1,0 +1,117 @@
+// Carrying on past a handler that's stuck in a read.
+import rcu { Rcu, TableId }
+
+// It starts with one table, A. A table is a letter, and so is the callback that's left for it.
+type Shelf { rcu: Rcu<Char, Char>, id: TableId }
+
+fn Shelf.new(awake_count: Size) -> Shelf {
+  var tables = Rcu<Char, Char>.new(awake_count)
+  for processor in 0..awake_count { tables.wake(processor) }
+  id = tables.add_table('A')
+  Shelf { rcu: tables, id }
+}
+
+fn Shelf.publish(edit self, letters: Str) {
+  for letter in letters.chars {
+    replaced = @rcu.latest(@id)
+    @rcu.publish(@id, letter, replaced)
+  }
+}
+
+// The tables that a run hands over, each of which has to come with its own callback.
+fn Shelf.run(edit self, limit: Size? = none) -> Text {
+  var given = ""
+  @rcu.run_callbacks(limit, (take callback, take table) => {
+    expect callback == table
+    given.push_char(table)
+  })
+
+  given
+}
+
+test "periods go on without a stuck reader, which keeps back only what it could have" {
+  var shelf = Shelf.new(2)
+  stuck = shelf.rcu.begin_read(0, shelf.id)
+  shelf.publish("B")
+  shelf.rcu.tick(1)
+  shelf.publish("C")
+  shelf.rcu.set_aside(0)
+  expect shelf.rcu.grace_periods == 1 and shelf.rcu.holdouts() == [1]
+  expect shelf.rcu.set_aside_processors() == [0]
+  shelf.rcu.tick(1)
+  expect shelf.rcu.grace_periods == 2 and shelf.run() == ""
+  for letter in ["D", "E"] {
+    shelf.publish(letter)
+    shelf.rcu.tick(1)
+  }
+
+  expect shelf.run() == "D" and shelf.rcu.backlog() == 3 and shelf.rcu.get(stuck) == 'A'
+  shelf.rcu.end_read(stuck)
+  expect shelf.rcu.set_aside_processors() == [] and shelf.run() == "ABC"
+  shelf.publish("F")
+  expect shelf.rcu.holdouts() == [0, 1]
+}
+
+test "a read that begins on a set-aside processor keeps back only its own table" {
+  var shelf = Shelf.new(1)
+  first = shelf.rcu.begin_read(0, shelf.id)
+  shelf.rcu.set_aside(0)
+  shelf.publish("BC")
+  second = shelf.rcu.begin_read(0, shelf.id)
+  expect shelf.rcu.get(second) == 'C'
+
+  // Setting it aside again doesn't widen what it keeps back, and waking it changes nothing.
+  if each(false, true) {
+    shelf.rcu.set_aside(0)
+    shelf.rcu.wake(0)
+  }
+
+  shelf.publish("DE")
+  expect shelf.run() == "BD"
+  shelf.rcu.end_read(first)
+  expect shelf.rcu.set_aside_processors() == [0] and shelf.run() == "A"
+  expect shelf.rcu.get(second) == 'C'
+  shelf.rcu.end_read(second)
+  expect shelf.run() == "C" and shelf.rcu.set_aside_processors() == []
+}
+
+test "a callback that's kept back doesn't count toward a run's limit" {
+  var shelf = Shelf.new(2)
+  first = shelf.rcu.begin_read(0, shelf.id)
+  second = shelf.rcu.begin_read(1, shelf.id)
+  for processor in 0..2 { shelf.rcu.set_aside(processor) }
+  shelf.publish("BCDE")
+  expect shelf.run(1) == "B"
+  shelf.rcu.end_read(first)
+  expect shelf.run(1) == "C"
+  shelf.rcu.end_read(second)
+  expect shelf.run() == "AD"
+}
+
+test "each table that was the latest is kept back, but not one that was safe or came later" {
+  var shelf = Shelf.new(1)
+  shelf.publish("B")
+  shelf.rcu.tick(0)
+  unread = shelf.rcu.add_table('X')
+  stuck = shelf.rcu.begin_read(0, shelf.id)
+  shelf.rcu.set_aside(0)
+  later = shelf.rcu.add_table('Y')
+  shelf.rcu.publish(unread, 'Z', 'X')
+  shelf.rcu.publish(later, 'Z', 'Y')
+  expect shelf.run() == "AY"
+  shelf.rcu.end_read(stuck)
+  expect shelf.run() == "X"
+}
+
+data Jammed {}
+
+test "a kept-back callback that fails has run, and the others stay" {
+  var shelf = Shelf.new(1)
+  stuck = shelf.rcu.begin_read(0, shelf.id)
+  shelf.publish("BC")
+  shelf.rcu.set_aside(0)
+  expect shelf.run() == ""
+  shelf.rcu.end_read(stuck)
+  expect shelf.rcu.run_callbacks((_, _) => fail Jammed {}) fails Jammed {}
+  expect shelf.run() == "B" and shelf.rcu.backlog() == 0
+}
