@@ -18,6 +18,9 @@ import ./waitlist { Waitlist }
 // Tells one Rcu from another. It's only ever compared, so it has no bearing on how a run goes.
 pub type Stamp = Int
 
+// A number of callbacks that are waiting for a grace period.
+pub type WaitingLimit = Int where it >= 1
+
 // Names one published table, through all of its replacements. Using it with another Rcu panics.
 pub type TableId { stamp: Stamp, index: Size }
 
@@ -50,6 +53,7 @@ pub unique type Rcu<Table: Owned, Callback: Owned> {
   batches: Batches<Retired<Callback>>,
   keepers: Keepers,
   waitlist: Waitlist,
+  waiting_limit: WaitingLimit?,
   // The number of grace periods that have ended.
   pub readonly grace_periods: Size,
 } where activity.size == tree.processor_count
@@ -119,6 +123,7 @@ pub fn Rcu.with_stamp(processor_count: Size, stamp: Stamp) -> Rcu<Table, Callbac
     batches: Batches.new(),
     keepers: Keepers.new(),
     waitlist: Waitlist.new(),
+    waiting_limit: none,
     grace_periods: 0,
   }
 }
@@ -215,6 +220,10 @@ pub fn Rcu.set_aside(edit self, processor: Int) {
 
 // The processors that are set aside, in rising order.
 pub fn Rcu.set_aside_processors(self) -> List<Int> { @keepers.processors() }
+
+// From the next update on, one that leaves at least this many callbacks waiting for a grace period,
+// the current one or the next, sets all the holdouts aside. At first the limit is none.
+pub fn Rcu.set_waiting_limit(edit self, limit: WaitingLimit?) { @waiting_limit = limit }
 
 // Readers
 
@@ -337,6 +346,12 @@ pub fn Rcu.publish(edit self, id: TableId, take table: Table, take callback: Cal
   @keepers.note_retired(slot, @batches.added_count())
   @batches.add(Retired { slot, callback })
   if @tree.is_clear() { @advance() }
+  if @waiting_limit is some(limit) and @batches.unready_count() >= limit { @set_holdouts_aside() }
+}
+
+// The last one ends the period. The list is made first, so the next period's are left alone.
+fn Rcu.set_holdouts_aside(edit self) {
+  for processor in @holdouts() { @set_aside(processor) }
 }
 
 // Frees the slots of the old tables that are safe to reclaim, oldest first, and passes each table

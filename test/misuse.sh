@@ -1,7 +1,7 @@
 #!/bin/sh
 # A read can't be lost, ended twice, looked at once it's over, or forged, and an Rcu can't be
 # copied. Reading on an idle processor, going idle in a read, setting aside a processor that doesn't
-# exist, or using a read or an id with another Rcu stops the program.
+# exist, giving a waiting limit of 0, or using a read or an id with another Rcu stops the program.
 set -e
 mkdir -p tmp/misuse
 
@@ -60,6 +60,7 @@ panics 'go_idle: require not @is_reading' \
   'tables.set_aside(0); tables.go_idle(0); tables.end_read(reading)'
 panics 'set_aside' 'tables.set_aside(1); tables.end_read(reading)'
 panics 'set_aside' 'tables.set_aside(-1); tables.end_read(reading)'
+panics 'WaitingLimit' 'tables.set_waiting_limit(tables.backlog()); tables.end_read(reading)'
 
 # The twin has had the same calls as the first Rcu, so only their stamps tell them apart.
 twin='var twin = rcu.Rcu<Int, Int>.new(1)

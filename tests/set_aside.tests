@@ -115,3 +115,46 @@ test "a kept-back callback that fails has run, and the others stay" {
   expect shelf.rcu.run_callbacks((_, _) => fail Jammed {}) fails Jammed {}
   expect shelf.run() == "B" and shelf.rcu.backlog() == 0
 }
+
+test "the update that reaches the waiting limit sets aside that period's holdouts" {
+  var shelf = Shelf.new(2)
+  shelf.rcu.set_waiting_limit(3)
+  stuck = shelf.rcu.begin_read(0, shelf.id)
+  shelf.publish("BC")
+  expect shelf.rcu.holdouts() == [0, 1] and shelf.rcu.set_aside_processors() == []
+  shelf.publish("D")
+  expect shelf.rcu.grace_periods == 1 and shelf.rcu.set_aside_processors() == [0]
+  expect shelf.rcu.holdouts() == [1]
+  shelf.rcu.tick(1)
+  expect shelf.run() == ""
+  shelf.rcu.end_read(stuck)
+  expect shelf.run() == "ABC"
+}
+
+test "a limit does nothing until the next update, and can be changed or removed" {
+  var shelf = Shelf.new(1)
+  stuck = shelf.rcu.begin_read(0, shelf.id)
+  shelf.publish("BC")
+  shelf.rcu.set_waiting_limit(1)
+  _ = shelf.rcu.add_table('X')
+  shelf.rcu.tick(0)
+  expect shelf.run() == "" and shelf.rcu.holdouts() == [0]
+  limit = each(none, some(3), some(4))
+  shelf.rcu.set_waiting_limit(limit)
+  shelf.publish("D")
+  expect shelf.rcu.set_aside_processors().has(0) == (limit == 3)
+  shelf.rcu.end_read(stuck)
+}
+
+test "callbacks that are ready or kept back don't count toward the waiting limit" {
+  var shelf = Shelf.new(2)
+  stuck = shelf.rcu.begin_read(0, shelf.id)
+  shelf.publish("BCD")
+  shelf.rcu.set_aside(0)
+  for _ in 0..2 { shelf.rcu.tick(1) }
+  if each(false, true) { expect shelf.run() == "" }
+  shelf.rcu.set_waiting_limit(2)
+  shelf.publish("E")
+  expect shelf.rcu.holdouts() == [1] and shelf.rcu.grace_periods == 2
+  shelf.rcu.end_read(stuck)
+}
