@@ -8,8 +8,10 @@ type Model {
   owing: List<Int> = [],    // the processors that this grace period is waiting for
   covered: List<Int> = [],  // the versions that were retired before it began
   later: List<Int> = [],    // and those retired since
-  safe: List<Int> = [],
+  safe: List<Int> = [],     // the versions whose period is over, and whose callback hasn't run
   periods: Int = 0,
+  aside: List<Int> = [],
+  waiting_limit: Int? = none,
 }
 
 fn Model.passes(edit self, processor: Int) { @owing.retain(other => other != processor) }
@@ -19,13 +21,14 @@ fn Model.settle(edit self) {
     if not @covered.is_empty() { @periods += 1 }
     @safe.extend(@covered)
     @covered = replace(edit @later, [])
-    if not @covered.is_empty() { @owing = copy @awake }
+    if not @covered.is_empty() { @owing = @awake.filter(other => not @aside.has(other)) }
   }
 }
 
 // A Who picks one of a trial's processors, and a Which picks one of its two tables.
 type Who = Int where 0 <= it < 4
 type Which = Int where 0 <= it < 2
+type Limit = Int where 1 <= it <= 4
 
 type Step =
   | begin(Who, Which)
@@ -36,8 +39,11 @@ type Step =
   | go_idle(Who)
   | publish(Which)
   | run_one
+  | set_aside(Who)
+  | set_waiting_limit(Limit?)
 
-type Held { reading: Read, version: Int }
+// A read, its version, and the versions that it keeps back if its processor is set aside.
+type Held { reading: Read, version: Int, kept: List<Int> }
 
 // Each callback is the version that it was left for.
 type Trial {
@@ -69,7 +75,7 @@ fn Trial.allows(self, step: Step) -> Bool {
     :begin(who, _) => @model.awake.has(@processors[who])
     :end_oldest(who) | :end_newest(who) => @is_reading(@processors[who])
     :go_idle(who) => not @is_reading(@processors[who])
-    :tick(_) | :wake(_) | :publish(_) | :run_one => true
+    :tick(_) | :wake(_) | :publish(_) | :run_one | :set_aside(_) | :set_waiting_limit(_) => true
   }
 }
 
@@ -78,7 +84,8 @@ fn Trial.apply(edit self, step: Step) {
   match step {
     :begin(who, which) => {
       reading = @rcu.begin_read(@processors[who], @ids[which])
-      @held.push(Held { reading, version: @latest[which] })
+      kept: List<Int> = if @model.aside.has(@processors[who]) { [@latest[which]] } else { [] }
+      @held.push(Held { reading, version: @latest[which], kept })
     }
     :end_oldest(who) => @end(@held.find_where(h => h.reading.processor == @processors[who]))
     :end_newest(who) => @end(@held.find_last_where(h => h.reading.processor == @processors[who]))
@@ -100,15 +107,39 @@ fn Trial.apply(edit self, step: Step) {
       @rcu.publish(@ids[which], @version_count, @latest[which])
       @model.later.push(replace(edit @latest[which], @version_count))
       @version_count += 1
+      @model.settle()
+      if @model.waiting_limit is some(limit) and @model.covered.size + @model.later.size >= limit {
+        for processor in copy @model.owing { @set_aside_in_model(processor) }
+      }
     }
     :run_one => @run_callbacks(1)
+    :set_aside(who) => {
+      @rcu.set_aside(@processors[who])
+      @set_aside_in_model(@processors[who])
+    }
+    :set_waiting_limit(limit) => {
+      @rcu.set_waiting_limit(limit.map(count => rcu.WaitingLimit(count)))
+      @model.waiting_limit = limit.map(count => Int(count))
+    }
   }
 
   @model.settle()
   expect @rcu.grace_periods == @model.periods and @rcu.holdouts() == @model.owing.sorted()
+  expect @rcu.set_aside_processors() == @model.aside.sorted()
+  expect @rcu.backlog() == @version_count - 2 - @ran.size
   expect @held.all(held => @rcu.get(held.reading) == held.version)
   for processor in @processors {
     expect @rcu.is_idle(processor) == not @model.awake.has(processor)
+    expect @rcu.is_reading(processor) == @is_reading(processor)
+  }
+}
+
+fn Trial.set_aside_in_model(edit self, processor: Int) {
+  @model.passes(processor)
+  if @model.aside.has(processor) or not @is_reading(processor) { return }
+  @model.aside.push(processor)
+  for edit held in @held {
+    if held.reading.processor == processor { held.kept = @latest + @model.covered + @model.later }
   }
 }
 
@@ -116,13 +147,17 @@ fn Trial.end(edit self, at: Int?) {
   Held { reading, .. } = @held.remove(at else panic("the processor is reading"))
   processor = reading.processor
   @rcu.end_read(reading)
-  if not @is_reading(processor) { @model.passes(processor) }
+  if @is_reading(processor) { return }
+  @model.passes(processor)
+  @model.aside.retain(other => other != processor)
 }
 
 fn Trial.run_callbacks(edit self, limit: Size) {
   var batch = List<(Int, Int)>()
   @rcu.run_callbacks(limit, (take callback, take table) => batch.push((callback, table)))
-  expected = @model.safe[@ran.size..].first_items(limit).map(version => (version, version))
+  runnable = @model.safe.filter(version => not @held.any(held => held.kept.has(version)))
+  expected = runnable.first_items(limit).map(version => (version, version))
+  @model.safe.retain(version => not expected.has((version, version)))
 
   // These checks are about harm, and don't depend on the model.
   for (callback, table) in batch {
@@ -164,11 +199,12 @@ test "any steps agree with the model and do no harm" (steps: List<Step>) {
   _ = trial.finish()
 }
 
-test "so does a long run, with many grace periods" (seed: u32) {
+// Takes a thousand steps of the first `kinds` kinds, and returns the number of grace periods.
+fn long_run(seed: u32, kinds: Int) -> Size {
   var trial = deep_trial(), rng = random.new(seed)
   for _ in 0..1000 {
     (who, which) = (rng.below(4), rng.below(2))
-    trial.apply(match rng.below(12) {
+    trial.apply(match rng.below(kinds) {
       0 | 1 => :begin(who, which)
       2 | 3 => :end_oldest(who)
       4 | 5 => :end_newest(who)
@@ -176,16 +212,27 @@ test "so does a long run, with many grace periods" (seed: u32) {
       7 => :wake(who)
       8 => :go_idle(who)
       9 => :publish(which)
-      else => :run_one
+      10 | 11 => :run_one
+      12 => :set_aside(who)
+      13 => :begin(who, which)
+      14 | 15 => :publish(which)
+      else => :set_waiting_limit(Limit.of(rng.below(8)))
     })
   }
 
-  expect trial.finish() > 0
+  trial.finish()
+}
+
+test "so does a long run, with many grace periods" (seed: u32) { expect long_run(seed, 12) > 0 }
+
+test "and one where processors are set aside, by hand or by a limit too" (seed: u32) {
+  set_time_limit(120s)
+  expect long_run(seed, each(16, 17)) > 0
 }
 
 // Tries every way to extend the steps by up to `depth` more. Callbacks run as soon as they can,
 // which is the worst case for a reader.
-fn explore(edit steps: List<Step>, depth: Int) {
+fn explore(edit steps: List<Step>, depth: Int, may_set_aside: Bool = false) {
   var trial = Trial.new(2, [0, 1])
   for step in steps {
     trial.apply(step)
@@ -203,13 +250,17 @@ fn explore(edit steps: List<Step>, depth: Int) {
         [:begin(who, 0), :tick(who), :go_idle(who)]
       }
     )
+
+    if may_set_aside and trial.is_reading(who) {
+      choices.push(if trial.model.aside.has(who) { :end_newest(who) } else { :set_aside(who) })
+    }
   }
 
   _ = trial.finish()
   if depth == 0 { return }
   for step in choices {
     steps.push(step)
-    explore(edit steps, depth - 1)
+    explore(edit steps, depth - 1, may_set_aside)
     _ = steps.pop()
   }
 }
@@ -218,4 +269,11 @@ test "so does every interleaving of seven steps on two processors" {
   set_time_limit(120s)
   var steps = List<Step>()
   explore(edit steps, 7)
+}
+
+test "and of five more once both are reading, if they may be set aside" {
+  set_time_limit(120s)
+  limit = each(none, some(Limit(1)), some(Limit(2)))
+  var steps: List<Step> = [:set_waiting_limit(limit), :begin(0, 0), :begin(1, 0)]
+  explore(edit steps, 5, may_set_aside: true)
 }
