@@ -1,0 +1,167 @@
+// Times what a grower does while handlers are stuck, and prints what came of it.
+import cli
+import ../rcu { Rcu, Read, TableId }
+import ../scheduler { Scheduler }
+
+type Load = farm | backlog | late_reads | many_holds | crowd
+
+// Times updates and callbacks while handlers are stuck.
+data Bench { load: Load = :farm, seed: Int = 1 }
+
+Bench is cli.Cli { load as "--load" }
+
+// A table is its edition, counting from 0, and so is the callback that's left for it.
+type Grower { tables: Rcu<Int, Int>, id: TableId, ran: Size = 0 }
+
+fn main() -> u8 {
+  bench = cli.read<Bench>("stuck") catch e { return cli.report(e) }
+  start = Clock.monotonic()
+  match bench.load {
+    :farm => run_farm(bench.seed)
+    :backlog => run_backlog()
+    :late_reads => run_late_reads()
+    :many_holds => run_many_holds()
+    :crowd => run_crowd()
+  }
+
+  Log.line("took {(Clock.monotonic() - start).ms()} ms")
+  0
+}
+
+type Visit { reading: Read, steps_left: Size }
+
+// One of 512 handlers is stuck, and only a waiting limit sets it aside.
+fn run_farm(seed: Int) {
+  var grower = Grower.new(512), scheduler = Scheduler.new(seed), visits = List<Visit?>()
+  for _ in 0..512 { visits.push(none) }
+  grower.tables.set_waiting_limit(100)
+  (stuck, id) = (grower.begin_read(300), copy grower.id)
+  for _ in 0..10_000 {
+    scheduler.run(edit grower.tables, 1000, (edit tables, processor) => {
+      if processor != 300 {
+        take_step(edit tables, edit visits[processor], processor, id)
+      }
+    })
+
+    grower.update_and_run()
+  }
+
+  for visit in take visits {
+    if take visit is some(Visit { reading, .. }) { grower.tables.end_read(reading) }
+  }
+
+  for step in 0..2 * 512 { grower.tables.tick(step % 512) }
+  grower.run()
+  grower.print()
+  Console.print(
+    "set aside: {grower.tables.set_aside_processors()}, with {grower.tables.get(stuck)}"
+  )
+  grower.tables.end_read(stuck)
+}
+
+// Begins a read, and ends it on the fourth step after that.
+fn take_step(edit tables: Rcu<Int, Int>, edit visit: Visit?, processor: Int, id: TableId) {
+  if edit visit is some(open) and open.steps_left > 1 {
+    open.steps_left -= 1
+  } else if take visit.take() is some(Visit { reading, .. }) {
+    tables.end_read(reading)
+  } else {
+    begun = Visit { reading: tables.begin_read(processor, id), steps_left: 4 }
+    none = replace(edit visit, begun) else panic("a handler makes one visit at a time")
+  }
+}
+
+// One read keeps back 100,001 callbacks, while a million others run.
+fn run_backlog() {
+  var grower = Grower.new(1), in_order = 0
+  stuck = grower.begin_read(0)
+  for _ in 0..100_000 { grower.update() }
+  grower.tables.set_aside(0)
+  for _ in 0..1_000_000 { grower.update_and_run() }
+  grower.print()
+  grower.tables.end_read(stuck)
+  grower.tables.run_callbacks((take callback, take table) => {
+    if callback == in_order and table == in_order { in_order += 1 }
+  })
+
+  Console.print("{in_order} more ran in order, leaving {grower.tables.backlog()}")
+}
+
+// Beside as many that stay kept back, 200,000 later reads keep a table each, and end one at a time.
+fn run_late_reads() {
+  var grower = Grower.new(1), reads = List<Read>()
+  stuck = grower.begin_read(0)
+  for _ in 0..200_000 { grower.update() }
+  grower.tables.set_aside(0)
+  for _ in 0..200_000 {
+    grower.update_and_run()
+    reads.push(grower.begin_read(0))
+  }
+
+  grower.end_in_turn(reads)
+  grower.tables.end_read(stuck)
+}
+
+// 5,000 processors are set aside at different moments, and all keep back the same 200,000.
+fn run_many_holds() {
+  var grower = Grower.new(5000), reads = List<Read>()
+  for processor in 0..5000 { reads.push(grower.begin_read(processor)) }
+  for _ in 0..200_000 { grower.update() }
+  for processor in 0..5000 {
+    grower.update()
+    grower.tables.set_aside(processor)
+  }
+
+  for _ in 0..1_000_000 { grower.update_and_run() }
+  grower.end_in_turn(reads)
+}
+
+// One update sets aside a million processors.
+fn run_crowd() {
+  var grower = Grower.new(1_000_000), reads = List<Read>()
+  for processor in 0..1_000_000 { reads.push(grower.begin_read(processor)) }
+  grower.tables.set_waiting_limit(100_000)
+  for _ in 0..200_000 { grower.update_and_run() }
+  grower.end_in_turn(reads)
+}
+
+fn Grower.new(awake_count: Size) -> Grower {
+  var tables = Rcu<Int, Int>.new(awake_count)
+  for processor in 0..awake_count { tables.wake(processor) }
+  id = tables.add_table(0)
+  Grower { tables, id }
+}
+
+fn Grower.begin_read(edit self, processor: Int) -> Read { @tables.begin_read(processor, @id) }
+
+fn Grower.update(edit self) {
+  edition = @tables.latest(@id)
+  @tables.publish(@id, edition + 1, edition)
+}
+
+fn Grower.run(edit self) {
+  @tables.run_callbacks((take callback, take table) => {
+    if callback != table { panic("a callback was given the wrong table") }
+    @ran += 1
+  })
+}
+
+fn Grower.update_and_run(edit self) {
+  @update()
+  @run()
+}
+
+// Ends the reads with a run after each, and prints the counts before and after.
+fn Grower.end_in_turn(edit self, take reads: List<Read>) {
+  @print()
+  for reading in take reads {
+    @tables.end_read(reading)
+    @run()
+  }
+
+  @print()
+}
+
+fn Grower.print(self) {
+  Console.print("{@ran} ran, backlog {@tables.backlog()}, {@tables.slot_count()} slots")
+}

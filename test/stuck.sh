@@ -1,0 +1,37 @@
+#!/bin/sh
+# Stuck handlers hold up only what they keep back, and don't make the other callbacks slow. Each
+# load takes about a second or less, and would take minutes if every run looked at all that's kept.
+set -e
+mkdir -p tmp
+stet build bench/stuck.stet -o tmp/stuck-bench
+
+# Runs a load, and compares what it prints with standard input.
+gives() {
+  timeout 20 tmp/stuck-bench --load "$1" > tmp/stuck.txt < /dev/null
+  diff - tmp/stuck.txt
+}
+
+# The size of the pool depends on the seed, but has to be under 150.
+for seed in 1 2 3; do
+  timeout 20 tmp/stuck-bench --load farm --seed $seed > tmp/stuck.txt
+  cat tmp/stuck.txt
+  grep -qx '9899 ran, backlog 101, 1[0-4][0-9] slots' tmp/stuck.txt
+  grep -qxF 'set aside: [300], with 0' tmp/stuck.txt
+done
+
+gives backlog <<END
+999999 ran, backlog 100001, 100003 slots
+100001 more ran in order, leaving 0
+END
+gives late-reads <<END
+0 ran, backlog 400000, 400001 slots
+199999 ran, backlog 200001, 400001 slots
+END
+gives many-holds <<END
+999999 ran, backlog 205001, 205003 slots
+1205000 ran, backlog 0, 205003 slots
+END
+gives crowd <<END
+99999 ran, backlog 100001, 100003 slots
+200000 ran, backlog 0, 100003 slots
+END
