@@ -19,6 +19,7 @@ pub type Batches<T: Owned> {
 pub fn Batches.new() -> Batches<T> { Batches {} }
 
 pub fn Batches.size(self) -> Size { @passed_over.size + @queue.size }
+pub fn Batches.has_ready(self) -> Bool { @ready_count > 0 or not @passed_over.is_empty() }
 pub fn Batches.unready_count(self) -> Size { @queue.size - @ready_count }
 pub fn Batches.next_count(self) -> Size { @queue.size - @ready_count - @waiting_count }
 

@@ -41,6 +41,7 @@ const idle = -1
 const aside = -2
 
 type Retired<Callback: Owned> { slot: Size, callback: Callback }
+type Reclaimed<Table: Owned, Callback: Owned> { number: Size, callback: Callback, table: Table }
 
 // A Callback is any value that says what to do with an old table, such as a case of a variant or a
 // stored function. An Rcu is unique, since a copy of one would run each callback a second time.
@@ -351,6 +352,8 @@ pub fn Rcu.publish(edit self, id: TableId, take table: Table, take callback: Cal
 
 // The last one ends the period. The list is made first, so the next period's are left alone.
 fn Rcu.set_holdouts_aside(edit self) {
+  hint.no_inline()
+
   for processor in @holdouts() { @set_aside(processor) }
 }
 
@@ -384,25 +387,30 @@ pub fn Rcu.run_callbacks<Table: Owned, Callback: Owned, E>(
         and identical(@pool.get(@batches.queue[i].slot), (old @pool).get(@batches.queue[i].slot))
     }
 
-    number = next_to_run(edit @batches, edit @waitlist, @keepers) else return
-    Retired { slot, callback } = @batches.remove(number)
-    run(callback, @pool.release(slot))
+    if not @batches.has_ready() { return }
+    Reclaimed { callback, table, .. } = @reclaim_next() else return
+    run(callback, table)
   }
+}
+
+// Removes the oldest callback that can run, with its table.
+fn Rcu.reclaim_next(edit self) -> Reclaimed<Table, Callback>? {
+  proved require @batches.has_ready()
+
+  // Most runs find nothing ready, so this is kept out of a handler's loop.
+  hint.no_inline()
+
+  number = if @keepers.is_empty() and @batches.passed_over.is_empty() {
+    @batches.front
+  } else {
+    try first_not_kept(edit @batches, edit @waitlist, @keepers)
+  }
+
+  Retired { slot, callback } = @batches.remove(number)
+  Reclaimed { number, callback, table: @pool.release(slot) }
 }
 
 // The number of the oldest callback that can run. Any that it passes over join the waitlist.
-inline fn next_to_run<Callback: Owned>(
-  edit batches: Batches<Retired<Callback>>,
-  edit waitlist: Waitlist,
-  keepers: Keepers,
-) -> Size? {
-  if not keepers.is_empty() or not batches.passed_over.is_empty() {
-    return first_not_kept(edit batches, edit waitlist, keepers)
-  }
-
-  if batches.ready_count > 0 { batches.front } else { none }
-}
-
 fn first_not_kept<Callback: Owned>(
   edit batches: Batches<Retired<Callback>>,
   edit waitlist: Waitlist,
