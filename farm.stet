@@ -133,6 +133,7 @@ fn Farm.new(edit tables: Tables, options: Options) -> Farm {
   for count, sensor in Sensor.all {
     invariant shelves.size == count
       and tables.is_moving()
+      and tables.is_plain()
       and tables.processor_count() == options.processors
     invariant tables.ledger()
       == Ledger { ..(old tables).ledger(), table_count: count, slot_count: count }
@@ -151,6 +152,7 @@ fn Farm.new(edit tables: Tables, options: Options) -> Farm {
   var visits = List<Visit?>()
   for processor in 0..tables.processor_count() {
     invariant every p in 0..processor { tables.ledger().awake[p] }
+    invariant visits.size == processor and every visit in visits { visit is none }
 
     tables.wake(processor)
     visits.push(none)

@@ -1,6 +1,6 @@
 // An Rcu, beside a record of all that its caller has given it and been given. The claims on a
 // History hold after any steps, in any order. This file is only here for its proofs.
-import ./rcu { Rcu, Read, TableId }
+import ./rcu { Rcu, Read, TableId, WaitingLimit }
 
 pub type Step =
   | begin_read(Int, TableId)
@@ -8,13 +8,16 @@ pub type Step =
   | tick(Int)
   | wake(Int)
   | go_idle(Int)
+  | set_aside(Int)
+  | set_waiting_limit(WaitingLimit?)
   | add_table(Int)
-  | publish(TableId, Int, Int)
+  | publish(TableId, Int)
   | run_callbacks(Size?, Int?)  // a limit, and a callback that fails if it's run
 
 pub data Jammed {}
 
-// A callback, and the table that its update replaced.
+// A callback, and the table that its update replaced. Each callback is the number of those that
+// were left before it, so that it can be told from the others in whatever order they come back.
 pub data Update { callback: Int, replaced: Int }
 
 // An open read, and the table that was the latest when it began.
@@ -26,17 +29,14 @@ pub type History {
   pub readonly handed: List<Update> = [],  // by `run_callbacks`
   held: List<Held> = [],
 }
-  // The caller has been handed the callbacks that it left, each once, in order and with its table.
-  claim @handed.size <= @left.size and every i in 0..@handed.size { @handed[i] == @left[i] }
-  // The rest are all in the backlog, each with its table.
-  claim @tables.backlog() == @left.size - @handed.size
-  claim every i in 0..@tables.backlog() {
-    @tables.owes(i, @left[@handed.size + i].callback, @left[@handed.size + i].replaced)
-  }
+  claim accounts_for(@left, @handed, @tables)
   // Every open read still has its table, and the Rcu counts just those reads.
   claim every held in @held { @tables.holds(held.reading, held.table) }
   claim every p in 0..@tables.processor_count() {
     @tables.open_read_count(p) == @held.count(held => held.reading.processor == p)
+  }
+  claim every reading: Read {
+    @tables.count_like(reading) == @held.count(held => held.reading.is_like(reading))
   }
   claim @tables.is_moving()
 
@@ -49,15 +49,18 @@ pub fn History.close(take self) {
   for Held { reading, .. } in take @held { @tables.end_read(reading) }
 }
 
-// Takes the steps, and says whether every processor was idle at first or else passed a point
-// outside any read. Each may do so in its own time, and begin another read at once.
+// Takes the steps, and says whether every processor was idle or set aside at first, or else passed
+// a point outside any read, or was set aside. Each may do so in its own time, and read again at
+// once.
 pub fn History.follow(edit self, steps: [Step]) -> Bool {
   claim @has_kept_up_with(old self)
   claim if result {
     @safe_count() >= (old self).covered_count() and @covered_count() >= old @left.size
   }
 
-  var has_passed = List.filled_by(@tables.processor_count(), p => @tables.is_idle(p))
+  aside = @tables.set_aside_processors()
+  var has_passed =
+    List.filled_by(@tables.processor_count(), p => @tables.is_idle(p) or aside.has(p))
   for step in steps {
     invariant @has_kept_up_with(old self) and has_passed.size == @tables.processor_count()
     invariant if @tables.grace_periods == old @tables.grace_periods and (old self).is_in_period() {
@@ -74,12 +77,13 @@ pub fn History.follow(edit self, steps: [Step]) -> Bool {
   not has_passed.has(false)
 }
 
-// The processor that a step would take past a point outside any read. This goes by the reads that
-// the caller holds, and doesn't ask the Rcu.
+// The processor that a step would set aside or take past a point outside any read. This goes by the
+// reads that the caller holds, and doesn't ask the Rcu.
 fn History.passer(self, step: Step) -> Int? {
   match step {
     :tick(processor) | :go_idle(processor) if @held_count(processor) == 0 => processor
     :end_read(at) if @held_count(@held[at].reading.processor) == 1 => @held[at].reading.processor
+    :set_aside(processor) => processor
     else => none
   }
 }
@@ -91,8 +95,10 @@ fn History.held_count(self, processor: Int) -> Int {
 pub fn History.apply(edit self, step: Step) {
   claim @has_kept_up_with(old self)
   claim if step is :run_callbacks(none, none) {
-    @handed.size == (old self).safe_count() and @tables.grace_periods == old @tables.grace_periods
+    @has_had((old self).safe_count()) and @tables.grace_periods == old @tables.grace_periods
   }
+
+  claim came_in_order(@handed, old @handed, @left, (old @tables).runnable())
 
   // A period waits for no more processors as it goes on, and not for one that has passed.
   claim if @tables.grace_periods == old @tables.grace_periods and (old self).is_in_period() {
@@ -111,8 +117,10 @@ pub fn History.apply(edit self, step: Step) {
     :tick(processor) => @tables.tick(processor)
     :wake(processor) => @tables.wake(processor)
     :go_idle(processor) => @tables.go_idle(processor)
+    :set_aside(processor) => @tables.set_aside(processor)
+    :set_waiting_limit(limit) => @tables.set_waiting_limit(limit)
     :add_table(table) => _ = @add_table(table)
-    :publish(id, table, callback) => @publish(id, table, callback)
+    :publish(id, table) => @publish(id, table)
     :run_callbacks(limit, failing) => @run_callbacks(limit, failing)
   }
 }
@@ -129,21 +137,83 @@ fn History.end_read(edit self, at: Size) {
   @tables.end_read(reading)
 }
 
-fn History.publish(edit self, id: TableId, table: Int, callback: Int) {
+fn History.publish(edit self, id: TableId, table: Int) {
+  callback = @left.size
   @left.push(Update { callback, replaced: @tables.latest(id) })
   @tables.publish(id, table, callback)
 }
 
 fn History.run_callbacks(edit self, limit: Size?, failing: Int?) {
+  claim came_in_order(@handed, old @handed, @left, (old @tables).runnable())
+  claim @tables.ledger() == (old @tables).ledger().reclaimed(@handed.size - old @handed.size)
+  claim @left == old @left and @tables.processor_count() == (old @tables).processor_count()
+  claim if limit is none and failing is none { @has_had(@safe_count()) }
+
   @tables.run_callbacks(limit, (take callback, take table) => {
-    invariant @handed.size <= @left.size and every i in 0..@handed.size { @handed[i] == @left[i] }
+    invariant came_in_order(@handed, old @handed, @left, (old @tables).runnable())
 
     @handed.push(Update { callback, replaced: table })
     if callback == failing { fail Jammed {} }
   }) catch _ {}
+
+  prove @tables.has_run_first(old @tables, @handed.size - old @handed.size)
+  prove every number in 0..@left.size {
+    @times_handed(number)
+      == (old self).times_handed(number)
+        + Int((old @tables).is_owed(number) and not @tables.is_owed(number))
+  } by {
+    counts_once(@handed[old @handed.size..], number)
+  }
 }
 
-// Of the callbacks that have been left, this many of the first have run or are ready to.
+// Callbacks that come in rising order don't repeat.
+proof fn counts_once(updates: [Update], number: Int) {
+  require every j in 0..updates.size {
+    every i in 0..j { updates[i].callback < updates[j].callback }
+  }
+
+  claim updates.count(update => update.callback == number)
+    == Int(updates.any(update => update.callback == number))
+}
+
+// The caller has been handed only callbacks that it left, with their tables, and after their grace
+// periods. Each that it left has been handed back once, or else is in the backlog with its table.
+spec fn accounts_for(left: [Update], handed: [Update], tables: Rcu<Int, Int>) -> Bool {
+  tables.added_count() == left.size
+    and tables.backlog() == left.size - handed.size
+    and (every update in handed {
+      left.get(update.callback) == update and update.callback < handed.size + tables.ledger().ready
+    })
+    and every number, update in left {
+      times = handed.count(other => other.callback == number)
+      update.callback == number
+        and if tables.is_owed(number) {
+          times == 0 and tables.owes(number, number, update.replaced)
+        } else {
+          times == 1
+        }
+    }
+}
+
+pub spec fn History.times_handed(self, number: Int) -> Int {
+  @handed.count(update => update.callback == number)
+}
+
+// The caller has been handed each of the first `count` callbacks that no read keeps back.
+pub spec fn History.has_had(self, count: Int) -> Bool {
+  every number: Size {
+    number >= count or @times_handed(number) == 1 or @tables.is_kept_back(number)
+  }
+}
+
+// Those that have been handed back since `before` are the first of those that could run, in order.
+spec fn came_in_order(handed: [Update], before: [Update], left: [Update], runnable: [Int]) -> Bool {
+  before.is_prefix_of(handed)
+    and handed.size - before.size <= runnable.size
+    and every i in before.size..handed.size { left.get(runnable[i - before.size]) == handed[i] }
+}
+
+// Of the callbacks that have been left, this many of the first have had their grace period.
 pub spec fn History.safe_count(self) -> Int { @handed.size + @tables.ledger().ready }
 
 // And this many will be once the current grace period ends.

@@ -2,9 +2,9 @@
 // claims what it does to this, so a proof about a run can go by these few lines.
 
 pub spec data Ledger {
-  awake: List<Bool>,  // for each processor
+  awake: List<Bool>,  // for each processor, counting one that's set aside as idle
   owing: List<Bool>,  // whether the current grace period is waiting for it
-  // The sizes of the three batches of callbacks.
+  // The sizes of the three batches of callbacks. Those that are kept back count as ready.
   ready: Int,
   waiting: Int,
   next: Int,
@@ -41,6 +41,11 @@ pub spec fn Ledger.published(self) -> Ledger { Ledger { ..@stored(), next: @next
 
 pub spec fn Ledger.reclaimed(self, count: Int) -> Ledger {
   Ledger { ..self, ready: @ready - count, table_count: @table_count - count }
+}
+
+// The period waits for nobody any longer.
+pub spec fn Ledger.cut_short(self) -> Ledger {
+  Ledger { ..self, owing: @owing.map(_ => false) }.settled()
 }
 
 // Once nobody is owing, the period ends, and another begins for every callback that's left.

@@ -12,8 +12,10 @@ pub fn read_through(
   id: TableId,
   steps: [Step],
 ) -> Read {
-  proved require others.count(other => tables.owns_read(other) and other.processor == processor)
-    <= tables.open_read_count(processor)
+  proved require every reading: Read {
+    count_like(reading, tables, others) <= tables.count_like(reading)
+  }
+
   claim tables.holds(result, (old tables).latest(id))
   claim tables.get(result) == (old tables).latest(id)
 
@@ -21,8 +23,7 @@ pub fn read_through(
   for step in steps {
     // The read has its table after every step, and not just the last.
     invariant tables.holds(reading, (old tables).latest(id))
-    invariant others.count(other => tables.owns_read(other) and other.processor == processor)
-      < tables.open_read_count(processor)
+    invariant count_like(reading, tables, others) < tables.count_like(reading)
 
     match step {
       :begin_read(on, which) => others.push(tables.begin_read(on, which))
@@ -30,8 +31,10 @@ pub fn read_through(
       :tick(on) => tables.tick(on)
       :wake(on) => tables.wake(on)
       :go_idle(on) => tables.go_idle(on)
+      :set_aside(on) => tables.set_aside(on)
+      :set_waiting_limit(limit) => tables.set_waiting_limit(limit)
       :add_table(table) => _ = tables.add_table(table)
-      :publish(which, table, callback) => tables.publish(which, table, callback)
+      :publish(which, table) => tables.publish(which, table, tables.backlog())
       :run_callbacks(limit, failing) => tables.run_callbacks(limit, (take callback, _) => {
         if callback == failing { fail Jammed {} }
       }) catch _ {}
@@ -39,6 +42,11 @@ pub fn read_through(
   }
 
   reading
+}
+
+// How many of the other reads this Rcu would count together with this one.
+spec fn count_like(reading: Read, tables: Rcu<Int, Int>, others: [Read]) -> Int {
+  others.count(other => tables.owns_read(other) and other.is_like(reading))
 }
 
 // `read_through` goes by `owns_read` to say which reads are from other Rcus, so this says that it
@@ -63,7 +71,7 @@ pub fn is_taken_for_own(
 // in each of two stretches of steps, the caller can then have every callback that was left before
 // them. There need never be a moment when nobody is reading, and an idle processor needs no step.
 pub fn outlast_readers(edit history: History, first: [Step], second: [Step]) -> Bool {
-  claim if result { history.handed.size >= old history.left.size }
+  claim if result { history.has_had(old history.left.size) }
 
   all_passed_once = history.follow(first)
   all_passed_again = history.follow(second)
@@ -83,9 +91,7 @@ pub fn share_a_period(edit history: History, beginning: Step, later: [Step]) -> 
   _ = history.follow(later)
   history.apply(:run_callbacks(none, none))
   proof_only(
-    if period > begun_before and history.tables.grace_periods >= period {
-      history.handed.size >= waiting
-    }
+    if period > begun_before and history.tables.grace_periods >= period { history.has_had(waiting) }
   )
 }
 
@@ -99,8 +105,10 @@ pub fn wait_two_periods(edit history: History, steps: [Step]) -> ProofOnly<Bool>
   _ = history.follow(steps)
   history.apply(:run_callbacks(none, none))
   proof_only(
-    (if history.tables.grace_periods >= start + 2 { history.handed.size >= waiting })
-      and (if history.tables.grace_periods == start { history.handed.size == safe })
+    (if history.tables.grace_periods >= start + 2 { history.has_had(waiting) })
+      and (if history.tables.grace_periods == start {
+        history.has_had(safe) and history.handed.all(update => update.callback < safe)
+      })
   )
 }
 

@@ -9,7 +9,7 @@ pub module
 import clock
 import hint
 import ./batches { Batches }
-import ./keepers { Keepers }
+import ./keepers { Keeper, Keepers }
 import ./ledger { Ledger }
 import ./mask_tree { MaskTree }
 import ./pool { Pool }
@@ -31,7 +31,7 @@ pub unique type Read {
   stamp: Stamp,
   pub readonly processor: Int,
   slot: Size,
-  is_late: Bool,  // whether it began while its processor was set aside
+  internal readonly is_late: Bool,  // whether it began while its processor was set aside
 } must finish
 
 // How many reads a processor has open, or `idle`, or `aside` if the Keepers are counting them. With
@@ -58,18 +58,30 @@ pub unique type Rcu<Table: Owned, Callback: Owned> {
   // The number of grace periods that have ended.
   pub readonly grace_periods: Size,
 } where activity.size == tree.processor_count
-  claim every p in 0..@activity.size { @tree.is_awake(p) == (@activity[p] != idle) }
-  claim owns_slots(@pool, @published, @batches.queue)
-  claim @pool.used_count() == @published.size + @batches.queue.size
+  claim every p in 0..@activity.size { @tree.is_awake(p) == (@activity[p] >= 0) }
+  // A processor is set aside only while it has a read open, and no grace period waits for it.
+  claim every p: Int { @keepers.is_aside(p) == (@activity.get(p) == aside) }
+  claim every p in 0..@activity.size {
+    if @activity[p] == aside { @keepers.read_count(p) > 0 and not @tree.is_pending(p) }
+  }
+  claim @keepers.is_no_later_than(@batches.safe_count())
+  claim every slot: Size { @keepers.has_slot(slot) or not @is_in_use(slot) }
+  claim owns_slots(@pool, @published, @batches, @keepers)
+  claim @pool.used_count() == @published.size + @backlog()
+  claim is_filed(@batches, @waitlist, @keepers, none)
   claim every method {
     @stamp == old @stamp and @processor_count() == old @processor_count()
   }
   claim every pub method {
     if (old self).is_moving() { @is_moving() }
   }
-  // Only `wake` ends a processor's idleness, and only `publish` replaces a table.
+  // Only `wake` ends a processor's idleness, only `go_idle` begins it, and only `publish` replaces
+  // a table.
   claim every pub method except [wake] {
     every p in 0..@processor_count() { @is_idle(p) or not (old self).is_idle(p) }
+  }
+  claim every pub method except [go_idle] {
+    every p in 0..@processor_count() { (old self).is_idle(p) or not @is_idle(p) }
   }
   claim every pub method except [publish] {
     every i, slot in old @published {
@@ -78,28 +90,34 @@ pub unique type Rcu<Table: Owned, Callback: Owned> {
   }
   // Only these two calls add or remove a callback.
   claim every pub method except [publish, run_callbacks] {
-    identical(@batches.queue, old @batches.queue)
+    @batches.has_same_callbacks(old @batches)
   }
   // A table that waits for its callback stays as it is.
   claim every pub method {
-    every i in 0..@backlog() {
-      spec slot = @batches.queue[i].slot
-      identical(@pool.get(slot), (old @pool).get(slot))
+    every number: Size {
+      if @batches.get(number) is some(Retired { slot, .. }) {
+        identical(@pool.get(slot), (old @pool).get(slot))
+      }
     }
   }
   // Only these two calls open or close a read.
-  claim every pub method except [begin_read, end_read] {
-    every p in 0..@processor_count() { @open_read_count(p) == (old self).open_read_count(p) }
-  }
-  // No call disturbs a table that a reader holds, for as long as its processor is reading.
+  claim every pub method except [begin_read, end_read] { @has_same_reads(old self) }
+  // No call disturbs a table that a reader holds, until the reads that are counted with it end.
+  claim every pub method { @keeps_protecting(old self) }
+  // No call changes what a processor keeps back, unless it sets it aside or ends its early reads.
   claim every pub method {
-    every p in 0..@processor_count() {
-      every slot: Size {
-        if (old self).protects(p, slot) and @is_reading(p) {
-          @protects(p, slot) and identical(@pool.get(slot), (old @pool).get(slot))
-        }
-      }
-    }
+    if (old self).is_moving() { @keeps_back_the_same(old self) }
+  }
+  // Only these calls set a processor aside, make it ordinary again, or change the waiting limit.
+  claim every pub method except [set_aside, publish] {
+    every p: Int { (old self).is_aside(p) or not @is_aside(p) }
+  }
+  claim every pub method except [end_read] {
+    every p: Int { @is_aside(p) or not (old self).is_aside(p) }
+  }
+  claim every pub method except [set_waiting_limit] { @waiting_limit == old @waiting_limit }
+  claim every pub method except [set_aside, set_waiting_limit] {
+    if (old self).is_plain() { @is_plain() }
   }
 
 // Every processor starts idle. The stamp is drawn at random, since two Rcus that have had the same
@@ -160,7 +178,9 @@ pub fn Rcu.wake(edit self, processor: Int) {
     @is_idle(p) == (p != processor and (old self).is_idle(p))
   }
 
-  claim @ledger() == (old self).ledger().woken(processor)
+  claim @ledger()
+    == if @is_aside(processor) { (old self).ledger() } else { (old self).ledger().woken(processor) }
+  claim @has_same_tables(old self)
 
   if not @is_idle(processor) { return }
   @activity[processor] = 0
@@ -172,6 +192,7 @@ pub fn Rcu.go_idle(edit self, processor: Int) {
   require not @is_reading(processor)
   claim @is_idle(processor)
   claim @ledger() == (old self).ledger().idled(processor)
+  claim @has_same_tables(old self)
 
   @activity[processor] = idle
   @tree.go_idle(processor)
@@ -211,20 +232,60 @@ pub fn Rcu.holdouts(self) -> List<Int> {
 // Until the last of its open reads ends, they keep back the callback of each table that's now the
 // latest or is waiting for a grace period. Any read that it begins later keeps back only its own.
 pub fn Rcu.set_aside(edit self, processor: Int) {
-  read_count = @activity[processor]
-  if read_count <= 0 { return @tick(processor) }
-  @keepers.set_aside(processor, read_count, @batches.safe_count())
-  @activity[processor] = aside
-  @tree.go_idle(processor)
+  spec was_reading = (old self).open_read_count(processor) > 0
+  claim every p: Int {
+    @is_aside(p) == ((old self).is_aside(p) or (p == processor and was_reading))
+  }
+
+  claim if was_reading and not (old self).is_aside(processor) {
+    @ledger() == (old self).ledger().idled(processor)
+  } else if (old self).is_moving() {
+    @has_reported(old self, processor)
+  }
+
+  @stop_waiting_for(processor)
+  prove @ledger().owing == (old self).ledger().owing.with_item_at(processor, false)
+  prove @ledger().awake
+    == if old @activity[processor] > 0 {
+      (old self).ledger().awake.with_item_at(processor, false)
+    } else {
+      (old self).ledger().awake
+    }
+
   @advance()
 }
 
+// Sets a processor aside or reports for it, and leaves the caller to end the period.
+fn Rcu.stop_waiting_for(edit self, processor: Int) {
+  claim @has_only_set_aside(old self)
+  claim identical(@batches, old @batches) and @grace_periods == old @grace_periods
+  claim every p in 0..@processor_count() {
+    @tree.is_pending(p) == ((old @tree).is_pending(p) and p != processor)
+      and @is_aside(p) == ((old self).is_aside(p) or (p == processor and @open_read_count(p) > 0))
+  }
+
+  read_count = @activity[processor]
+  if read_count <= 0 { return @tree.report(processor) }
+  @keepers.set_aside(processor, read_count, @batches.safe_count())
+  @activity[processor] = aside
+  @tree.go_idle(processor)
+}
+
 // The processors that are set aside, in rising order.
-pub fn Rcu.set_aside_processors(self) -> List<Int> { @keepers.processors() }
+pub fn Rcu.set_aside_processors(self) -> List<Int> {
+  claim every p: Int { result.has(p) == @is_aside(p) }
+  claim every i in 1..result.size { result[i - 1] < result[i] }
+
+  @keepers.processors()
+}
 
 // From the next update on, one that leaves at least this many callbacks waiting for a grace period,
 // the current one or the next, sets all the holdouts aside. At first the limit is none.
-pub fn Rcu.set_waiting_limit(edit self, limit: WaitingLimit?) { @waiting_limit = limit }
+pub fn Rcu.set_waiting_limit(edit self, limit: WaitingLimit?) {
+  claim identical(self, Rcu { ..old self, waiting_limit: limit })
+
+  @waiting_limit = limit
+}
 
 // Readers
 
@@ -232,12 +293,10 @@ pub fn Rcu.set_waiting_limit(edit self, limit: WaitingLimit?) { @waiting_limit =
 // end them in any order.
 pub fn Rcu.begin_read(edit self, processor: Int, id: TableId) -> Read {
   require not @is_idle(processor), @owns_table(id)
-  claim @owns_read(result) and result.processor == processor and @protects(processor, result.slot)
+  claim @owns_read(result) and result.processor == processor and @protects(result)
+  claim result.is_late == @is_aside(processor)
+    and @has_counted(old self, processor, result.slot, result.is_late, 1)
   claim identical(@get(result), (old self).latest(id))
-  claim every p in 0..@processor_count() {
-    @open_read_count(p) == (old self).open_read_count(p) + Int(p == processor)
-  }
-
   claim @ledger() == (old self).ledger()
   claim never allocates
   claim terminates
@@ -266,21 +325,26 @@ pub fn Rcu.get(self, reading: Read) -> read Table {
 
 pub fn Rcu.end_read(edit self, take reading: Read) {
   require @owns_read(reading)
-  claim every p in 0..@processor_count() {
-    @open_read_count(p) == (old self).open_read_count(p) - Int(p == old reading.processor)
+  claim @has_counted(old self, old reading.processor, old reading.slot, old reading.is_late, -1)
+
+  // A processor that was set aside is ordinary again, but only for periods that begin later.
+  spec on = old reading.processor
+  claim if (old self).is_aside(on) {
+    @ledger() == if @is_aside(on) { (old self).ledger() } else { (old self).ledger().woken(on) }
+  } else if (old self).is_moving() {
+    @has_reported(old self, on)
   }
 
-  claim if (old self).is_moving() { @has_reported(old self, old reading.processor) }
   claim never allocates
   claim terminates
 
   Read { processor, slot, is_late, .. } = take reading
-  if @activity[processor] == 1 {
+  if @activity[processor] == 1 and not is_late {
     @activity[processor] = 0
 
     // A busy processor may begin its next read at once, and never get a tick between the two.
     @tick(processor)
-  } else if @activity[processor] > 1 {
+  } else if @activity[processor] > 1 and not is_late {
     @activity[processor] -= 1
   } else {
     hint.cold_path()
@@ -289,6 +353,24 @@ pub fn Rcu.end_read(edit self, take reading: Read) {
 }
 
 simd fn Rcu.end_read_aside(edit self, processor: Int, slot: Size, is_late: Bool) {
+  claim (old self).is_aside(processor) and @has_counted(old self, processor, slot, is_late, -1)
+  claim @keeps_protecting(old self) and @keeps_back_the_same(old self)
+  claim identical(self, Rcu {
+    ..old self,
+    activity: @activity,
+    tree: @tree,
+    keepers: @keepers,
+    waitlist: @waitlist,
+  })
+
+  claim every p: Int {
+    @activity.get(p) == (old @activity).get(p) or (p == processor and @activity[p] == 0)
+  }
+
+  claim every p in 0..@processor_count() { @tree.is_pending(p) == (old @tree).is_pending(p) }
+  claim @ledger()
+    == if @is_aside(processor) { (old self).ledger() } else { (old self).ledger().woken(processor) }
+
   if @activity[processor] != aside { panic("a processor counts each of its open reads") }
   ended = if is_late {
     @keepers.end_late_read(processor, slot)
@@ -324,7 +406,7 @@ pub fn Rcu.latest(self, id: TableId) -> read Table {
 }
 
 // Replaces a table, without waiting. `run_callbacks` hands back the callback and the old table
-// once a whole grace period has gone by.
+// once a whole grace period has gone by, and no read keeps that table back.
 pub fn Rcu.publish(edit self, id: TableId, take table: Table, take callback: Callback) {
   require @owns_table(id)
   claim identical(@latest(id), old table)
@@ -335,11 +417,25 @@ pub fn Rcu.publish(edit self, id: TableId, take table: Table, take callback: Cal
   }
 
   // The callback joins the back of the queue, with the table that was replaced.
-  spec last = old @backlog()
-  claim @backlog() == last + 1 and identical(@batches.queue[last].callback, old callback)
-  claim identical(@pool.get(@batches.queue[last].slot), some((old self).latest(id)))
-  claim every i in 0..last { identical(@batches.queue[i], (old @batches.queue)[i]) }
-  claim @ledger() == (old self).ledger().published()
+  spec last = old @batches.added_count()
+  claim @backlog() == old @backlog() + 1 and @batches.added_count() == last + 1
+  claim @owes(last, old callback, (old self).latest(id))
+  claim every number: Size {
+    number == last or identical(@batches.get(number), (old @batches).get(number))
+  }
+
+  // At the limit, the holdouts that are reading are set aside, and the period ends.
+  spec added = (old self).ledger().published()
+  claim if @waiting_limit is some(limit) and added.waiting + added.next >= limit {
+    @has_cut_short(old self, added)
+  } else {
+    @ledger() == added and every p: Int { @is_aside(p) == (old self).is_aside(p) }
+  }
+
+  // So under a limit, the callbacks that wait for a grace period never grow to that many.
+  claim if @waiting_limit is some(limit) and (old self).is_moving() {
+    @batches.unready_count() <= max(old @batches.unready_count(), limit - 1)
+  }
 
   fresh = @pool.store(table)
   slot = replace(edit @published[id.index], fresh)
@@ -347,14 +443,43 @@ pub fn Rcu.publish(edit self, id: TableId, take table: Table, take callback: Cal
   @keepers.note_retired(slot, @batches.added_count())
   @batches.add(Retired { slot, callback })
   if @tree.is_clear() { @advance() }
+  prove @ledger() == added
+  prove @has_same_reads(old self) and @keeps_protecting(old self) and @keeps_back_the_same(old self)
+  prove if (old self).is_moving() and @batches.unready_count() > 0 {
+    @batches.safe_count() == old @batches.safe_count()
+  }
+
   if @waiting_limit is some(limit) and @batches.unready_count() >= limit { @set_holdouts_aside() }
 }
 
-// The last one ends the period. The list is made first, so the next period's are left alone.
+// This ends the current period, and leaves the next one's holdouts alone.
 fn Rcu.set_holdouts_aside(edit self) {
+  claim @has_cut_short(old self, (old self).ledger())
+  claim @is_moving() and @has_only_set_aside(old self)
+
   hint.no_inline()
 
-  for processor in @holdouts() { @set_aside(processor) }
+  @stop_waiting_for_all()
+  prove @ledger() == Ledger {
+    ..(old self).ledger(),
+    awake: @ledger().awake,
+    owing: (old self).ledger().owing.map(_ => false),
+  }
+
+  @advance()
+}
+
+fn Rcu.stop_waiting_for_all(edit self) {
+  claim @has_only_set_aside(old self) and @has_let_off(old self, @processor_count())
+  claim identical(@batches, old @batches) and @grace_periods == old @grace_periods
+
+  holdouts = @holdouts()
+  for at, processor in holdouts {
+    invariant @has_only_set_aside(old self)
+    invariant @has_let_off(old self, holdouts.get(at) else @processor_count())
+
+    @stop_waiting_for(processor)
+  }
 }
 
 // Frees the slots of the old tables that are safe to reclaim, oldest first, and passes each table
@@ -368,27 +493,27 @@ pub fn Rcu.run_callbacks<Table: Owned, Callback: Owned, E>(
   limit: Size? = none,
   run: fn(take Callback, take Table) fails E,
 ) fails E {
-  // Each callback that's ready leaves the queue, up to the limit, and the rest keep their order.
+  // The callbacks that can run leave the backlog, oldest first and up to the limit.
   spec before = old @backlog()
-  spec ready = old @ready_count()
-  claim before - ready <= @backlog() <= before
-  claim if succeeds { @backlog() == before - min(ready, limit else ready) }
-  claim every i in 0..@backlog() {
-    identical(@batches.queue[i], (old @batches.queue)[before - @backlog() + i])
+  spec runnable = (old self).runnable()
+  claim @has_only_reclaimed(old self) and @has_run_first(old self, before - @backlog())
+  claim before - @backlog() <= (limit else before)
+  claim if succeeds { before - @backlog() == min(runnable.size, limit else before) }
+  claim if succeeds and @has_nobody_aside() {
+    @backlog() == before - min(old @ledger().ready, limit else before)
   }
 
   claim @ledger() == (old self).ledger().reclaimed(before - @backlog())
 
   for done in 0..(limit else @backlog()) {
-    invariant @ledger() == (old self).ledger().reclaimed(done)
-    invariant @backlog() == before - done and @ready_count() == ready - done
-    invariant every i in 0..@backlog() {
-      identical(@batches.queue[i], (old @batches.queue)[done + i])
-        and identical(@pool.get(@batches.queue[i].slot), (old @pool).get(@batches.queue[i].slot))
-    }
+    invariant @ledger() == (old self).ledger().reclaimed(done) and @backlog() == before - done
+    invariant @has_only_reclaimed(old self) and @has_run_first(old self, done)
+    invariant if (old self).is_plain() { @is_plain() }
 
+    proof next_is_oldest(old self, self, done)
     if not @batches.has_ready() { return }
-    Reclaimed { callback, table, .. } = @reclaim_next() else return
+    Reclaimed { number, callback, table } = @reclaim_next() else return
+    prove done < runnable.size and number == runnable[done]
     run(callback, table)
   }
 }
@@ -396,9 +521,32 @@ pub fn Rcu.run_callbacks<Table: Owned, Callback: Owned, E>(
 // Removes the oldest callback that can run, with its table.
 fn Rcu.reclaim_next(edit self) -> Reclaimed<Table, Callback>? {
   proved require @batches.has_ready()
+  claim @has_only_reclaimed(old self)
+  claim @ledger() == (old self).ledger().reclaimed(Int(result is not none))
+  claim if (old self).is_plain() { @is_plain() }
+  claim if @has_nobody_aside() { result is not none }
+  claim if result is some(Reclaimed { number, callback, table }) {
+    (old self).can_run(number) and (old self).owes(number, callback, table) and every other: Size {
+      @is_owed(other) == (other != number and (old self).is_owed(other))
+        and (other >= number or not (old self).can_run(other))
+    }
+  } else {
+    every number: Size {
+      @is_owed(number) == (old self).is_owed(number) and not @can_run(number)
+    }
+  }
 
   // Most runs find nothing ready, so this is kept out of a handler's loop.
   hint.no_inline()
+
+  // With nobody set aside, any one that's ready can run. This names one for the prover.
+  spec ready = if @batches.ready_count > 0 {
+    @batches.front
+  } else {
+    @batches.passed_over.keys()[0]
+  }
+
+  prove @can_run(ready) or @is_kept_back(ready)
 
   number = if @keepers.is_empty() and @batches.passed_over.is_empty() {
     @batches.front
@@ -416,25 +564,38 @@ fn first_not_kept<Callback: Owned>(
   edit waitlist: Waitlist,
   keepers: Keepers,
 ) -> Size? {
+  proved require is_filed(batches, waitlist, keepers, none)
+  claim is_filed(batches, waitlist, keepers, result)
+  claim batches.has_same_batches(old batches) and batches.size() == (old batches).size()
+  claim every number: Size { identical(batches.get(number), (old batches).get(number)) }
+  claim if result is some(number) { can_run(batches, keepers, number) }
+  claim every number: Size {
+    if can_run(batches, keepers, number) { result is some(oldest) and oldest <= number }
+  }
+
   hint.no_inline()
 
   // Those that were passed over before are older than any in the queue.
   while waitlist.take_due() is some(number) {
-    keeper = keepers.keeper_of(slot_of(batches, number)) else return number
+    invariant is_filed(batches, waitlist, keepers, none)
+
+    retired = batches.passed_over.get(number) else panic("it has yet to run")
+    keeper = keepers.keeper_of(retired.slot) else return number
     waitlist.block(number, keeper)
   }
 
   while batches.ready_count > 0 {
-    keeper = keepers.keeper_of(slot_of(batches, batches.front)) else return batches.front
+    invariant is_filed(batches, waitlist, keepers, none)
+    invariant every number in 0..batches.front { not can_run(batches, keepers, number) }
+    invariant batches.has_same_batches(old batches) and batches.size() == (old batches).size()
+    invariant every number: Size { identical(batches.get(number), (old batches).get(number)) }
+
+    keeper = keepers.keeper_of(batches.queue[0].slot) else return batches.front
     waitlist.block(batches.front, keeper)
     batches.pass_over()
   }
 
   none
-}
-
-fn slot_of<Callback: Owned>(batches: Batches<Retired<Callback>>, number: Size) -> Size {
-  (batches.get(number) else panic("the callback has yet to run")).slot
 }
 
 // Ends the grace period if the root is empty, and starts another if callbacks need one.
@@ -459,14 +620,170 @@ fn Rcu.end_period(edit self) {
 
 // The claims above are written in terms of these definitions, which are never compiled.
 
-// The processor is reading, and the slot can't be reclaimed until it stops. If the slot has been
-// retired, then it's in the next batch, or in one whose grace period is waiting for the processor.
-spec fn Rcu.protects(self, processor: Int, slot: Size) -> Bool {
-  0 <= processor < @processor_count()
-    and @is_reading(processor)
-    and @pool.get(slot) is not none
-    and every i in 0..@batches.ready_count + @batches.waiting_count {
-      @batches.queue[i].slot != slot or (i >= @batches.ready_count and @tree.is_pending(processor))
+// The read's slot can't be reclaimed while it's counted. On an ordinary processor, a slot that has
+// been retired is in the next batch, or in one whose grace period is waiting for that processor.
+spec fn Rcu.protects(self, reading: Read) -> Bool {
+  (processor, slot) = (reading.processor, reading.slot)
+  if not 0 <= processor < @processor_count() or not @is_in_use(slot) { return false }
+  if reading.is_late { return @keepers.late_count(slot) > 0 }
+  if @is_aside(processor) { return @keepers.keeps_early(processor, slot) }
+  @activity[processor] > 0
+    and if @keepers.callback_of(slot) is some(number) {
+      number
+        >= @batches.safe_count()
+          + if @tree.is_pending(processor) { 0 } else { @batches.waiting_count }
+    }
+}
+
+spec fn Rcu.is_in_use(self, slot: Size) -> Bool { @pool.get(slot) is not none }
+
+spec fn Rcu.keeps_protecting(self, before: Rcu<Table, Callback>) -> Bool {
+  every reading: Read {
+    if before.protects(reading) and @count_like(reading) > 0 {
+      @protects(reading) and identical(@pool.get(reading.slot), before.pool.get(reading.slot))
+    }
+  }
+}
+
+// The reads that a processor had open when it was set aside keep back the table in a slot.
+spec fn Rcu.keeps_back(self, processor: Int, slot: Size) -> Bool {
+  @is_in_use(slot) and @keepers.keeps_early(processor, slot)
+}
+
+// A processor that has just been set aside keeps back each table that's the latest or was waiting
+// for a grace period. After that it keeps back just those, until its last early read ends.
+spec fn Rcu.keeps_back_the_same(self, before: Rcu<Table, Callback>) -> Bool {
+  every p: Int {
+    every slot: Size {
+      @keeps_back(p, slot)
+        == if before.is_aside(p) {
+          before.keeps_back(p, slot) and @early_count(p) > 0
+        } else {
+          @is_aside(p)
+            and @is_in_use(slot)
+            and if @keepers.callback_of(slot) is some(number) {
+              number >= before.batches.safe_count()
+            }
+        }
+    }
+  }
+}
+
+// The callback's grace period is over, and no read keeps its table back.
+spec fn can_run<Callback: Owned>(
+  batches: Batches<Retired<Callback>>,
+  keepers: Keepers,
+  number: Size,
+) -> Bool {
+  number < batches.safe_count()
+    and batches.get(number) is some(retired)
+    and not keepers.is_kept(retired.slot)
+}
+
+// Each callback that has been passed over is due for another look, or is filed under a Keeper that
+// still keeps it back. One that's just about to run needn't be.
+spec fn is_filed<Callback: Owned>(
+  batches: Batches<Retired<Callback>>,
+  waitlist: Waitlist,
+  keepers: Keepers,
+  running: Size?,
+) -> Bool {
+  every number, retired in batches.passed_over {
+    number == running or waitlist.is_due(number) or any keeper: Keeper {
+      waitlist.is_blocked(number, keeper)
+        and keepers.is_open(keeper)
+        and keepers.covers(keeper, retired.slot)
+    }
+  }
+}
+
+// Nothing has happened but that some of the callbacks which could run have.
+spec fn Rcu.has_only_reclaimed(self, before: Rcu<Table, Callback>) -> Bool {
+  identical((@published, @activity, @tree), (before.published, before.activity, before.tree))
+    and identical(@keepers, before.keepers)
+    and (@stamp, @waiting_limit) == (before.stamp, before.waiting_limit)
+    and @batches.has_same_batches(before.batches)
+    and (every slot: Size {
+      identical(@pool.get(slot), before.pool.get(slot))
+        or (@pool.get(slot) is none
+          and not @keepers.is_kept(slot)
+          and @keepers.callback_of(slot) is some(number)
+          and number < @batches.safe_count())
+    })
+    and every number: Size {
+      identical(@batches.get(number), before.batches.get(number))
+        or (before.can_run(number) and not @is_owed(number))
+    }
+}
+
+// Of the callbacks that could run, just the oldest `count` have left the backlog.
+internal spec fn Rcu.has_run_first(self, before: Rcu<Table, Callback>, count: Int) -> Bool {
+  runnable = before.runnable()
+  0 <= count <= runnable.size and every i, number in runnable { @is_owed(number) == (i >= count) }
+}
+
+proof fn next_is_oldest<Table: Owned, Callback: Owned>(
+  before: Rcu<Table, Callback>,
+  now: Rcu<Table, Callback>,
+  count: Int,
+) {
+  require now.has_only_reclaimed(before), now.has_run_first(before, count)
+
+  spec runnable = before.runnable()
+  claim if count < runnable.size { now.can_run(runnable[count]) }
+  claim every number: Size {
+    if now.can_run(number) { count < runnable.size and runnable[count] <= number }
+  } by {
+    prove before.can_run(number)
+    prove runnable.has(number)
+  }
+}
+
+// The numbers of the callbacks that can run, oldest first.
+internal spec fn Rcu.runnable(self) -> [Int] {
+  opaque
+
+  claim every number in result { 0 <= number < @batches.safe_count() and @can_run(number) }
+  claim every number in 0..@batches.safe_count() {
+    if @can_run(number) { result.has(number) }
+  }
+
+  claim every j in 0..result.size {
+    every i in 0..j { result[i] < result[j] }
+  }
+
+  range_list(0, @batches.safe_count()).filter(number => @can_run(number))
+}
+
+// No table, callback or read has changed, though some processors may have been set aside.
+spec fn Rcu.has_only_set_aside(self, before: Rcu<Table, Callback>) -> Bool {
+  identical((@pool, @published), (before.pool, before.published))
+    and @batches.has_same_callbacks(before.batches)
+    and (@stamp, @waiting_limit) == (before.stamp, before.waiting_limit)
+    and @processor_count() == before.processor_count()
+    and @has_same_reads(before)
+    and @keeps_protecting(before)
+    and @keeps_back_the_same(before)
+    and (every slot: Size { @keepers.has_same_tenant(before.keepers, slot) })
+    and every p in 0..@processor_count() { @is_idle(p) == before.is_idle(p) }
+}
+
+// The holdouts that come before `end` no longer are, and those that are reading are set aside.
+spec fn Rcu.has_let_off(self, before: Rcu<Table, Callback>, end: Int) -> Bool {
+  every p in 0..@processor_count() {
+    @is_waiting_for(p) == (before.is_waiting_for(p) and p >= end)
+      and @is_aside(p)
+        == (before.is_aside(p)
+          or (before.is_waiting_for(p) and p < end and @open_read_count(p) > 0))
+  }
+}
+
+// Each holdout in `ledger` that's reading has been set aside, and so that period has ended.
+spec fn Rcu.has_cut_short(self, before: Rcu<Table, Callback>, ledger: Ledger) -> Bool {
+  @ledger() == Ledger { ..ledger, awake: @ledger().awake }.cut_short()
+    and every p in 0..@processor_count() {
+      @is_aside(p)
+        == (before.is_aside(p) or (ledger.owing.get(p) == true and @open_read_count(p) > 0))
     }
 }
 
@@ -482,23 +799,27 @@ internal spec fn Rcu.is_moving(self) -> Bool {
 spec fn owns_slots<Table: Owned, Callback: Owned>(
   pool: Pool<Table>,
   published: [Size],
-  retired: Deque<Retired<Callback>>,
+  batches: Batches<Retired<Callback>>,
+  keepers: Keepers,
 ) -> Bool {
-  (every i in 0..published.size {
-    pool.get(published[i]) is not none and every j in 0..i { published[j] != published[i] }
+  (every i, slot in published {
+    pool.get(slot) is not none
+      and keepers.has_slot(slot)
+      and keepers.callback_of(slot) is none
+      and every j in 0..i { published[j] != slot }
   })
-    and (every i in 0..retired.size {
-      pool.get(retired[i].slot) is not none
-        and (every j in 0..i { retired[j].slot != retired[i].slot })
-        and every j in 0..published.size { published[j] != retired[i].slot }
-    })
+    and every number: Size {
+      if batches.get(number) is some(Retired { slot, .. }) {
+        pool.get(slot) is not none and keepers.callback_of(slot) == number
+      }
+    }
 }
 
 internal spec fn Rcu.ledger(self) -> Ledger {
   Ledger {
     awake: awake_flags(@tree),
     owing: pending_flags(@tree),
-    ready: @batches.ready_count,
+    ready: @batches.passed_over.size + @batches.ready_count,
     waiting: @batches.waiting_count,
     next: @batches.next_count(),
     periods: @grace_periods,
@@ -537,15 +858,15 @@ internal spec fn Rcu.has_reported(self, before: Rcu<Table, Callback>, processor:
 
 // These let other files state their claims without the private fields.
 internal spec fn Rcu.holds(self, reading: Read, table: Table) -> Bool {
-  @owns_read(reading)
-    and @protects(reading.processor, reading.slot)
-    and identical(@pool.get(reading.slot), some(table))
+  @owns_read(reading) and @protects(reading) and identical(@pool.get(reading.slot), some(table))
 }
 
 internal spec fn Rcu.has_stamp(self, stamp: Stamp) -> Bool { @stamp == stamp }
 
 internal spec fn Rcu.is_new(self) -> Bool {
   @is_moving()
+    and @is_plain()
+    and @added_count() == 0
     and (@published.size, @backlog(), @slot_count(), @grace_periods) == (0, 0, 0, 0)
     and every p in 0..@processor_count() { @is_idle(p) }
 }
@@ -553,7 +874,8 @@ internal spec fn Rcu.is_new(self) -> Bool {
 // Every read is as it was, and so is every published table.
 internal spec fn Rcu.has_same_tables(self, before: Rcu<Table, Callback>) -> Bool {
   @processor_count() == before.processor_count()
-    and (every p in 0..@processor_count() { @open_read_count(p) == before.open_read_count(p) })
+    and @has_same_reads(before)
+    and @is_plain() == before.is_plain()
     and (every reading: Read {
       every table: Table {
         if before.holds(reading, table) { @holds(reading, table) }
@@ -572,18 +894,82 @@ internal spec fn Rcu.has_latest(self, id: TableId, table: Table) -> Bool {
     and identical(@pool.get(@published[id.index]), some(table))
 }
 
+// Nobody is set aside or will be, and no callback has been passed over.
+internal spec fn Rcu.is_plain(self) -> Bool {
+  @waiting_limit is none and @batches.passed_over.size == 0 and @has_nobody_aside()
+}
+
+internal spec fn Rcu.has_nobody_aside(self) -> Bool {
+  every p: Int { not @is_aside(p) }
+}
+
+internal spec fn Rcu.is_aside(self, processor: Int) -> Bool { @activity.get(processor) == aside }
+
 internal spec fn Rcu.open_read_count(self, processor: Int) -> Int {
+  if @is_aside(processor) { @keepers.read_count(processor) } else { @early_count(processor) }
+}
+
+// The processor's open reads that didn't begin while it was set aside.
+internal spec fn Rcu.early_count(self, processor: Int) -> Int {
+  if @is_aside(processor) { return @keepers.early_count(processor) }
   max(0, @activity.get(processor) else 0)
 }
 
-// The callback at a place in the queue is this one, and its slot has this table.
-internal spec fn Rcu.owes(self, at: Int, callback: Callback, table: Table) -> Bool {
-  0 <= at < @backlog()
-    and identical(@batches.queue[at].callback, callback)
-    and identical(@pool.get(@batches.queue[at].slot), some(table))
+// Late reads are counted by their table, and the others by their processor.
+internal spec fn Read.is_like(self, other: Read) -> Bool {
+  @is_late == other.is_late
+    and if @is_late { @slot == other.slot } else { @processor == other.processor }
 }
 
-internal spec fn Rcu.ready_count(self) -> Int { @batches.ready_count }
+internal spec fn Rcu.count_like(self, reading: Read) -> Int {
+  if reading.is_late { @keepers.late_count(reading.slot) } else { @early_count(reading.processor) }
+}
+
+internal spec fn Rcu.has_same_reads(self, before: Rcu<Table, Callback>) -> Bool {
+  (every p: Int {
+    @open_read_count(p) == before.open_read_count(p) and @early_count(p) == before.early_count(p)
+  }) and every slot: Size { @keepers.late_count(slot) == before.keepers.late_count(slot) }
+}
+
+// The counts that include a read have changed by this much, and no others have.
+spec fn Rcu.has_counted(
+  self,
+  before: Rcu<Table, Callback>,
+  processor: Int,
+  slot: Size,
+  is_late: Bool,
+  change: Int,
+) -> Bool {
+  (every p: Int {
+    own = if p == processor { change } else { 0 }
+    @open_read_count(p) == before.open_read_count(p) + own
+      and @early_count(p) == before.early_count(p) + if is_late { 0 } else { own }
+  })
+    and every other: Size {
+      own = if is_late and other == slot { change } else { 0 }
+      @keepers.late_count(other) == before.keepers.late_count(other) + own
+    }
+}
+
+// Callbacks are numbered from 0 as they're left. This one is in the backlog.
+internal spec fn Rcu.is_owed(self, number: Size) -> Bool { @batches.get(number) is not none }
+
+// And it's this callback, and its slot has this table.
+internal spec fn Rcu.owes(self, number: Size, callback: Callback, table: Table) -> Bool {
+  @batches.get(number) is some(retired)
+    and identical(retired.callback, callback)
+    and identical(@pool.get(retired.slot), some(table))
+}
+
+internal spec fn Rcu.can_run(self, number: Size) -> Bool { can_run(@batches, @keepers, number) }
+
+internal spec fn Rcu.is_kept_back(self, number: Size) -> Bool {
+  claim if @has_nobody_aside() { not result }
+
+  @batches.get(number) is some(retired) and @keepers.is_kept(retired.slot)
+}
+
+internal spec fn Rcu.added_count(self) -> Int { @batches.added_count() }
 internal spec fn Rcu.next_count(self) -> Int { @batches.next_count() }
 
 internal spec fn Rcu.is_waiting_for(self, processor: Int) -> Bool {

@@ -279,6 +279,13 @@ inline fn Player.update(edit self, event: Event) {
   retired = @latest[sensor]
   @latest[sensor] += 2
   @tables.publish(@ids[sensor], Edition { label: retired + 2, powers: recipes[event & 7] }, retired)
+
+  // These steps keep the proof quick.
+  proof if not @playback.updated(event).is_garbled {
+    prove @tables.ledger() == @playback.updated(event).world.ledger
+    prove every p in 0..@visits.size { @has_visit(p, @playback.world.visits[p]) }
+  }
+
   @playback = proof_only(@playback.updated(event))
 }
 

@@ -5,6 +5,7 @@ spec fn Farm.is_like(self, tables: Tables, model: Model) -> Bool {
 
   world = model.world
   tables.is_moving()
+    and tables.is_plain()
     and tables.ledger() == world.ledger
     and @rng == model.rng
     and @visits.size == world.visits.size == model.headways.size == tables.processor_count()
@@ -38,6 +39,7 @@ spec fn has_visit(
   expected is some(version)
     and tables.open_read_count(processor) == 1
     and visit.reading.processor == processor
+    and not visit.reading.is_late
     and (visit.label.sensor, visit.label.edition) == (version.sensor, version.edition)
     and visit.measurements_left == headway.measurements_left
     and tables.holds(visit.reading, Edition {
@@ -65,6 +67,7 @@ proof fn start_is_the_models(tables: Tables, shelves: [Shelf], options: Options)
 
   require tables.processor_count() == options.processors
     and tables.is_moving()
+    and tables.is_plain()
     and tables.backlog() == 0
   require shelves.size == 2 and has_first_tables(tables, shelves)
   require every p in 0..options.processors {

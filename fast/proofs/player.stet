@@ -3,6 +3,7 @@ part of player
 spec fn Player.is_like(self, playback: Playback) -> Bool {
   world = playback.world
   @tables.is_moving()
+    and @tables.is_plain()
     and @tables.ledger() == world.ledger
     and @visits.size == world.visits.size == @tables.processor_count()
     and (every p in 0..@visits.size { @has_visit(p, world.visits[p]) })
@@ -22,6 +23,7 @@ spec fn Player.has_visit(self, processor: Int, expected: Version?) -> Bool {
   expected is some(version)
     and @tables.open_read_count(processor) == 1
     and visit.reading.processor == processor
+    and not visit.reading.is_late
     and is_label(visit.label, version)
     and @tables.holds(visit.reading, Edition { label: visit.label, powers: powers_of(version) })
 }
