@@ -29,12 +29,14 @@ fn main() {
 | Call | What it does |
 |-|-|
 | `wake(processor)`, `go_idle(processor)` | Only a processor that's awake may read, and no grace period waits for one that's idle. |
-| `begin_read(processor, id)`, `get(reading)`, `end_read(reading)` | Holds the latest version of a table for as many steps as you like. Reads may nest, but a processor that always has one open stalls reclamation. |
+| `begin_read(processor, id)`, `get(reading)`, `end_read(reading)` | Holds the latest version of a table for as many steps as you like. Reads may nest, but a processor that always has one open stalls reclamation, unless it's set aside. |
 | `tick(processor)` | Reports the processor if it's outside any read, as `end_read` does. **Each processor that's awake has to keep getting one or the other,** or reclamation stalls. |
 | `add_table(table)`, `latest(id)` | Publishes a first version, and shows a writer the one to copy. |
 | `publish(id, table, callback)` | Replaces a table, without waiting. |
-| `run_callbacks(run)`, `run_callbacks(limit, run)` | Frees the slots that are safe to reclaim, and passes `run` each callback with its old table, oldest first. Any that are left when the `Rcu` is dropped never run. |
+| `run_callbacks(run)`, `run_callbacks(limit, run)` | Frees the slots that are safe to reclaim, and passes `run` each callback with its old table, oldest first. It passes over those that are kept back, which don't count toward the limit. Any that are left when the `Rcu` is dropped never run. |
 | `backlog()`, `slot_count()`, `grace_periods` | Counts the callbacks still to run, the pool's slots, and the periods that have ended. |
+| `holdouts()`, `set_aside_processors()` | Lists the processors that the current grace period is still waiting for, and those that are set aside, in rising order. |
+| `set_aside(processor)`, `set_waiting_limit(limit)` | Carries on without a processor that's stuck in a read, now or whenever callbacks pile up. See below. |
 
 Every `Read` has to reach `end_read`, or your code doesn't compile, since a lost one would stop all
 reclamation. So if a call can fail during a read, follow it with
@@ -71,6 +73,44 @@ fn main() {
     stet build demo/main.stet -o tmp/demo && tmp/demo
     stet build bench/main.stet -o tmp/bench && tmp/bench --steps 200000000
 
+## When a handler is stuck
+A handler that hangs in a read holds up every callback, and the pool grows with each update. It's
+among the `holdouts()`, and once the others have reported, it's the only one. Set it aside:
+
+```stet
+import farm/rcu { Rcu }
+
+fn main() {
+  var tables = Rcu<Int, Text>.new(256)
+  humidity = tables.add_table(70)
+  tables.wake(9)
+  stuck = tables.begin_read(9, humidity)
+  tables.publish(humidity, 80, "first")
+  Console.print("waiting for {tables.holdouts()}")  // [9]
+
+  // Its read keeps back 70, which was waiting, and 80, which was the latest. Only 90 is reclaimed.
+  tables.set_aside(9)
+  tables.publish(humidity, 90, "second")
+  tables.publish(humidity, 95, "third")
+  tables.run_callbacks((take note, take table) => Console.print("reclaimed {table}: {note}"))
+  Console.print("{tables.set_aside_processors()} still has {tables.get(stuck)}")  // [9] still has 70
+
+  // If it ever finishes, it's ordinary again, and the callbacks for 70 and 80 can run.
+  tables.end_read(stuck)
+  tables.run_callbacks((take note, take table) => Console.print("reclaimed {table}: {note}"))
+}
+```
+
+- It's safe to set aside any processor at any time. If it has no read open, that's just a tick.
+  Otherwise no grace period waits for it until it has none.
+- Until the last of the reads that it had open ends, they keep back each table that was then the
+  latest, or was still waiting for a grace period. A read that it begins later gets the latest table
+  as ever, and keeps back only that one. Callbacks that are kept back stay in `backlog()`.
+- **To have it done for you,** call `tables.set_waiting_limit(100)`. An update that leaves at least
+  100 callbacks waiting for a grace period then sets aside all of that moment's holdouts, stuck or
+  not, which ends the period. The limit is 1 or more, and `none` removes it. With 512 handlers, one
+  of them stuck, and 10,000 updates, that limit keeps the pool to about 120 slots and not 10,001.
+
 ## Speed
 These are for 512 simulated processors, on a shared machine with four cores and AVX-512. Times on it
 vary by a quarter or so.
@@ -85,6 +125,9 @@ vary by a quarter or so.
 Only `simulate_farm` uses threads, and `STET_CORES=1` turns them off. A program that doesn't call it
 is about 0.7 MB smaller in memory. With only AVX2, each farm took under 2 s. Since the table was
 made, checking each id's stamp has added about 7% to the short reads, or half a nanosecond each.
+Testing for a processor that's set aside has added about 5% more, and an update takes about 4 ns
+longer. bench/stuck.stet times stuck handlers: with 100,001 callbacks kept back, a million other
+updates and their callbacks take under 0.1 s.
 
 ## How it works
 - **The tree** has up to 64 members in each group, and two masks for each: who is awake, and who has
@@ -93,6 +136,10 @@ made, checking each id's stamp has added about 7% to the short reads, or half a 
   the next, so a callback waits for at most two.
 - **A read** changes only its own processor's count, except that the first to end in a grace period
   also reports.
+- **A processor that's set aside** leaves the tree as an idle one does. Two counts say which tables
+  its open reads keep back, and each later read is counted on its table (keepers.stet). A callback
+  that's passed over is filed under the reads that keep it, and isn't looked at again until they end
+  (waitlist.stet).
 - **The fast farm,** in fast/, has three stages that run side by side. The first makes the seed's
   random numbers in vectors, the second works out each handler's steps from a table, and the third
   makes the calls on the `Rcu`. The plain farm, at about 20 ns a step, takes a run of under 150,000
@@ -103,16 +150,24 @@ made, checking each id's stamp has added about 7% to the short reads, or half a 
 These are about calls that return, so they don't rule out a panic. The laws about whole runs, in
 history.stet and proved.stet, use Int tables and callbacks, and cover any calls in any order.
 - A read gets the latest table, and that table stays in its slot, unchanged, until the read ends,
-  whatever any processor does meanwhile. That holds even if the caller has reads from other Rcus, so
-  long as their stamps differ: an Rcu keeps the stamp that it's given, and owns no read or id that
-  came from one with another.
-- `run` is handed the callbacks that were left, oldest first, each once and with the table that it
-  replaced. Those that it hasn't had are all in the backlog, even after one has failed.
+  whatever any processor does meanwhile, and whichever are set aside. That holds even if the caller
+  has reads from other Rcus, so long as their stamps differ: an Rcu keeps the stamp that it's given,
+  and owns no read or id that came from one with another.
+- `run` is handed the callbacks that can run, oldest first and up to its limit, each once and with
+  the table that it replaced. Those that it hasn't had are all in the backlog, even after one has
+  failed. A callback can run once its grace period is over, unless its table is kept back.
+- Only the open reads of a set-aside processor keep a table back. Those that it had when it was set
+  aside keep just the tables that were then the latest or waiting for a grace period, until the last
+  of them ends. Each later one keeps just its own.
 - Callbacks run on a busy farm. Take any two stretches of steps, in each of which every processor is
-  idle at some point, gets a tick outside any read, or ends its last open read. `run_callbacks` then
-  hands over every callback that was left before them. Idle processors need no step.
-- One grace period serves every update that was waiting when it began. A callback is ready once two
-  more periods have been counted, and none becomes ready unless one is.
+  idle or set aside at some point, gets a tick outside any read, or ends its last open read.
+  `run_callbacks` then hands over every callback that was left before them and isn't kept back. Idle
+  and set-aside processors need no step.
+- One grace period serves every update that was waiting when it began. A callback's period is over
+  once two more have been counted, and none is over unless one has been.
+- An update that reaches the waiting limit sets aside just the holdouts that are reading, and ends
+  the period. Under a limit, the callbacks that wait for a period never grow to that many.
+- `holdouts` and `set_aside_processors` list just those processors, in rising order.
 - The pool grows only when all of its slots are in use.
 - The root is empty exactly when no processor has yet to report.
 - `begin_read`, `get` and `end_read` always come to an end, and never allocate.
@@ -131,13 +186,17 @@ and playback.stet, and fast/agreement.stet shows that those add up to the model'
   `simulate_farm` and `Scheduler.run` use no port, so only a step of your own can make a seed's run
   differ. The build stops if a sensor's recipes have more than seven distinct limits between them.
 - Checked on every call: using a read or an id with another Rcu, reading on an idle processor, going
-  idle in a read, or naming a processor that doesn't exist panics. That `Rcu.new` gives each Rcu its
-  own stamp is only tested. Two get the same one with odds of one in 2^63.
+  idle in a read, naming a processor that doesn't exist, or giving a waiting limit under 1 panics.
+  That `Rcu.new` gives each Rcu its own stamp is only tested. Two get the same one with odds of one
+  in 2^63.
 - Checked as a farm runs: each callback and its table, and that they've all run by the end. The
   plain farm checks a read's table at each measurement, and the fast one does so as the read ends.
   The fast one's vector generator jumps ahead by an unproved formula, and checks every jump.
 - Tested against a plain model, on generated runs and on every seven-step interleaving of two
-  processors: the rules above once more, and that calls which keep to them don't panic.
+  processors, or five-step if they're set aside: the rules above once more, and that calls which keep
+  to them don't panic.
+- Tested at full size: that the pool stays small with a stuck handler and a limit, and that many
+  kept-back callbacks, reads or set-aside processors don't make the other callbacks slow.
 - Tested against the plain farm and recorded reports: that the fast farm finishes an ordinary run,
   on one core or several, and doesn't panic or give up.
 - Also tested: that a seed gives the run that it always has, that the scheduler is fair and ticks a
