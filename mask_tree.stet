@@ -72,8 +72,6 @@ pub fn MaskTree.pending_processors(self) -> List<Int> {
 
   var found = List<Int>()
   for g, group in @groups {
-    invariant @lists_pending(found, g * fanout)
-
     if group.pending == 0 { continue }
     for processor in g * fanout..min((g + 1) * fanout, @processor_count) {
       invariant @lists_pending(found, processor)

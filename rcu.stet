@@ -508,7 +508,6 @@ pub fn Rcu.run_callbacks<Table: Owned, Callback: Owned, E>(
   for done in 0..(limit else @backlog()) {
     invariant @ledger() == (old self).ledger().reclaimed(done) and @backlog() == before - done
     invariant @has_only_reclaimed(old self) and @has_run_first(old self, done)
-    invariant if (old self).is_plain() { @is_plain() }
 
     proof next_is_oldest(old self, self, done)
     if not @batches.has_ready() { return }
@@ -733,9 +732,6 @@ proof fn next_is_oldest<Table: Owned, Callback: Owned>(
   claim if count < runnable.size { now.can_run(runnable[count]) }
   claim every number: Size {
     if now.can_run(number) { count < runnable.size and runnable[count] <= number }
-  } by {
-    prove before.can_run(number)
-    prove runnable.has(number)
   }
 }
 

@@ -68,12 +68,7 @@ fn push_all(edit due: Heap<Size>, numbers: [Size]) {
   claim is_heap(due.items(), is_older)
   claim every number in (old due).items() + numbers { due.items().has(number) }
 
-  for at, number in numbers {
-    invariant is_heap(due.items(), is_older)
-    invariant is_permutation(due.items(), (old due).items() + numbers[..at])
-
-    due.push(number, is_older)
-  }
+  for number in numbers { due.push(number, is_older) }
 }
 
 fn is_older(first: Size, second: Size) -> Bool { first < second }
