@@ -93,7 +93,7 @@ fn main() {
   tables.publish(humidity, 90, "second")
   tables.publish(humidity, 95, "third")
   tables.run_callbacks((take note, take table) => Console.print("reclaimed {table}: {note}"))
-  Console.print("{tables.set_aside_processors()} still has {tables.get(stuck)}")  // [9] still has 70
+  Console.print("{tables.set_aside_processors()} has {tables.get(stuck)}")  // [9] has 70
 
   // If it ever finishes, it's ordinary again, and the callbacks for 70 and 80 can run.
   tables.end_read(stuck)
@@ -125,9 +125,10 @@ vary by a quarter or so.
 Only `simulate_farm` uses threads, and `STET_CORES=1` turns them off. A program that doesn't call it
 is about 0.7 MB smaller in memory. With only AVX2, each farm took under 2 s. Since the table was
 made, checking each id's stamp has added about 7% to the short reads, or half a nanosecond each.
-Testing for a processor that's set aside has added about 5% more, and an update takes about 4 ns
-longer. bench/stuck.stet times stuck handlers: with 100,001 callbacks kept back, a million other
-updates and their callbacks take under 0.1 s.
+Testing for a processor that's set aside has added up to half a nanosecond more, which is 3% to 14%
+of those two loads. An update takes about 5 ns longer, which shows as about 10% on the farm with an
+update in 10. bench/stuck.stet times stuck handlers: with 100,001 callbacks kept back, a million
+other updates and their callbacks take about 0.1 s.
 
 ## How it works
 - **The tree** has up to 64 members in each group, and two masks for each: who is awake, and who has
@@ -160,9 +161,9 @@ history.stet and proved.stet, use Int tables and callbacks, and cover any calls 
   aside keep just the tables that were then the latest or waiting for a grace period, until the last
   of them ends. Each later one keeps just its own.
 - Callbacks run on a busy farm. Take any two stretches of steps, in each of which every processor is
-  idle or set aside at some point, gets a tick outside any read, or ends its last open read.
-  `run_callbacks` then hands over every callback that was left before them and isn't kept back. Idle
-  and set-aside processors need no step.
+  idle at some point, gets a tick outside any read, ends its last open read, or else starts out set
+  aside or is passed to `set_aside`. `run_callbacks` then hands over every callback that was left
+  before them and isn't kept back. Idle and set-aside processors need no step.
 - One grace period serves every update that was waiting when it began. A callback's period is over
   once two more have been counted, and none is over unless one has been.
 - An update that reaches the waiting limit sets aside just the holdouts that are reading, and ends
@@ -193,8 +194,8 @@ and playback.stet, and fast/agreement.stet shows that those add up to the model'
   plain farm checks a read's table at each measurement, and the fast one does so as the read ends.
   The fast one's vector generator jumps ahead by an unproved formula, and checks every jump.
 - Tested against a plain model, on generated runs and on every seven-step interleaving of two
-  processors, or five-step if they're set aside: the rules above once more, and that calls which keep
-  to them don't panic.
+  processors, or five-step if they're set aside: the rules above once more, and that calls which
+  keep to them don't panic.
 - Tested at full size: that the pool stays small with a stuck handler and a limit, and that many
   kept-back callbacks, reads or set-aside processors don't make the other callbacks slow.
 - Tested against the plain farm and recorded reports: that the fast farm finishes an ordinary run,

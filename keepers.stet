@@ -2,7 +2,6 @@
 //
 // A read is early if it was open when its processor was set aside, and late if it began afterward.
 // Nobody noted which tables the early ones have, so they share a Hold on all that they could have.
-import hint
 
 // Covers each table that was the latest, or was still waiting for a grace period, at some moment.
 // Tables and callbacks are both numbered as they arrive, so two counts say which those are.
@@ -113,11 +112,9 @@ pub fn Keepers.set_aside(edit self, processor: Int, read_count: Size, safe_count
   }
 }
 
-pub fn Keepers.begin_late_read(edit self, processor: Int, slot: Size) {
+// A `simd fn` isn't inlined in ordinary code, where this would crowd a handler's registers.
+pub simd fn Keepers.begin_late_read(edit self, processor: Int, slot: Size) {
   claim @has_counted_late(old self, processor, slot, 1)
-
-  // Inlined, this would crowd the registers of every handler's loop.
-  hint.no_inline()
 
   edit aside = @asides.get(processor) else panic("the processor is set aside")
   aside.late_count += 1

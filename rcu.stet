@@ -7,7 +7,6 @@
 pub module
 
 import clock
-import hint
 import ./batches { Batches }
 import ./keepers { Keeper, Keepers }
 import ./ledger { Ledger }
@@ -244,14 +243,6 @@ pub fn Rcu.set_aside(edit self, processor: Int) {
   }
 
   @stop_waiting_for(processor)
-  prove @ledger().owing == (old self).ledger().owing.with_item_at(processor, false)
-  prove @ledger().awake
-    == if old @activity[processor] > 0 {
-      (old self).ledger().awake.with_item_at(processor, false)
-    } else {
-      (old self).ledger().awake
-    }
-
   @advance()
 }
 
@@ -263,6 +254,15 @@ fn Rcu.stop_waiting_for(edit self, processor: Int) {
     @tree.is_pending(p) == ((old @tree).is_pending(p) and p != processor)
       and @is_aside(p) == ((old self).is_aside(p) or (p == processor and @open_read_count(p) > 0))
   }
+
+  spec before = (old self).ledger()
+  claim @ledger().owing == before.owing.with_item_at(processor, false)
+  claim @ledger().awake
+    == if old @activity[processor] > 0 {
+      before.awake.with_item_at(processor, false)
+    } else {
+      before.awake
+    }
 
   read_count = @activity[processor]
   if read_count <= 0 { return @tree.report(processor) }
@@ -303,7 +303,6 @@ pub fn Rcu.begin_read(edit self, processor: Int, id: TableId) -> Read {
 
   var is_late = false
   if @activity[processor] < 0 {
-    hint.cold_path()
     @keepers.begin_late_read(processor, @published[id.index])
     is_late = true
   } else {
@@ -347,7 +346,6 @@ pub fn Rcu.end_read(edit self, take reading: Read) {
   } else if @activity[processor] > 1 and not is_late {
     @activity[processor] -= 1
   } else {
-    hint.cold_path()
     @end_read_aside(processor, slot, is_late)
   }
 }
@@ -453,11 +451,9 @@ pub fn Rcu.publish(edit self, id: TableId, take table: Table, take callback: Cal
 }
 
 // This ends the current period, and leaves the next one's holdouts alone.
-fn Rcu.set_holdouts_aside(edit self) {
+simd fn Rcu.set_holdouts_aside(edit self) {
   claim @has_cut_short(old self, (old self).ledger())
   claim @is_moving() and @has_only_set_aside(old self)
-
-  hint.no_inline()
 
   @stop_waiting_for_all()
   prove @ledger() == Ledger {
@@ -517,8 +513,9 @@ pub fn Rcu.run_callbacks<Table: Owned, Callback: Owned, E>(
   }
 }
 
-// Removes the oldest callback that can run, with its table.
-fn Rcu.reclaim_next(edit self) -> Reclaimed<Table, Callback>? {
+// Removes the oldest callback that can run, with its table. Most runs find nothing ready, so
+// `simd` keeps this out of a handler's loop.
+simd fn Rcu.reclaim_next(edit self) -> Reclaimed<Table, Callback>? {
   proved require @batches.has_ready()
   claim @has_only_reclaimed(old self)
   claim @ledger() == (old self).ledger().reclaimed(Int(result is not none))
@@ -534,9 +531,6 @@ fn Rcu.reclaim_next(edit self) -> Reclaimed<Table, Callback>? {
       @is_owed(number) == (old self).is_owed(number) and not @can_run(number)
     }
   }
-
-  // Most runs find nothing ready, so this is kept out of a handler's loop.
-  hint.no_inline()
 
   // With nobody set aside, any one that's ready can run. This names one for the prover.
   spec ready = if @batches.ready_count > 0 {
@@ -571,8 +565,6 @@ fn first_not_kept<Callback: Owned>(
   claim every number: Size {
     if can_run(batches, keepers, number) { result is some(oldest) and oldest <= number }
   }
-
-  hint.no_inline()
 
   // Those that were passed over before are older than any in the queue.
   while waitlist.take_due() is some(number) {
