@@ -1,13 +1,14 @@
 # Notes
 
 ## Open questions about the spec
-- **Should a limit bound the pool if a set-aside handler keeps beginning reads that it never ends?**
-  We say no. Each of those reads keeps its own table back, and rule 1 comes first. A handler that's
-  stuck begins no more reads, so rule 9 holds for it.
+- **Does removing a table count as an update, for the waiting limit?** We say yes. It leaves a
+  callback just as `publish` does, so otherwise a stuck handler would grow the pool with each crop,
+  against rule 9.
 
 ## Rules that must always hold
 1. A table that my handler is reading is never reclaimed or changed under it, even if the table was
-   retired midway through a grace period, and whichever processors are set aside, whenever.
+   replaced or removed midway through a grace period, and whichever processors are set aside,
+   whenever.
 2. A read never waits, and gets the table that was published last, even on a processor that's set
    aside.
 3. Once its grace period is over, and the reads that kept it back have ended, each callback that I
@@ -20,7 +21,9 @@
 9. A handler that's set aside holds up only the callbacks of the tables that it keeps back, however
    long it stays stuck. So with a waiting limit, and callbacks being run, it can't keep the pool
    growing.
-10. No update is ever refused or delayed.
+10. No update is ever delayed, or refused for anything but its id.
+11. A removed table's id stays refused for good. It never gives me another crop's table.
+12. Removing one table changes no other.
 
 ## Other rules that a user would notice
 - A call is one indivisible step. Locks and weak memory ordering aren't simulated.
@@ -30,6 +33,12 @@
   If two Rcus share a stamp, ending a read on the wrong one can reclaim a table under a reader.
 - The pool grows as needed and never shrinks. A reader that never finishes keeps every table that's
   retired from then on, until it's set aside.
+- A set-aside handler that keeps beginning reads and never ends them may grow the pool, even with a
+  waiting limit, since each of those reads keeps its own table back.
+- A removed table is gone at once. Beginning a read of it, asking for its latest version, publishing
+  and removing it again are all refused, and `owns_table` says so. Reads that are open carry on.
+- A removal's callback is like any other. It gets the table's last version, after a grace period and
+  once no read keeps that back, and its slot is then free for any table.
 - The holdouts are the processors that the current grace period is still waiting for. They, and the
   processors that are set aside, are listed in rising order, and asking changes nothing.
 - Setting aside a processor with no read open is a tick, and doing it twice changes nothing.
@@ -42,8 +51,8 @@
   backlog, don't count toward a run's limit, and don't make the others slow.
 - When an update leaves at least the waiting limit of callbacks waiting for a grace period, that
   moment's holdouts are set aside. The next period's are left alone until a later update.
-- There's no waiting limit at first, and one under 1 is refused. Only `publish` counts as an update,
-  so neither giving a limit nor `add_table` sets anyone aside.
+- There's no waiting limit at first, and one under 1 is refused. Only `publish` and `remove_table`
+  count as updates, so neither giving a limit nor `add_table` sets anyone aside.
 - Callbacks belong to no processor, and run only inside `run_callbacks`.
 - A callback that fails counts as having run, and the rest are kept for the next call.
 - The scheduler picks each step's processor at random, with equal odds, whether or not it's idle.
