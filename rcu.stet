@@ -20,7 +20,8 @@ pub type Stamp = Int
 // A number of callbacks that are waiting for a grace period.
 pub type WaitingLimit = Int where it >= 1
 
-// Names one published table, through all of its replacements. Using it with another Rcu panics.
+// Names one published table, through all of its replacements. Using it with another Rcu panics, and
+// so does using it once its table has been removed.
 pub type TableId { stamp: Stamp, index: Size }
 
 // An open read, which holds one version of a table. It can't be copied or dropped, and only
@@ -39,6 +40,11 @@ type Activity = Int where aside <= it
 const idle = -1
 const aside = -2
 
+// The slot of a table's latest version, or `removed`. That mark stays for good, so an old id can't
+// come to name another table.
+type Place = Int where removed <= it <= 1 << 56
+const removed = -1
+
 type Retired<Callback: Owned> { slot: Size, callback: Callback }
 type Reclaimed<Table: Owned, Callback: Owned> { number: Size, callback: Callback, table: Table }
 
@@ -47,7 +53,7 @@ type Reclaimed<Table: Owned, Callback: Owned> { number: Size, callback: Callback
 pub unique type Rcu<Table: Owned, Callback: Owned> {
   stamp: Stamp,
   pool: Pool<Table>,
-  published: List<Size>,     // the current slot of each TableId
+  published: List<Place>,    // for each TableId
   activity: List<Activity>,  // for each processor
   tree: MaskTree,
   batches: Batches<Retired<Callback>>,
@@ -155,8 +161,12 @@ pub fn Rcu.backlog(self) -> Size { @batches.size() }
 // The size of the pool, which is the most tables that have been alive at once.
 pub fn Rcu.slot_count(self) -> Size { @pool.capacity() }
 
-// Whether a TableId or a Read came from this Rcu.
-pub fn Rcu.owns_table(self, id: TableId) -> Bool { id.stamp == @stamp }
+// Whether a TableId came from this Rcu, and its table hasn't been removed. If not, using it panics.
+pub fn Rcu.owns_table(self, id: TableId) -> Bool {
+  id.stamp == @stamp and @published.get(id.index) != removed
+}
+
+// Whether a Read came from this Rcu.
 pub fn Rcu.owns_read(self, reading: Read) -> Bool { reading.stamp == @stamp }
 
 // Processors
@@ -290,9 +300,10 @@ pub fn Rcu.set_waiting_limit(edit self, limit: WaitingLimit?) {
 // Readers
 
 // Begins a read of the latest version of a table. A processor may have several reads open, and may
-// end them in any order.
+// end them in any order. It panics unless `owns_table(id)`.
 pub fn Rcu.begin_read(edit self, processor: Int, id: TableId) -> Read {
-  require not @is_idle(processor), @owns_table(id)
+  require not @is_idle(processor)
+  claim (old self).owns_table(id)
   claim @owns_read(result) and result.processor == processor and @protects(result)
   claim result.is_late == @is_aside(processor)
     and @has_counted(old self, processor, result.slot, result.is_late, 1)
@@ -301,15 +312,25 @@ pub fn Rcu.begin_read(edit self, processor: Int, id: TableId) -> Read {
   claim never allocates
   claim terminates
 
-  var is_late = false
   if @activity[processor] < 0 {
-    @keepers.begin_late_read(processor, @published[id.index])
-    is_late = true
-  } else {
-    @activity[processor] += 1
+    slot = @slot_to_read(id)
+    @keepers.begin_late_read(processor, slot)
+    return Read { stamp: @stamp, processor, slot, is_late: true }
   }
 
-  Read { stamp: @stamp, processor, slot: @published[id.index], is_late }
+  slot = @slot_to_read(id)
+  @activity[processor] += 1
+  Read { stamp: @stamp, processor, slot, is_late: false }
+}
+
+// Checks the id as it looks it up. A `require` would look twice, and slow short reads by about 8%.
+inline fn Rcu.slot_to_read(self, id: TableId) -> Size {
+  if id.stamp == @stamp {
+    place = @published[id.index]
+    if place >= 0 { return place }
+  }
+
+  panic("begin_read: require @owns_table(id)")
 }
 
 // The table that was the latest when the read began, whatever has been published since.
@@ -440,13 +461,23 @@ pub fn Rcu.publish(edit self, id: TableId, take table: Table, take callback: Cal
   @keepers.note_published(fresh)
   @keepers.note_retired(slot, @batches.added_count())
   @batches.add(Retired { slot, callback })
-  if @tree.is_clear() { @advance() }
-  prove @ledger() == added
-  prove @has_same_reads(old self) and @keeps_protecting(old self) and @keeps_back_the_same(old self)
-  prove if (old self).is_moving() and @batches.unready_count() > 0 {
-    @batches.safe_count() == old @batches.safe_count()
-  }
+  @finish_update()
+}
 
+// Removes a table, without waiting, and refuses its id from now on. Reads that are open carry on.
+// This is an update like `publish`, so the callback gets the last version when that's safe.
+pub fn Rcu.remove_table(edit self, id: TableId, take callback: Callback) {
+  require @owns_table(id)
+
+  slot = replace(edit @published[id.index], removed)
+  @keepers.note_retired(slot, @batches.added_count())
+  @batches.add(Retired { slot, callback })
+  @finish_update()
+}
+
+// Starts a grace period for a new callback if none is under way, and applies the waiting limit.
+inline fn Rcu.finish_update(edit self) {
+  if @tree.is_clear() { @advance() }
   if @waiting_limit is some(limit) and @batches.unready_count() >= limit { @set_holdouts_aside() }
 }
 

@@ -1,7 +1,8 @@
 #!/bin/sh
 # A read can't be lost, ended twice, looked at once it's over, or forged, and an Rcu can't be
 # copied. Reading on an idle processor, going idle in a read, setting aside a processor that doesn't
-# exist, giving a waiting limit of 0, or using a read or an id with another Rcu stops the program.
+# exist, giving a waiting limit of 0, using a read or an id with another Rcu, or using a removed
+# table's id stops the program.
 set -e
 mkdir -p tmp/misuse
 
@@ -77,3 +78,20 @@ twin="$twin"'twin.end_read(own); tables.end_read(reading); '
 panics 'begin_read: require @owns_table' "$twin"'tables.end_read(tables.begin_read(0, id))'
 panics 'latest: require @owns_table' "$twin"'Console.print("{tables.latest(id)}")'
 panics 'publish: require @owns_table' "$twin"'tables.publish(id, 9, 0)'
+panics 'remove_table: require @owns_table' "$twin"'tables.remove_table(id, 0)'
+
+# A removed table's id is refused at once, and still is when another table has taken its slot.
+removed='tables.end_read(reading); tables.go_idle(0)
+  id = tables.add_table(8)
+  tables.remove_table(id, 0)
+  '
+for since in '' 'tables.run_callbacks((_, _) => {}); _ = tables.add_table(9); '; do
+  start="$removed$since"'tables.wake(0); '
+  panics 'begin_read: require @owns_table' "$start"'tables.end_read(tables.begin_read(0, id))'
+  panics 'latest: require @owns_table' "$start"'Console.print("{tables.latest(id)}")'
+  panics 'publish: require @owns_table' "$start"'tables.publish(id, 9, 0)'
+  panics 'remove_table: require @owns_table' "$start"'tables.remove_table(id, 0)'
+done
+panics 'begin_read: require @owns_table' 'id = tables.add_table(8)
+  tables.set_aside(0); tables.remove_table(id, 0)
+  tables.end_read(tables.begin_read(0, id)); tables.end_read(reading)'
