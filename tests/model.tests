@@ -12,6 +12,7 @@ type Model {
   periods: Int = 0,
   aside: List<Int> = [],
   waiting_limit: Int? = none,
+  most_alive: Int = 2,  // the most versions that there have been at once
 }
 
 fn Model.passes(edit self, processor: Int) { @owing.retain(other => other != processor) }
@@ -25,7 +26,7 @@ fn Model.settle(edit self) {
   }
 }
 
-// A Who picks one of a trial's processors, and a Which picks one of its two tables.
+// A Who picks one of a trial's processors, and a Which picks one of its two shelves for a table.
 type Who = Int where 0 <= it < 4
 type Which = Int where 0 <= it < 2
 type Limit = Int where 1 <= it <= 4
@@ -41,6 +42,8 @@ type Step =
   | run_one
   | set_aside(Who)
   | set_waiting_limit(Limit?)
+  | remove_table(Which)
+  | add_table(Which)
 
 // A read, its version, and the versions that it keeps back if its processor is set aside.
 type Held { reading: Read, version: Int, kept: List<Int> }
@@ -50,7 +53,8 @@ type Trial {
   rcu: Rcu<Int, Int>,
   processors: List<Int>,
   ids: List<TableId>,
-  latest: List<Int> = [0, 1],
+  latest: List<Int?> = [0, 1],  // none while the shelf is empty
+  removed_ids: List<TableId> = [],
   version_count: Int = 2,
   held: List<Held> = [],
   ran: List<Int> = [],
@@ -69,13 +73,28 @@ fn Trial.is_reading(self, processor: Int) -> Bool {
   @held.any(held => held.reading.processor == processor)
 }
 
+fn Trial.version_on(self, which: Which) -> Int {
+  @latest[which] else panic("the shelf has a table")
+}
+
+fn Trial.latest_versions(self) -> List<Int> { @latest.filter_map(version => version) }
+
+fn Trial.retired_count(self) -> Int { @version_count - @latest_versions().size }
+
+fn Trial.new_version(edit self) -> Int {
+  @version_count += 1
+  @version_count - 1
+}
+
 // Whether a step is one that a caller may take now.
 fn Trial.allows(self, step: Step) -> Bool {
   match step {
-    :begin(who, _) => @model.awake.has(@processors[who])
+    :begin(who, which) => @model.awake.has(@processors[who]) and @latest[which] is not none
     :end_oldest(who) | :end_newest(who) => @is_reading(@processors[who])
     :go_idle(who) => not @is_reading(@processors[who])
-    :tick(_) | :wake(_) | :publish(_) | :run_one | :set_aside(_) | :set_waiting_limit(_) => true
+    :publish(which) | :remove_table(which) => @latest[which] is not none
+    :add_table(which) => @latest[which] is none
+    :tick(_) | :wake(_) | :run_one | :set_aside(_) | :set_waiting_limit(_) => true
   }
 }
 
@@ -84,8 +103,9 @@ fn Trial.apply(edit self, step: Step) {
   match step {
     :begin(who, which) => {
       reading = @rcu.begin_read(@processors[who], @ids[which])
-      kept: List<Int> = if @model.aside.has(@processors[who]) { [@latest[which]] } else { [] }
-      @held.push(Held { reading, version: @latest[which], kept })
+      version = @version_on(which)
+      kept: List<Int> = if @model.aside.has(@processors[who]) { [version] } else { [] }
+      @held.push(Held { reading, version, kept })
     }
     :end_oldest(who) => @end(@held.find_where(h => h.reading.processor == @processors[who]))
     :end_newest(who) => @end(@held.find_last_where(h => h.reading.processor == @processors[who]))
@@ -104,13 +124,19 @@ fn Trial.apply(edit self, step: Step) {
       @model.passes(processor)
     }
     :publish(which) => {
-      @rcu.publish(@ids[which], @version_count, @latest[which])
-      @model.later.push(replace(edit @latest[which], @version_count))
-      @version_count += 1
-      @model.settle()
-      if @model.waiting_limit is some(limit) and @model.covered.size + @model.later.size >= limit {
-        for processor in copy @model.owing { @set_aside_in_model(processor) }
-      }
+      version = @new_version()
+      @rcu.publish(@ids[which], version, @version_on(which))
+      @update_in_model(which, version)
+    }
+    :remove_table(which) => {
+      @rcu.remove_table(@ids[which], @version_on(which))
+      @removed_ids.push(@ids[which])
+      @update_in_model(which, none)
+    }
+    :add_table(which) => {
+      version = @new_version()
+      @ids[which] = @rcu.add_table(version)
+      @latest[which] = version
     }
     :run_one => @run_callbacks(1)
     :set_aside(who) => {
@@ -126,7 +152,14 @@ fn Trial.apply(edit self, step: Step) {
   @model.settle()
   expect @rcu.grace_periods == @model.periods and @rcu.holdouts() == @model.owing.sorted()
   expect @rcu.set_aside_processors() == @model.aside.sorted()
-  expect @rcu.backlog() == @version_count - 2 - @ran.size
+  expect @rcu.backlog() == @retired_count() - @ran.size
+  @model.most_alive = max(@model.most_alive, @version_count - @ran.size)
+  expect @rcu.slot_count() == @model.most_alive
+  expect not @removed_ids.any(id => @rcu.owns_table(id))
+  for which, id in @ids {
+    if @latest[which] is some(version) { expect @rcu.owns_table(id) and @rcu.latest(id) == version }
+  }
+
   expect @held.all(held => @rcu.get(held.reading) == held.version)
   for processor in @processors {
     expect @rcu.is_idle(processor) == not @model.awake.has(processor)
@@ -134,12 +167,22 @@ fn Trial.apply(edit self, step: Step) {
   }
 }
 
+fn Trial.update_in_model(edit self, which: Which, successor: Int?) {
+  @model.later.push(@version_on(which))
+  @latest[which] = successor
+  @model.settle()
+  if @model.waiting_limit is some(limit) and @model.covered.size + @model.later.size >= limit {
+    for processor in copy @model.owing { @set_aside_in_model(processor) }
+  }
+}
+
 fn Trial.set_aside_in_model(edit self, processor: Int) {
   @model.passes(processor)
   if @model.aside.has(processor) or not @is_reading(processor) { return }
   @model.aside.push(processor)
+  kept = @latest_versions() + @model.covered + @model.later
   for edit held in @held {
-    if held.reading.processor == processor { held.kept = @latest + @model.covered + @model.later }
+    if held.reading.processor == processor { held.kept = kept }
   }
 }
 
@@ -185,7 +228,7 @@ fn Trial.finish(take self) -> Size {
   }
 
   @run_callbacks(@version_count)
-  expect @ran.size == @version_count - 2 and @rcu.backlog() == 0
+  expect @ran.size == @retired_count() and @rcu.backlog() == 0
   for _ in take @held { panic("every read has ended") }
   @rcu.grace_periods
 }
@@ -216,7 +259,9 @@ fn long_run(seed: u32, kinds: Int) -> Size {
       12 => :set_aside(who)
       13 => :begin(who, which)
       14 | 15 => :publish(which)
-      else => :set_waiting_limit(Limit.of(rng.below(8)))
+      16 => :set_waiting_limit(Limit.of(rng.below(8)))
+      17 => :remove_table(which)
+      else => :add_table(which)
     })
   }
 
@@ -230,9 +275,19 @@ test "and one where processors are set aside, by hand or by a limit too" (seed: 
   expect long_run(seed, each(16, 17)) > 0
 }
 
+test "and one where tables are removed and added as well" (seed: u32) {
+  set_time_limit(120s)
+  expect long_run(seed, 20) > 0
+}
+
 // Tries every way to extend the steps by up to `depth` more. Callbacks run as soon as they can,
 // which is the worst case for a reader.
-fn explore(edit steps: List<Step>, depth: Int, may_set_aside: Bool = false) {
+fn explore(
+  edit steps: List<Step>,
+  depth: Int,
+  may_set_aside: Bool = false,
+  may_remove: Bool = false,
+) {
   var trial = Trial.new(2, [0, 1])
   for step in steps {
     trial.apply(step)
@@ -256,11 +311,13 @@ fn explore(edit steps: List<Step>, depth: Int, may_set_aside: Bool = false) {
     }
   }
 
+  if may_remove { choices.extend([:remove_table(0), :add_table(0)]) }
+  choices.retain(step => trial.allows(step))
   _ = trial.finish()
   if depth == 0 { return }
   for step in choices {
     steps.push(step)
-    explore(edit steps, depth - 1, may_set_aside)
+    explore(edit steps, depth - 1, may_set_aside, may_remove)
     _ = steps.pop()
   }
 }
@@ -276,4 +333,11 @@ test "and of five more once both are reading, if they may be set aside" {
   limit = each(none, some(Limit(1)), some(Limit(2)))
   var steps: List<Step> = [:set_waiting_limit(limit), :begin(0, 0), :begin(1, 0)]
   explore(edit steps, 5, may_set_aside: true)
+}
+
+test "and of five more if their table may be removed too, and another added" {
+  set_time_limit(120s)
+  limit = each(none, some(Limit(1)), some(Limit(2)))
+  var steps: List<Step> = [:set_waiting_limit(limit), :begin(0, 0), :begin(1, 0)]
+  explore(edit steps, 5, may_set_aside: true, may_remove: true)
 }
