@@ -12,12 +12,13 @@ pub type Step =
   | set_waiting_limit(WaitingLimit?)
   | add_table(Int)
   | publish(TableId, Int)
+  | remove_table(TableId)
   | run_callbacks(Size?, Int?)  // a limit, and a callback that fails if it's run
 
 pub data Jammed {}
 
-// A callback, and the table that its update replaced. Each callback is the number of those that
-// were left before it, so that it can be told from the others in whatever order they come back.
+// A callback, and the table that its update replaced or removed. Each callback is the number of
+// those that were left before it, so it can be told from the others in any order.
 pub data Update { callback: Int, replaced: Int }
 
 // An open read, and the table that was the latest when it began.
@@ -25,7 +26,7 @@ type Held { reading: Read, table: Int }
 
 pub type History {
   pub readonly tables: Rcu<Int, Int>,
-  pub readonly left: List<Update> = [],    // with `publish`
+  pub readonly left: List<Update> = [],    // with `publish` or `remove_table`
   pub readonly handed: List<Update> = [],  // by `run_callbacks`
   held: List<Held> = [],
 }
@@ -121,6 +122,7 @@ pub fn History.apply(edit self, step: Step) {
     :set_waiting_limit(limit) => @tables.set_waiting_limit(limit)
     :add_table(table) => _ = @add_table(table)
     :publish(id, table) => @publish(id, table)
+    :remove_table(id) => @remove_table(id)
     :run_callbacks(limit, failing) => @run_callbacks(limit, failing)
   }
 }
@@ -141,6 +143,12 @@ fn History.publish(edit self, id: TableId, table: Int) {
   callback = @left.size
   @left.push(Update { callback, replaced: @tables.latest(id) })
   @tables.publish(id, table, callback)
+}
+
+fn History.remove_table(edit self, id: TableId) {
+  callback = @left.size
+  @left.push(Update { callback, replaced: @tables.latest(id) })
+  @tables.remove_table(id, callback)
 }
 
 fn History.run_callbacks(edit self, limit: Size?, failing: Int?) {

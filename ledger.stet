@@ -37,7 +37,10 @@ pub spec fn Ledger.stored(self) -> Ledger {
   Ledger { ..self, table_count: @table_count + 1, slot_count: max(@slot_count, @table_count + 1) }
 }
 
-pub spec fn Ledger.published(self) -> Ledger { Ledger { ..@stored(), next: @next + 1 }.settled() }
+// A table that's replaced or removed keeps its slot, and its callback joins the next batch.
+pub spec fn Ledger.retired(self) -> Ledger { Ledger { ..self, next: @next + 1 }.settled() }
+
+pub spec fn Ledger.published(self) -> Ledger { @stored().retired() }
 
 pub spec fn Ledger.reclaimed(self, count: Int) -> Ledger {
   Ledger { ..self, ready: @ready - count, table_count: @table_count - count }

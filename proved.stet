@@ -35,6 +35,7 @@ pub fn read_through(
       :set_waiting_limit(limit) => tables.set_waiting_limit(limit)
       :add_table(table) => _ = tables.add_table(table)
       :publish(which, table) => tables.publish(which, table, tables.backlog())
+      :remove_table(which) => tables.remove_table(which, tables.backlog())
       :run_callbacks(limit, failing) => tables.run_callbacks(limit, (take callback, _) => {
         if callback == failing { fail Jammed {} }
       }) catch _ {}

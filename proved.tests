@@ -37,3 +37,12 @@ test "callbacks outlast a stuck reader that's set aside, but for those that it k
   expect history.handed.map(update => update.replaced) == [1, 0]
   history.close()
 }
+
+test "a removal's callback outlasts the table's reader" {
+  var history = History.new(1)
+  id = history.add_table(7)
+  _ = history.follow([:wake(0), :begin_read(0, id), :remove_table(id)])
+  expect outlast_readers(edit history, [:end_read(0)], [:tick(0)])
+  expect history.handed.map(update => update.replaced) == [7]
+  history.close()
+}

@@ -72,7 +72,7 @@ pub unique type Rcu<Table: Owned, Callback: Owned> {
   claim @keepers.is_no_later_than(@batches.safe_count())
   claim every slot: Size { @keepers.has_slot(slot) or not @is_in_use(slot) }
   claim owns_slots(@pool, @published, @batches, @keepers)
-  claim @pool.used_count() == @published.size + @backlog()
+  claim @pool.used_count() == @published.count(place => place != removed) + @backlog()
   claim is_filed(@batches, @waitlist, @keepers, none)
   claim every method {
     @stamp == old @stamp and @processor_count() == old @processor_count()
@@ -80,21 +80,29 @@ pub unique type Rcu<Table: Owned, Callback: Owned> {
   claim every pub method {
     if (old self).is_moving() { @is_moving() }
   }
-  // Only `wake` ends a processor's idleness, only `go_idle` begins it, and only `publish` replaces
-  // a table.
+  // Only `wake` ends a processor's idleness, and only `go_idle` begins it.
   claim every pub method except [wake] {
     every p in 0..@processor_count() { @is_idle(p) or not (old self).is_idle(p) }
   }
   claim every pub method except [go_idle] {
     every p in 0..@processor_count() { (old self).is_idle(p) or not @is_idle(p) }
   }
-  claim every pub method except [publish] {
+  // Only these two calls replace or remove a table.
+  claim every pub method except [publish, remove_table] {
     every i, slot in old @published {
-      @published[i] == slot and identical(@pool.get(slot), (old @pool).get(slot))
+      @published[i] == slot
+        and (slot == removed or identical(@pool.get(slot), (old @pool).get(slot)))
     }
   }
-  // Only these two calls add or remove a callback.
-  claim every pub method except [publish, run_callbacks] {
+  // An id that's refused stays refused, and only `remove_table` has another refused.
+  claim every pub method {
+    every id: TableId { (old self).owns_table(id) or not @owns_table(id) }
+  }
+  claim every pub method except [remove_table] {
+    every id: TableId { @owns_table(id) or not (old self).owns_table(id) }
+  }
+  // Only these calls add or remove a callback.
+  claim every pub method except [publish, remove_table, run_callbacks] {
     @batches.has_same_callbacks(old @batches)
   }
   // A table that waits for its callback stays as it is.
@@ -114,7 +122,7 @@ pub unique type Rcu<Table: Owned, Callback: Owned> {
     if (old self).is_moving() { @keeps_back_the_same(old self) }
   }
   // Only these calls set a processor aside, make it ordinary again, or change the waiting limit.
-  claim every pub method except [set_aside, publish] {
+  claim every pub method except [set_aside, publish, remove_table] {
     every p: Int { (old self).is_aside(p) or not @is_aside(p) }
   }
   claim every pub method except [end_read] {
@@ -429,32 +437,9 @@ pub fn Rcu.latest(self, id: TableId) -> read Table {
 pub fn Rcu.publish(edit self, id: TableId, take table: Table, take callback: Callback) {
   require @owns_table(id)
   claim identical(@latest(id), old table)
-  claim every other: TableId {
-    if other != id and @owns_table(other) and other.index < @published.size {
-      identical(@latest(other), (old self).latest(other))
-    }
-  }
-
-  // The callback joins the back of the queue, with the table that was replaced.
-  spec last = old @batches.added_count()
-  claim @backlog() == old @backlog() + 1 and @batches.added_count() == last + 1
-  claim @owes(last, old callback, (old self).latest(id))
-  claim every number: Size {
-    number == last or identical(@batches.get(number), (old @batches).get(number))
-  }
-
-  // At the limit, the holdouts that are reading are set aside, and the period ends.
-  spec added = (old self).ledger().published()
-  claim if @waiting_limit is some(limit) and added.waiting + added.next >= limit {
-    @has_cut_short(old self, added)
-  } else {
-    @ledger() == added and every p: Int { @is_aside(p) == (old self).is_aside(p) }
-  }
-
-  // So under a limit, the callbacks that wait for a grace period never grow to that many.
-  claim if @waiting_limit is some(limit) and (old self).is_moving() {
-    @batches.unready_count() <= max(old @batches.unready_count(), limit - 1)
-  }
+  claim @has_same_others(old self, id)
+  claim @has_queued(old self, old callback, (old self).latest(id))
+  claim @has_applied_limit(old self, (old self).ledger().published())
 
   fresh = @pool.store(table)
   slot = replace(edit @published[id.index], fresh)
@@ -468,6 +453,10 @@ pub fn Rcu.publish(edit self, id: TableId, take table: Table, take callback: Cal
 // This is an update like `publish`, so the callback gets the last version when that's safe.
 pub fn Rcu.remove_table(edit self, id: TableId, take callback: Callback) {
   require @owns_table(id)
+  claim not @owns_table(id)
+  claim @has_same_others(old self, id)
+  claim @has_queued(old self, old callback, (old self).latest(id))
+  claim @has_applied_limit(old self, (old self).ledger().retired())
 
   slot = replace(edit @published[id.index], removed)
   @keepers.note_retired(slot, @batches.added_count())
@@ -478,6 +467,8 @@ pub fn Rcu.remove_table(edit self, id: TableId, take callback: Callback) {
 // Starts a grace period for a new callback if none is under way, and applies the waiting limit.
 inline fn Rcu.finish_update(edit self) {
   if @tree.is_clear() { @advance() }
+  prove @ledger() == (old self).ledger().settled()
+  prove @has_same_reads(old self) and @keeps_protecting(old self) and @keeps_back_the_same(old self)
   if @waiting_limit is some(limit) and @batches.unready_count() >= limit { @set_holdouts_aside() }
 }
 
@@ -797,6 +788,45 @@ spec fn Rcu.has_let_off(self, before: Rcu<Table, Callback>, end: Int) -> Bool {
   }
 }
 
+// Every table but this one is still there, with the same latest version.
+spec fn Rcu.has_same_others(self, before: Rcu<Table, Callback>, id: TableId) -> Bool {
+  @published.size == before.published.size and every other: TableId {
+    if other != id and before.owns_table(other) and other.index < before.published.size {
+      slot = before.published[other.index]
+      @published.get(other.index) == slot and identical(@pool.get(slot), before.pool.get(slot))
+    }
+  }
+}
+
+// This callback has joined the back of the queue with this table, and the others are as they were.
+spec fn Rcu.has_queued(
+  self,
+  before: Rcu<Table, Callback>,
+  callback: Callback,
+  table: Table,
+) -> Bool {
+  last = before.batches.added_count()
+  @backlog() == before.backlog() + 1
+    and @batches.added_count() == last + 1
+    and @owes(last, callback, table)
+    and every number: Size {
+      number == last or identical(@batches.get(number), before.batches.get(number))
+    }
+}
+
+// An update has led to `added`. If that's at the limit, the holdouts that are reading have been set
+// aside, and the period has ended. So the callbacks that wait for one never grow to that many.
+spec fn Rcu.has_applied_limit(self, before: Rcu<Table, Callback>, added: Ledger) -> Bool {
+  (if @waiting_limit is some(limit) and added.waiting + added.next >= limit {
+    @has_cut_short(before, added)
+  } else {
+    @ledger() == added and every p: Int { @is_aside(p) == before.is_aside(p) }
+  })
+    and if @waiting_limit is some(limit) and before.is_moving() {
+      @batches.unready_count() <= max(before.batches.unready_count(), limit - 1)
+    }
+}
+
 // Each holdout in `ledger` that's reading has been set aside, and so that period has ended.
 spec fn Rcu.has_cut_short(self, before: Rcu<Table, Callback>, ledger: Ledger) -> Bool {
   @ledger() == Ledger { ..ledger, awake: @ledger().awake }.cut_short()
@@ -817,15 +847,17 @@ internal spec fn Rcu.is_moving(self) -> Bool {
 // Each published or retired table has a slot to itself.
 spec fn owns_slots<Table: Owned, Callback: Owned>(
   pool: Pool<Table>,
-  published: [Size],
+  published: [Place],
   batches: Batches<Retired<Callback>>,
   keepers: Keepers,
 ) -> Bool {
   (every i, slot in published {
-    pool.get(slot) is not none
-      and keepers.has_slot(slot)
-      and keepers.callback_of(slot) is none
-      and every j in 0..i { published[j] != slot }
+    if slot != removed {
+      pool.get(slot) is not none
+        and keepers.has_slot(slot)
+        and keepers.callback_of(slot) is none
+        and every j in 0..i { published[j] != slot }
+    }
   })
     and every number: Size {
       if batches.get(number) is some(Retired { slot, .. }) {
