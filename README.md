@@ -33,6 +33,7 @@ fn main() {
 | `tick(processor)` | Reports the processor if it's outside any read, as `end_read` does. **Each processor that's awake has to keep getting one or the other,** or reclamation stalls. |
 | `add_table(table)`, `latest(id)` | Publishes a first version, and shows a writer the one to copy. |
 | `publish(id, table, callback)` | Replaces a table, without waiting. |
+| `remove_table(id, callback)` | Removes a table, without waiting, and refuses its id from then on. See below. |
 | `run_callbacks(run)`, `run_callbacks(limit, run)` | Frees the slots that are safe to reclaim, and passes `run` each callback with its old table, oldest first. It passes over those that are kept back, which don't count toward the limit. Any that are left when the `Rcu` is dropped never run. |
 | `backlog()`, `slot_count()`, `grace_periods` | Counts the callbacks still to run, the pool's slots, and the periods that have ended. |
 | `holdouts()`, `set_aside_processors()` | Lists the processors that the current grace period is still waiting for, and those that are set aside, in rising order. |
@@ -72,6 +73,37 @@ fn main() {
 
     stet build demo/main.stet -o tmp/demo && tmp/demo
     stet build bench/main.stet -o tmp/bench && tmp/bench --steps 200000000
+
+## When a crop is over
+Remove its table, and leave a callback for the last version:
+
+```stet
+import farm/rcu { Rcu }
+
+fn main() {
+  var tables = Rcu<Int, Text>.new(256)
+  oysters = tables.add_table(85)
+  tables.wake(0)
+  reading = tables.begin_read(0, oysters)
+
+  tables.remove_table(oysters, "harvested")
+  Console.print("the id can be used: {tables.owns_table(oysters)}")  // false
+  Console.print("the reader still has {tables.get(reading)}")        // 85
+  tables.end_read(reading)
+
+  tables.run_callbacks((take note, take table) => Console.print("reclaimed {table}: {note}"))
+  _ = tables.add_table(90)
+  Console.print("the pool has {tables.slot_count()} slot")  // 1
+}
+```
+
+- The id is refused at once, and for good. `begin_read`, `latest`, `publish` and `remove_table` panic
+  if they're given it, and `owns_table(id)` is false, as for an id from another Rcu.
+- Reads that are open carry on. The callback waits for a grace period, counts in `backlog()` and
+  takes its turn like any other, and running it frees the slot for any table.
+- A removal is an update, as `publish` is, so it counts for the waiting limit that's described below.
+- **Eight bytes stay behind for each removed table,** until the `Rcu` is dropped. They're what keeps
+  its id refused. A million crops leave about 8 MB.
 
 ## When a handler is stuck
 A handler that hangs in a read holds up every callback, and the pool grows with each update. It's
@@ -128,7 +160,9 @@ made, checking each id's stamp has added about 7% to the short reads, or half a 
 Testing for a processor that's set aside has added up to half a nanosecond more, which is 3% to 14%
 of those two loads. An update takes about 5 ns longer, which shows as about 10% on the farm with an
 update in 10. bench/stuck.stet times stuck handlers: with 100,001 callbacks kept back, a million
-other updates and their callbacks take about 0.1 s.
+other updates and their callbacks take about 0.1 s. Testing for a removed table left both loads of
+reads within the noise of their times before it. bench/crops.stet adds, replaces and removes a
+million tables in about 0.05 s.
 
 ## How it works
 - **The tree** has up to 64 members in each group, and two masks for each: who is awake, and who has
@@ -151,12 +185,14 @@ other updates and their callbacks take about 0.1 s.
 These are about calls that return, so they don't rule out a panic. The laws about whole runs, in
 history.stet and proved.stet, use Int tables and callbacks, and cover any calls in any order.
 - A read gets the latest table, and that table stays in its slot, unchanged, until the read ends,
-  whatever any processor does meanwhile, and whichever are set aside. That holds even if the caller
-  has reads from other Rcus, so long as their stamps differ: an Rcu keeps the stamp that it's given,
-  and owns no read or id that came from one with another.
+  whatever any processor does meanwhile, whichever are set aside, and even if the table is removed.
+  That holds even if the caller has reads from other Rcus, so long as their stamps differ: an Rcu
+  keeps the stamp that it's given, and owns no read or id that came from one with another.
+- `owns_table` is false for a table's id once it's removed, no later call makes it true again, and no
+  read begins by such an id. Every other table keeps its id and its latest version.
 - `run` is handed the callbacks that can run, oldest first and up to its limit, each once and with
-  the table that it replaced. Those that it hasn't had are all in the backlog, even after one has
-  failed. A callback can run once its grace period is over, unless its table is kept back.
+  the table that was replaced or removed. Those that it hasn't had are all in the backlog, even after
+  one has failed. A callback can run once its grace period is over, unless its table is kept back.
 - Only the open reads of a set-aside processor keep a table back. Those that it had when it was set
   aside keep just the tables that were then the latest or waiting for a grace period, until the last
   of them ends. Each later one keeps just its own.
@@ -186,10 +222,10 @@ and playback.stet, and fast/agreement.stet shows that those add up to the model'
 - Checked as it compiles: losing a read, ending it twice or using it afterward is refused.
   `simulate_farm` and `Scheduler.run` use no port, so only a step of your own can make a seed's run
   differ. The build stops if a sensor's recipes have more than seven distinct limits between them.
-- Checked on every call: using a read or an id with another Rcu, reading on an idle processor, going
-  idle in a read, naming a processor that doesn't exist, or giving a waiting limit under 1 panics.
-  That `Rcu.new` gives each Rcu its own stamp is only tested. Two get the same one with odds of one
-  in 2^63.
+- Checked on every call: using a read or an id with another Rcu, using a removed table's id, reading
+  on an idle processor, going idle in a read, naming a processor that doesn't exist, or giving a
+  waiting limit under 1 panics. That `Rcu.new` gives each Rcu its own stamp is only tested. Two get
+  the same one with odds of one in 2^63.
 - Checked as a farm runs: each callback and its table, and that they've all run by the end. The
   plain farm checks a read's table at each measurement, and the fast one does so as the read ends.
   The fast one's vector generator jumps ahead by an unproved formula, and checks every jump.
@@ -197,7 +233,8 @@ and playback.stet, and fast/agreement.stet shows that those add up to the model'
   processors, or five-step if they're set aside: the rules above once more, and that calls which
   keep to them don't panic.
 - Tested at full size: that the pool stays small with a stuck handler and a limit, and that many
-  kept-back callbacks, reads or set-aside processors don't make the other callbacks slow.
+  kept-back callbacks, reads or set-aside processors don't make the other callbacks slow. A million
+  crops in turn need only three slots. The bytes that they leave behind were measured by hand.
 - Tested against the plain farm and recorded reports: that the fast farm finishes an ordinary run,
   on one core or several, and doesn't panic or give up.
 - Also tested: that a seed gives the run that it always has, that the scheduler is fair and ticks a
