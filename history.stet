@@ -164,6 +164,7 @@ fn History.run_callbacks(edit self, limit: Size?, failing: Int?) {
     if callback == failing { fail Jammed {} }
   }) catch _ {}
 
+  // Those that ran were the oldest that could, in rising order, so each was handed over just once.
   prove @tables.has_run_first(old @tables, @handed.size - old @handed.size)
   prove every number in 0..@left.size {
     @times_handed(number)
