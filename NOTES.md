@@ -20,7 +20,7 @@
 8. A handler that fails holds up no callback. It can't lose its read, and its step is still ticked.
 9. A handler that's set aside holds up only the callbacks of the tables that it keeps back, however
    long it stays stuck. So with a waiting limit, and callbacks being run, it can't keep the pool
-   growing.
+   growing, unless it keeps beginning reads that it never ends.
 10. No update is ever delayed, or refused for anything but its id.
 11. A removed table's id stays refused for good. It never gives me another crop's table.
 12. Removing one table changes no other.

@@ -97,11 +97,12 @@ fn main() {
 }
 ```
 
-- The id is refused at once, and for good. `begin_read`, `latest`, `publish` and `remove_table` panic
-  if they're given it, and `owns_table(id)` is false, as for an id from another Rcu.
+- The id is refused at once, and for good. `begin_read`, `latest`, `publish` and `remove_table`
+  panic if they're given it, and `owns_table(id)` is false, as for an id from another Rcu.
 - Reads that are open carry on. The callback waits for a grace period, counts in `backlog()` and
   takes its turn like any other, and running it frees the slot for any table.
-- A removal is an update, as `publish` is, so it counts for the waiting limit that's described below.
+- A removal is an update, as `publish` is, so it counts for the waiting limit that's described
+  below.
 - **Eight bytes stay behind for each removed table,** until the `Rcu` is dropped. They're what keeps
   its id refused. A million crops leave about 8 MB.
 
@@ -166,7 +167,8 @@ million tables in about 0.05 s.
 
 ## How it works
 - **The tree** has up to 64 members in each group, and two masks for each: who is awake, and who has
-  yet to report. A grace period starts by copying the first to the second, which leaves out the idle.
+  yet to report. A grace period starts by copying the first to the second, which leaves out the
+  idle.
 - **The batches.** A period starts as soon as a callback needs one. All that arrive during it share
   the next, so a callback waits for at most two.
 - **A read** changes only its own processor's count, except that the first to end in a grace period
@@ -188,11 +190,12 @@ history.stet and proved.stet, use Int tables and callbacks, and cover any calls 
   whatever any processor does meanwhile, whichever are set aside, and even if the table is removed.
   That holds even if the caller has reads from other Rcus, so long as their stamps differ: an Rcu
   keeps the stamp that it's given, and owns no read or id that came from one with another.
-- `owns_table` is false for a table's id once it's removed, no later call makes it true again, and no
-  read begins by such an id. Every other table keeps its id and its latest version.
+- `owns_table` is false for a table's id once it's removed, no later call makes it true again, and
+  no read begins by such an id. Every other table keeps its id and its latest version.
 - `run` is handed the callbacks that can run, oldest first and up to its limit, each once and with
-  the table that was replaced or removed. Those that it hasn't had are all in the backlog, even after
-  one has failed. A callback can run once its grace period is over, unless its table is kept back.
+  the table that was replaced or removed. Those that it hasn't had are all in the backlog, even
+  after one has failed. A callback can run once its grace period is over, unless its table is kept
+  back.
 - Only the open reads of a set-aside processor keep a table back. Those that it had when it was set
   aside keep just the tables that were then the latest or waiting for a grace period, until the last
   of them ends. Each later one keeps just its own.
