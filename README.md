@@ -184,34 +184,39 @@ million tables in about 0.05 s.
   that the fast farm gives up, as it does when a lone processor is awake to end a grace period.
 
 ## What's proved
-These are about calls that return, so they don't rule out a panic. The laws about whole runs, in
-history.stet and proved.stet, use Int tables and callbacks, and cover any calls in any order.
-- A read gets the latest table, and that table stays in its slot, unchanged, until the read ends,
-  whatever any processor does meanwhile, whichever are set aside, and even if the table is removed.
-  That holds even if the caller has reads from other Rcus, so long as their stamps differ: an Rcu
-  keeps the stamp that it's given, and owns no read or id that came from one with another.
+These are about calls that return, so they don't rule out a panic. They cover any calls in any
+order, but with this package's own types and closures, and not with yours. The laws about whole
+runs, in history.stet and proved.stet, use Ints for tables and callbacks.
+- A read gets the latest table, and that table stays in its slot, unchanged, until the read ends.
+  That holds whatever any processor does meanwhile, whichever are set aside, and even if the table
+  is removed.
+- An Rcu keeps the stamp that it's given, and never takes a read or an id from an Rcu with a
+  different stamp for its own. If two share a stamp and you mix up their reads or ids, the other
+  rules here don't protect you.
 - `owns_table` is false for a table's id once it's removed, no later call makes it true again, and
   no read begins by such an id. Every other table keeps its id and its latest version.
-- `run` is handed the callbacks that can run, oldest first and up to its limit, each once and with
-  the table that was replaced or removed. Those that it hasn't had are all in the backlog, even
-  after one has failed. A callback can run once its grace period is over, unless its table is kept
-  back.
+- A callback can run once its grace period is over, unless its table is kept back. `run_callbacks`
+  hands over those that can run, oldest first and up to its limit, each once and with the table that
+  was replaced or removed. The rest stay in the backlog, even after one has failed.
 - Only the open reads of a set-aside processor keep a table back. Those that it had when it was set
   aside keep just the tables that were then the latest or waiting for a grace period, until the last
   of them ends. Each later one keeps just its own.
-- Callbacks run on a busy farm. Take any two stretches of steps, in each of which every processor is
-  idle at some point, gets a tick outside any read, ends its last open read, or else starts out set
-  aside or is passed to `set_aside`. `run_callbacks` then hands over every callback that was left
-  before them and isn't kept back. Idle and set-aside processors need no step.
-- One grace period serves every update that was waiting when it began. A callback's period is over
-  once two more have been counted, and none is over unless one has been.
+- Callbacks run on a busy farm: after two rounds, `run_callbacks` hands over every callback that was
+  left before them and isn't kept back. A round is any stretch of steps in which each processor gets
+  a tick outside any read, ends its last open read, goes idle or is passed to `set_aside`. One
+  that's idle or set aside as the round begins needs no step.
+- One grace period serves every update that was waiting when it began. A callback's wait for a
+  period is over by the time that `grace_periods` has gone up by two, and never before it has gone
+  up by one.
 - An update that reaches the waiting limit sets aside just the holdouts that are reading, and ends
-  the period. Under a limit, the callbacks that wait for a period never grow to that many.
-- `holdouts` and `set_aside_processors` list just those processors, in rising order.
+  the period. So the number of callbacks that wait for a period never grows to the limit. That
+  doesn't bound `backlog()` or the pool, which also count those that are kept back or ready to run.
+- `holdouts` lists just the processors that the grace period is still waiting for, and
+  `set_aside_processors` just those that are set aside, both in rising order.
 - The pool grows only when all of its slots are in use.
-- The root is empty exactly when no processor has yet to report.
+- The tree's root is empty exactly when every processor that the period waits for has reported.
 - `begin_read`, `get` and `end_read` always come to an end, and never allocate.
-- `power_for` gives what a plain search for the first rule that fits would.
+- `power_for` gives the same power as a plain search for the first rule that fits.
 - `simulate_farm` gives `plain_farm`'s report, for every seed and size at which both return. The
   proof goes by the farm's constants and recipes as they're written, and fails if one changes in a
   way that fast/ doesn't follow. It takes the `random` package's claims as given, and that stages
