@@ -1,14 +1,19 @@
 // Times what a grower does while handlers are stuck, and prints what came of it.
 import cli
+import random
 import ../rcu { Rcu, Read, TableId }
 import ../scheduler { Scheduler }
 
-type Load = farm | backlog | late_reads | many_holds | crowd
+type Load = farm | backlog | late_reads | many_holds | crowd | recovery
+
+// The order in which stuck handlers finish. `outward` starts in the middle, and `inward` at both
+// ends.
+type Order = oldest | newest | outward | inward | shuffled
 
 // Times updates and callbacks while handlers are stuck.
-data Bench { load: Load = :farm, seed: Int = 1 }
+data Bench { load: Load = :farm, order: Order = :oldest, seed: Int = 1 }
 
-Bench is cli.Cli { load as "--load" }
+Bench is cli.Cli { load as "--load", order as "--order" }
 
 // A table is its edition, counting from 0, and so is the callback that's left for it.
 type Grower { tables: Rcu<Int, Int>, id: TableId, ran: Size = 0 }
@@ -22,6 +27,7 @@ fn main() -> u8 {
     :late_reads => run_late_reads()
     :many_holds => run_many_holds()
     :crowd => run_crowd()
+    :recovery => run_recovery(bench.order.arrange(5000, bench.seed))
   }
 
   Log.line("took {(Clock.monotonic() - start).ms()} ms")
@@ -125,6 +131,49 @@ fn run_crowd() {
   grower.end_in_turn(reads)
 }
 
+// Processors are set aside at different moments, and all keep back the same 200,000. They finish
+// in the given order, with an update and a run after each.
+fn run_recovery(order: [Int]) {
+  var grower = Grower.new(order.size), reads = List<Read?>()
+  for processor in 0..order.size { reads.push(grower.begin_read(processor)) }
+  for _ in 0..200_000 { grower.update() }
+  for processor in 0..order.size {
+    grower.update()
+    grower.tables.set_aside(processor)
+  }
+
+  for _ in 0..1000 { grower.update_and_run() }
+  grower.print()
+  for processor in order {
+    grower.end_read(edit reads[processor])
+    grower.tables.go_idle(processor)
+    grower.update_and_run()
+  }
+
+  grower.print()
+  expect_all_ended(reads)
+}
+
+// The numbers of this many processors, which were set aside from 0 upward.
+fn Order.arrange(self, count: Size, seed: Int) -> List<Int> {
+  var processors = List.filled_by(count, i => Int(i)), rng = random.new(seed)
+  match self {
+    :oldest => {}
+    :newest => processors.reverse()
+    :outward => processors.sort_by_int(p => (4 * (p - count / 2) + 1).abs())
+    :inward => processors.sort_by_int(p => min(p, count - 1 - p))
+    :shuffled => rng.shuffle(edit processors)
+  }
+
+  processors
+}
+
+fn expect_all_ended(take reads: List<Read?>) {
+  for reading in take reads {
+    none = take reading else panic("an order has every processor")
+  }
+}
+
 fn Grower.new(awake_count: Size) -> Grower {
   var tables = Rcu<Int, Int>.new(awake_count)
   for processor in 0..awake_count { tables.wake(processor) }
@@ -133,6 +182,10 @@ fn Grower.new(awake_count: Size) -> Grower {
 }
 
 fn Grower.begin_read(edit self, processor: Int) -> Read { @tables.begin_read(processor, @id) }
+
+fn Grower.end_read(edit self, edit reading: Read?) {
+  @tables.end_read(reading.take() else panic("an order has each processor once"))
+}
 
 fn Grower.update(edit self) {
   edition = @tables.latest(@id)

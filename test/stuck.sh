@@ -35,3 +35,17 @@ gives crowd <<END
 99999 ran, backlog 100001, 100003 slots
 200000 ran, backlog 0, 100003 slots
 END
+
+# The same, for a load whose reads end in a given order. Each takes a fraction of a second.
+gives_in_order() {
+  timeout 5 tmp/stuck-bench --load "$1" --order "$2" --seed "${3:-1}" > tmp/stuck.txt < /dev/null ||
+    { echo "this was slow or failed: $*"; exit 1; }
+  diff - tmp/stuck.txt
+}
+
+for order in oldest newest outward inward shuffled; do
+  gives_in_order recovery $order <<END
+999 ran, backlog 205001, 205003 slots
+211000 ran, backlog 0, 205003 slots
+END
+done
