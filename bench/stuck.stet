@@ -4,14 +4,25 @@ import random
 import ../rcu { Rcu, Read, TableId }
 import ../scheduler { Scheduler }
 
-type Load = farm | backlog | late_reads | many_holds | crowd | recovery
+type Load = farm | backlog | late_reads | many_holds | crowd | recovery | tangle
 
-// The order in which stuck handlers finish. `outward` starts in the middle, and `inward` at both
-// ends.
-type Order = oldest | newest | outward | inward | shuffled
+// The order in which stuck handlers finish. `outward` spreads from one point to both ends, and
+// `inward` is that backward. `thinning` takes every other one of those that are left, in rounds.
+type Order = oldest | newest | outward | inward | shuffled | thinning
+type Eighths = Int where 0 <= it <= 8
 
 // Times updates and callbacks while handlers are stuck.
-data Bench { load: Load = :farm, order: Order = :oldest, seed: Int = 1 }
+data Bench {
+  load: Load = :farm,
+  order: Order = :oldest,
+  // How many eighths of the handlers are older than the point that an order spreads from.
+  start: Eighths = 4,
+  // How many of a tangle's handlers are reading at once, until they're set aside.
+  reach: Size = 5000,
+  // Spreads a tangle's updates among the moments when its handlers are set aside.
+  spread: Bool = false,
+  seed: Int = 1,
+}
 
 Bench is cli.Cli { load as "--load", order as "--order" }
 
@@ -27,7 +38,8 @@ fn main() -> u8 {
     :late_reads => run_late_reads()
     :many_holds => run_many_holds()
     :crowd => run_crowd()
-    :recovery => run_recovery(bench.order.arrange(5000, bench.seed))
+    :recovery => run_recovery(bench.arrange(5000))
+    :tangle => run_tangle(bench.arrange(5000), bench.reach, bench.spread)
   }
 
   Log.line("took {(Clock.monotonic() - start).ms()} ms")
@@ -144,28 +156,47 @@ fn run_recovery(order: [Int]) {
 
   for _ in 0..1000 { grower.update_and_run() }
   grower.print()
-  for processor in order {
-    grower.end_read(edit reads[processor])
-    grower.tables.go_idle(processor)
-    grower.update_and_run()
+  grower.recover(reads, order)
+  grower.print()
+}
+
+// The same, but different processors can keep back different ones of the 200,000.
+fn run_tangle(order: [Int], reach: Size, is_spread: Bool) {
+  var grower = Grower.new(order.size), reads = List<Read?>()
+  for processor in 0..order.size { grower.tables.go_idle(processor) }
+  for processor in 0..order.size {
+    while reads.size < min(processor + reach, order.size) {
+      grower.tables.wake(reads.size)
+      reads.push(grower.begin_read(reads.size))
+    }
+
+    updates = if is_spread { 200_000 / order.size } else if processor == 0 { 200_000 } else { 0 }
+    for _ in 0..=updates { grower.update_and_run() }
+    grower.tables.set_aside(processor)
   }
 
-  grower.print()
-  expect_all_ended(reads)
+  grower.recover(reads, order)
+  Console.print("{grower.ran} ran, backlog {grower.tables.backlog()}")
 }
 
 // The numbers of this many processors, which were set aside from 0 upward.
-fn Order.arrange(self, count: Size, seed: Int) -> List<Int> {
-  var processors = List.filled_by(count, i => Int(i)), rng = random.new(seed)
-  match self {
-    :oldest => {}
-    :newest => processors.reverse()
-    :outward => processors.sort_by_int(p => (4 * (p - count / 2) + 1).abs())
-    :inward => processors.sort_by_int(p => min(p, count - 1 - p))
+fn Bench.arrange(self, count: Size) -> List<Int> {
+  var processors = List.filled_by(count, i => Int(i)), rng = random.new(@seed)
+  match @order {
+    :oldest | :newest => {}
+    :outward | :inward => processors.sort_by(p => distance(p, count * @start / 8, count))
     :shuffled => rng.shuffle(edit processors)
+    :thinning => processors.sort_by(p => (p + 1) & -(p + 1))
   }
 
+  if @order is :newest | :inward { processors.reverse() }
   processors
+}
+
+// How far a processor is from `start`, as a part of the way to its end of the line. So as they
+// finish, `start` stays at the same fraction of those that are left.
+fn distance(processor: Int, start: Int, count: Int) -> F64 {
+  F64(4 * (processor - start) + 1) / F64(if processor < start { -start } else { count - start })
 }
 
 fn expect_all_ended(take reads: List<Read?>) {
@@ -213,6 +244,17 @@ fn Grower.end_in_turn(edit self, take reads: List<Read>) {
   }
 
   @print()
+}
+
+// Lets each processor finish and go idle, with an update and a run after each.
+fn Grower.recover(edit self, take reads: List<Read?>, order: [Int]) {
+  for processor in order {
+    @end_read(edit reads[processor])
+    @tables.go_idle(processor)
+    @update_and_run()
+  }
+
+  expect_all_ended(reads)
 }
 
 fn Grower.print(self) {

@@ -36,16 +36,28 @@ gives crowd <<END
 200000 ran, backlog 0, 100003 slots
 END
 
-# The same, for a load whose reads end in a given order. Each takes a fraction of a second.
-gives_in_order() {
-  timeout 5 tmp/stuck-bench --load "$1" --order "$2" --seed "${3:-1}" > tmp/stuck.txt < /dev/null ||
+# The same, but given all the arguments, for a load that takes a fraction of a second.
+quickly_gives() {
+  timeout 5 tmp/stuck-bench "$@" > tmp/stuck.txt < /dev/null ||
     { echo "this was slow or failed: $*"; exit 1; }
   diff - tmp/stuck.txt
 }
 
 for order in oldest newest outward inward shuffled; do
-  gives_in_order recovery $order <<END
+  quickly_gives --load recovery --order $order <<END
 999 ran, backlog 205001, 205003 slots
 211000 ran, backlog 0, 205003 slots
 END
+done
+
+# Code that guesses which read will end last is slow for the orders that start where it guesses, and
+# code that moves callbacks in groups may be for those that thin the reads out evenly. So this
+# starts from every eighth of the way, whichever processors keep back which callbacks.
+for tangle in '' --spread '--reach 1000' '--reach 1000 --spread'; do
+  for start in $(seq 0 8); do
+    echo '210000 ran, backlog 0' | quickly_gives --load tangle $tangle --order outward --start $start
+  done
+  for order in inward shuffled thinning; do
+    echo '210000 ran, backlog 0' | quickly_gives --load tangle $tangle --order $order
+  done
 done
