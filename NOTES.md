@@ -24,6 +24,7 @@
 10. No update is ever delayed, or refused for anything but its id.
 11. A removed table's id stays refused for good. It never gives me another crop's table.
 12. Removing one table changes no other.
+13. Whatever order stuck reads end in, ending them and running the callbacks stays quick.
 
 ## Other rules that a user would notice
 - A call is one indivisible step. Locks and weak memory ordering aren't simulated.

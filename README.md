@@ -175,8 +175,8 @@ million tables in about 0.05 s.
   also reports.
 - **A processor that's set aside** leaves the tree as an idle one does. Two counts say which tables
   its open reads keep back, and each later read is counted on its table (keepers.stet). A callback
-  that's passed over is filed under the reads that keep it, and isn't looked at again until they end
-  (waitlist.stet).
+  that's passed over is filed under the oldest reads that keep it. When those end, all that are
+  still kept back move to the next oldest together, and only the rest are looked at (waitlist.stet).
 - **The fast farm,** in fast/, has three stages that run side by side. The first makes the seed's
   random numbers in vectors, the second works out each handler's steps from a table, and the third
   makes the calls on the `Rcu`. The plain farm, at about 20 ns a step, takes a run of under 150,000

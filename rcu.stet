@@ -580,6 +580,10 @@ fn first_not_kept<Callback: Owned>(
   keepers: Keepers,
 ) -> Size? {
   proved require is_filed(batches, waitlist, keepers, none)
+  proved require every number, retired in batches.passed_over {
+    keepers.callback_of(retired.slot) == number
+  }
+
   claim is_filed(batches, waitlist, keepers, result)
   claim batches.has_same_batches(old batches) and batches.size() == (old batches).size()
   claim every number: Size { identical(batches.get(number), (old batches).get(number)) }
@@ -589,8 +593,9 @@ fn first_not_kept<Callback: Owned>(
   }
 
   // Those that were passed over before are older than any in the queue.
+  waitlist.sort_released(keepers)
   while waitlist.take_due() is some(number) {
-    invariant is_filed(batches, waitlist, keepers, none)
+    invariant is_filed(batches, waitlist, keepers, none) and waitlist.is_sorted_out()
 
     retired = batches.passed_over.get(number) else panic("it has yet to run")
     keeper = keepers.keeper_of(retired.slot) else return number
@@ -694,7 +699,7 @@ spec fn can_run<Callback: Owned>(
 }
 
 // Each callback that has been passed over is due for another look, or is filed under a Keeper that
-// still keeps it back. One that's just about to run needn't be.
+// still keeps it back or has just been released. One that's just about to run needn't be.
 spec fn is_filed<Callback: Owned>(
   batches: Batches<Retired<Callback>>,
   waitlist: Waitlist,
@@ -703,9 +708,9 @@ spec fn is_filed<Callback: Owned>(
 ) -> Bool {
   every number, retired in batches.passed_over {
     number == running or waitlist.is_due(number) or any keeper: Keeper {
-      waitlist.is_blocked(number, keeper)
-        and keepers.is_open(keeper)
-        and keepers.covers(keeper, retired.slot)
+      keepers.covers(keeper, retired.slot)
+        and (waitlist.is_released(number, keeper)
+          or (waitlist.is_blocked(number, keeper) and keepers.is_open(keeper)))
     }
   }
 }
