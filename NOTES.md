@@ -17,7 +17,8 @@
 5. One grace period serves every update that was waiting when it began.
 6. The same seed gives the same run, whether the plain farm or the fast one takes it.
 7. A read or an id from one Rcu is refused by any other that has a different stamp.
-8. A handler that fails holds up no callback. It can't lose its read, and its step is still ticked.
+8. Failing can't lose a read or a tick. But a read that a handler keeps between steps stays open
+   when a step fails, and holds up callbacks as a stuck one does, until it ends or is set aside.
 9. A handler that's set aside holds up only the callbacks of the tables that it keeps back, however
    long it stays stuck. So with a waiting limit, and callbacks being run, it can't keep the pool
    growing, unless it keeps beginning reads that it never ends.

@@ -44,6 +44,11 @@ reclamation. So if a call can fail during a read, follow it with
 `catch e { tables.end_read(reading); fail e }`. To keep reads in a list, put them in with `push` or
 `replace`, and use the list up with `for … in take`, as farm.stet does.
 
+**A read that you keep between steps stays open when a step fails.** Its table stays safe, so it
+holds up every callback as a stuck read does, and the pool grows with each update. End it where you
+catch the failure, or set its processor aside, by hand or with a waiting limit. See "When a handler
+is stuck".
+
 Using a `Read` or a `TableId` with another `Rcu` panics, and `owns_read` and `owns_table` say whether
 it would. To tell them apart, `Rcu.new` gives each a random 63-bit stamp, which affects nothing else.
 To do without Random, call `Rcu.with_stamp(processor_count, stamp)`, with a different stamp for each.
@@ -246,4 +251,5 @@ and playback.stet, and fast/agreement.stet shows that those add up to the model'
 - Tested against the plain farm and recorded reports: that the fast farm finishes an ordinary run,
   on one core or several, and doesn't panic or give up.
 - Also tested: that a seed gives the run that it always has, that the scheduler is fair and ticks a
-  step that fails, what the recipes say, and the speed.
+  step that fails, that a read which is kept through failing steps holds up callbacks only until it
+  ends or is set aside, what the recipes say, and the speed.

@@ -22,7 +22,8 @@ pub fn Scheduler.new(seed: Int) -> Scheduler { Scheduler { rng: random.stream(se
 // processors are picked too, which is their chance to wake. A later call carries on from here.
 //
 // A step that fails ends the run, but still gets its tick. Otherwise a handler that always failed
-// would hold up every callback.
+// would hold up every callback. It still does if it keeps a read open between steps, since a tick
+// counts only outside a read. Then end that read, or set the processor aside.
 pub fn Scheduler.run<Table: Owned, Callback: Owned, E>(
   edit self,
   edit tables: Rcu<Table, Callback>,

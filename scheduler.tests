@@ -48,6 +48,55 @@ test "a handler that always fails, and never reads, holds up no callback" {
   expect ran == [1]
 }
 
+test "a read that's kept between failing steps holds up callbacks until it ends" {
+  var scheduler = Scheduler.new(42), tables = Rcu<Char, Int>.new(2), given = ""
+  id = tables.add_table('A')
+  for processor in 0..2 { tables.wake(processor) }
+  kept = tables.begin_read(0, id)
+  tables.publish(id, 'B', 1)
+  for _ in 0..100 {
+    scheduler.run(edit tables, 10, (edit _, processor) => {
+      if processor == 0 { fail Unplugged {} }
+    }) catch _ {}
+  }
+
+  tables.run_callbacks((_, take table) => given.push_char(table))
+  expect given == "" and tables.holdouts() == [0] and tables.get(kept) == 'A'
+  tables.end_read(kept)
+  tables.run_callbacks((_, take table) => given.push_char(table))
+  expect given == "A"
+}
+
+type Remedy = nothing | setting_aside | waiting_limit
+
+test "or until it's set aside, by hand or by a limit" {
+  var scheduler = Scheduler.new(42), tables = Rcu<Int, Int>.new(8), ran = 0
+  id = tables.add_table(0)
+  for processor in 0..8 { tables.wake(processor) }
+  kept = tables.begin_read(3, id)
+  remedy = each(Remedy.all)
+  if remedy is :waiting_limit { tables.set_waiting_limit(10) }
+  for edition in 1..=200 {
+    tables.publish(id, edition, edition)
+    scheduler.run(edit tables, 100, (edit _, processor) => {
+      if processor == 3 { fail Unplugged {} }
+    }) catch _ {
+      if remedy is :setting_aside { tables.set_aside(3) }
+    }
+
+    tables.run_callbacks((_, _) => { ran += 1 })
+  }
+
+  expect tables.get(kept) == 0
+  if remedy is :nothing {
+    expect ran == 0 and tables.slot_count() == 201
+  } else {
+    expect ran >= 175 and tables.slot_count() <= 25
+  }
+
+  tables.end_read(kept)
+}
+
 // What a handler does with its step, and whether it then fails.
 data Turn { deed: Deed, is_failing: Bool }
 type Deed = rest | wake | go_idle | publish
