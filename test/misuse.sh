@@ -1,8 +1,8 @@
 #!/bin/sh
 # A read can't be lost, ended twice, looked at once it's over, or forged, and an Rcu can't be
 # copied. Reading on an idle processor, going idle in a read, setting aside a processor that doesn't
-# exist, giving a waiting limit of 0, using a read or an id with another Rcu, or using a removed
-# table's id stops the program.
+# exist, giving a waiting limit of 0, using a read or an id with another Rcu, or using an id that
+# names no table, such as a removed one's, stops the program.
 set -e
 mkdir -p tmp/misuse
 
@@ -95,3 +95,13 @@ done
 panics 'begin_read: require @owns_table' 'id = tables.add_table(8)
   tables.set_aside(0); tables.remove_table(id, 0)
   tables.end_read(tables.begin_read(0, id)); tables.end_read(reading)'
+
+# So is an id that has the right stamp, and names no table here.
+stray='tables.end_read(reading)
+  var first = rcu.Rcu<Int, Int>.with_stamp(1, 5), second = rcu.Rcu<Int, Int>.with_stamp(1, 5)
+  _ = first.add_table(1); _ = second.add_table(2); id = second.add_table(3); first.wake(0)
+  '
+panics 'begin_read: require @owns_table' "$stray"'first.end_read(first.begin_read(0, id))'
+panics 'latest: require @owns_table' "$stray"'Console.print("{first.latest(id)}")'
+panics 'publish: require @owns_table' "$stray"'first.publish(id, 9, 0)'
+panics 'remove_table: require @owns_table' "$stray"'first.remove_table(id, 0)'
