@@ -171,6 +171,8 @@ pub fn Rcu.slot_count(self) -> Size { @pool.capacity() }
 
 // Whether a TableId came from this Rcu, and its table hasn't been removed. If not, using it panics.
 pub fn Rcu.owns_table(self, id: TableId) -> Bool {
+  claim result == (@has_issued(id) and not @has_removed(id))
+
   id.stamp == @stamp and @published.get(id.index) != removed
 }
 
@@ -428,6 +430,7 @@ pub fn Rcu.add_table(edit self, take table: Table) -> TableId {
 pub fn Rcu.latest(self, id: TableId) -> read Table {
   from self
   require @owns_table(id)
+  claim never panics
 
   @pool.get(@published[id.index]) else panic("a published table isn't reclaimed")
 }
@@ -796,7 +799,7 @@ spec fn Rcu.has_let_off(self, before: Rcu<Table, Callback>, end: Int) -> Bool {
 // Every table but this one is still there, with the same latest version.
 spec fn Rcu.has_same_others(self, before: Rcu<Table, Callback>, id: TableId) -> Bool {
   @published.size == before.published.size and every other: TableId {
-    if other != id and before.owns_table(other) and other.index < before.published.size {
+    if other != id and before.owns_table(other) {
       slot = before.published[other.index]
       @published.get(other.index) == slot and identical(@pool.get(slot), before.pool.get(slot))
     }
@@ -942,6 +945,15 @@ internal spec fn Rcu.has_same_tables(self, before: Rcu<Table, Callback>) -> Bool
         if before.has_latest(id, table) { @has_latest(id, table) }
       }
     })
+}
+
+// `add_table` has returned this id, going by its stamp.
+internal spec fn Rcu.has_issued(self, id: TableId) -> Bool {
+  id.stamp == @stamp and id.index < @published.size
+}
+
+internal spec fn Rcu.has_removed(self, id: TableId) -> Bool {
+  @has_issued(id) and @published[id.index] == removed
 }
 
 internal spec fn Rcu.has_latest(self, id: TableId, table: Table) -> Bool {
