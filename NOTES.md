@@ -26,13 +26,15 @@
 11. A removed table's id stays refused for good. It never gives me another crop's table.
 12. Removing one table changes no other.
 13. Whatever order stuck reads end in, ending them and running the callbacks stays quick.
+14. If I'm told that an id can be used, it isn't then refused, unless I've removed its table since.
 
 ## Other rules that a user would notice
 - A call is one indivisible step. Locks and weak memory ordering aren't simulated.
 - A processor whose reads always overlap holds up callbacks, unless it's set aside.
 - Dropping an Rcu with a backlog is allowed, and those callbacks never run.
 - `Rcu.new` needs the Random grant for its stamp, and `Rcu.with_stamp` lets the caller choose one.
-  If two Rcus share a stamp, ending a read on the wrong one can reclaim a table under a reader.
+  If two Rcus share a stamp, ending a read on the wrong one can reclaim a table under a reader. Each
+  takes the other's nth id for its own nth, and refuses it until it has added that many tables.
 - The pool grows as needed and never shrinks. A reader that never finishes keeps every table that's
   retired from then on, until it's set aside.
 - A set-aside handler that keeps beginning reads and never ends them may grow the pool, even with a

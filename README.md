@@ -52,6 +52,7 @@ is stuck".
 Using a `Read` or a `TableId` with another `Rcu` panics, and `owns_read` and `owns_table` say whether
 it would. To tell them apart, `Rcu.new` gives each a random 63-bit stamp, which affects nothing else.
 To do without Random, call `Rcu.with_stamp(processor_count, stamp)`, with a different stamp for each.
+Two with one stamp can't be told apart, but an id that names no table in one is still refused by it.
 
 A `Scheduler` interleaves your own handlers from a seed, and ticks each processor after its step,
 even one that fails:
@@ -189,15 +190,18 @@ million tables in about 0.05 s.
   that the fast farm gives up, as it does when a lone processor is awake to end a grace period.
 
 ## What's proved
-These are about calls that return, so they don't rule out a panic. They cover any calls in any
-order, but with this package's own types and closures, and not with yours. The laws about whole
-runs, in history.stet and proved.stet, use Ints for tables and callbacks.
+These are about calls that return, so they don't rule out a panic unless they say so. They cover any
+calls in any order, but with this package's own types and closures, and not with yours. The laws
+about whole runs, in history.stet and proved.stet, use Ints for tables and callbacks.
 - A read gets the latest table, and that table stays in its slot, unchanged, until the read ends.
   That holds whatever any processor does meanwhile, whichever are set aside, and even if the table
   is removed.
 - An Rcu keeps the stamp that it's given, and never takes a read or an id from an Rcu with a
   different stamp for its own. If two share a stamp and you mix up their reads or ids, the other
   rules here don't protect you.
+- `owns_table` is true for just the ids that the Rcu has given out, going by its stamp, and whose
+  tables haven't been removed. `latest` never panics on one of those. That `begin_read`, `publish`
+  and `remove_table` don't refuse one is only tested.
 - `owns_table` is false for a table's id once it's removed, no later call makes it true again, and
   no read begins by such an id. Every other table keeps its id and its latest version.
 - A callback can run once its grace period is over, unless its table is kept back. `run_callbacks`
@@ -235,10 +239,10 @@ and playback.stet, and fast/agreement.stet shows that those add up to the model'
 - Checked as it compiles: losing a read, ending it twice or using it afterward is refused.
   `simulate_farm` and `Scheduler.run` use no port, so only a step of your own can make a seed's run
   differ. The build stops if a sensor's recipes have more than seven distinct limits between them.
-- Checked on every call: using a read or an id with another Rcu, using a removed table's id, reading
-  on an idle processor, going idle in a read, naming a processor that doesn't exist, or giving a
-  waiting limit under 1 panics. That `Rcu.new` gives each Rcu its own stamp is only tested. Two get
-  the same one with odds of one in 2^63.
+- Checked on every call: using a read or an id with another Rcu, using an id that names no table,
+  reading on an idle processor, going idle in a read, naming a processor that doesn't exist, or
+  giving a waiting limit under 1 panics. That `Rcu.new` gives each Rcu its own stamp is only tested.
+  Two get the same one with odds of one in 2^63.
 - Checked as a farm runs: each callback and its table, and that they've all run by the end. The
   plain farm checks a read's table at each measurement, and the fast one does so as the read ends.
   The fast one's vector generator jumps ahead by an unproved formula, and checks every jump.

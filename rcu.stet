@@ -94,8 +94,12 @@ pub unique type Rcu<Table: Owned, Callback: Owned> {
         and (slot == removed or identical(@pool.get(slot), (old @pool).get(slot)))
     }
   }
-  // An id that's refused stays refused, and only `remove_table` has another refused.
+  // A removed table's id stays refused. Only `add_table` has an id accepted, and only
+  // `remove_table` has one refused.
   claim every pub method {
+    every id: TableId { @has_removed(id) or not (old self).has_removed(id) }
+  }
+  claim every pub method except [add_table] {
     every id: TableId { (old self).owns_table(id) or not @owns_table(id) }
   }
   claim every pub method except [remove_table] {
@@ -169,11 +173,18 @@ pub fn Rcu.backlog(self) -> Size { @batches.size() }
 // The size of the pool, which is the most tables that have been alive at once.
 pub fn Rcu.slot_count(self) -> Size { @pool.capacity() }
 
-// Whether a TableId came from this Rcu, and its table hasn't been removed. If not, using it panics.
+// Whether a TableId names a table of this Rcu that hasn't been removed. If not, using it panics.
 pub fn Rcu.owns_table(self, id: TableId) -> Bool {
   claim result == (@has_issued(id) and not @has_removed(id))
 
-  id.stamp == @stamp and @published.get(id.index) != removed
+  @slot_of(id) is not none
+}
+
+// The slot of a table's latest version, or none if the id names no table here.
+inline fn Rcu.slot_of(self, id: TableId) -> Size? {
+  if id.stamp == @stamp and @published.get(id.index) is some(place) and place >= 0 { return place }
+
+  none
 }
 
 // Whether a Read came from this Rcu.
@@ -335,12 +346,7 @@ pub fn Rcu.begin_read(edit self, processor: Int, id: TableId) -> Read {
 
 // Checks the id as it looks it up. A `require` would look twice, and slow short reads by about 8%.
 inline fn Rcu.slot_to_read(self, id: TableId) -> Size {
-  if id.stamp == @stamp {
-    place = @published[id.index]
-    if place >= 0 { return place }
-  }
-
-  panic("begin_read: require @owns_table(id)")
+  @slot_of(id) else panic("begin_read: require @owns_table(id)")
 }
 
 // The table that was the latest when the read began, whatever has been published since.
@@ -418,6 +424,7 @@ simd fn Rcu.end_read_aside(edit self, processor: Int, slot: Size, is_late: Bool)
 // Publishes the first version of a table.
 pub fn Rcu.add_table(edit self, take table: Table) -> TableId {
   claim @owns_table(result) and identical(@latest(result), old table)
+  claim every id: TableId { id == result or @owns_table(id) == (old self).owns_table(id) }
   claim @ledger() == (old self).ledger().stored()
 
   slot = @pool.store(table)
@@ -456,7 +463,7 @@ pub fn Rcu.publish(edit self, id: TableId, take table: Table, take callback: Cal
 // This is an update like `publish`, so the callback gets the last version when that's safe.
 pub fn Rcu.remove_table(edit self, id: TableId, take callback: Callback) {
   require @owns_table(id)
-  claim not @owns_table(id)
+  claim @has_removed(id) and not @owns_table(id)
   claim @has_same_others(old self, id)
   claim @has_queued(old self, old callback, (old self).latest(id))
   claim @has_applied_limit(old self, (old self).ledger().retired())
@@ -957,9 +964,7 @@ internal spec fn Rcu.has_removed(self, id: TableId) -> Bool {
 }
 
 internal spec fn Rcu.has_latest(self, id: TableId, table: Table) -> Bool {
-  @owns_table(id)
-    and id.index < @published.size
-    and identical(@pool.get(@published[id.index]), some(table))
+  @owns_table(id) and identical(@pool.get(@published[id.index]), some(table))
 }
 
 // Nobody is set aside or will be, and no callback has been passed over.

@@ -49,11 +49,10 @@ test "an id would be refused at once, and still would when another table has its
   tables.end_read(reading)
 }
 
-test "asking about an id from an Rcu with more tables goes by its stamp" {
+test "asking about an id from an Rcu with more tables says no, whatever its stamp" {
   var tables = Letters.with_stamp(2, 7)
   id = tables.add_table('A')
-  stamp = each(7, 8)
-  expect Letters.with_stamp(2, stamp).owns_table(id) == (stamp == 7)
+  expect not Letters.with_stamp(2, each(7, 8)).owns_table(id)
 }
 
 test "removing one table leaves another to be read" {
