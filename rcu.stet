@@ -424,6 +424,8 @@ simd fn Rcu.end_read_aside(edit self, processor: Int, slot: Size, is_late: Bool)
 // Publishes the first version of a table.
 pub fn Rcu.add_table(edit self, take table: Table) -> TableId {
   claim @owns_table(result) and identical(@latest(result), old table)
+  // The id is a new one, so it equals that of no other table, not even one that has been removed.
+  claim not (old self).has_issued(result)
   claim every id: TableId { id == result or @owns_table(id) == (old self).owns_table(id) }
   claim @ledger() == (old self).ledger().stored()
 

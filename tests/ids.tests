@@ -36,3 +36,42 @@ test "ids from Rcus with different stamps differ" {
   var first = Letters.with_stamp(1, 1), second = Letters.with_stamp(1, 2)
   expect first.add_table('A') != second.add_table('A')
 }
+
+type Side = left | right
+
+// A step that takes a number picks one of the ids given out so far, by either Rcu.
+type Step = add(Side) | publish(u8) | remove(u8) | run(Side)
+
+// Each table gets a serial number as it's added, and that's the model of its id.
+test "two ids are equal just when they name one table, whatever is done meanwhile" (
+  steps: List<Step>,
+) {
+  var rcus: List<Rcu<Int, TableId>> = [Rcu.with_stamp(1, 1), Rcu.with_stamp(1, 2)]
+  var ids = List<TableId>(), serials = Map<TableId, Int>()
+  for step in steps {
+    match step {
+      :add(side) => {
+        id = rcus[Int(side)].add_table(ids.size)
+        expect not ids.has(id) and not serials.has(id)
+        serials[id] = ids.size
+        ids.push(id)
+      }
+      :publish(pick) | :remove(pick) if not ids.is_empty() => {
+        serial = pick % ids.size
+        id = ids[serial]
+        edit tables = rcus.first_where(tables => tables.owns_table(id)) else continue
+        if step is :remove(_) {
+          tables.remove_table(id, id)
+        } else {
+          tables.publish(id, serial, id)
+        }
+      }
+      :publish(_) | :remove(_) => {}
+      :run(side) => rcus[Int(side)].run_callbacks((take id, take serial) => {
+        expect id == ids[serial] and serials[id] == serial
+      })
+    }
+  }
+
+  expect Set.of(ids + ids).size == ids.size
+}
