@@ -27,6 +27,7 @@
 12. Removing one table changes no other.
 13. Whatever order stuck reads end in, ending them and running the callbacks stays quick.
 14. If I'm told that an id can be used, it isn't then refused, unless I've removed its table since.
+15. A removed table's id never equals that of a table which is added later.
 
 ## Other rules that a user would notice
 - A call is one indivisible step. Locks and weak memory ordering aren't simulated.

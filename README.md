@@ -54,6 +54,11 @@ it would. To tell them apart, `Rcu.new` gives each a random 63-bit stamp, which 
 To do without Random, call `Rcu.with_stamp(processor_count, stamp)`, with a different stamp for each.
 Two with one stamp can't be told apart, but an id that names no table in one is still refused by it.
 
+You can compare `TableId`s with `==`, and use them as the keys of a Map or a Set, so a callback can
+carry one to say which crop it's for. Two are equal just when they name the same table of the same
+Rcu, going by its stamp, and publishing or removing doesn't change that. Ids have no order, and you
+can't make one up.
+
 A `Scheduler` interleaves your own handlers from a seed, and ticks each processor after its step,
 even one that fails:
 
@@ -204,6 +209,7 @@ about whole runs, in history.stet and proved.stet, use Ints for tables and callb
   and `remove_table` don't refuse one is only tested.
 - `owns_table` is false for a table's id once it's removed, no later call makes it true again, and
   no read begins by such an id. Every other table keeps its id and its latest version.
+- `add_table` gives an id that the Rcu has never given before, so it never equals a removed table's.
 - A callback can run once its grace period is over, unless its table is kept back. `run_callbacks`
   hands over those that can run, oldest first and up to its limit, each once and with the table that
   was replaced or removed. The rest stay in the backlog, even after one has failed.
@@ -237,8 +243,9 @@ and playback.stet, and fast/agreement.stet shows that those add up to the model'
 
 ## What's only tested or checked at run time
 - Checked as it compiles: losing a read, ending it twice or using it afterward is refused.
-  `simulate_farm` and `Scheduler.run` use no port, so only a step of your own can make a seed's run
-  differ. The build stops if a sensor's recipes have more than seven distinct limits between them.
+  So is making up an id. `simulate_farm` and `Scheduler.run` use no port, so only a step of your own
+  can make a seed's run differ. The build stops if a sensor's recipes have more than seven distinct
+  limits between them.
 - Checked on every call: using a read or an id with another Rcu, using an id that names no table,
   reading on an idle processor, going idle in a read, naming a processor that doesn't exist, or
   giving a waiting limit under 1 panics. That `Rcu.new` gives each Rcu its own stamp is only tested.
@@ -249,6 +256,7 @@ and playback.stet, and fast/agreement.stet shows that those add up to the model'
 - Tested against a plain model, on generated runs and on every seven-step interleaving of two
   processors, or five-step if they're set aside: the rules above once more, and that calls which
   keep to them don't panic.
+- Tested from a project that adds the package: comparing ids, and using them as keys.
 - Tested at full size: that the pool stays small with a stuck handler and a limit, and that many
   kept-back callbacks, reads or set-aside processors don't make the other callbacks slow. A million
   crops in turn need only three slots. The bytes that they leave behind were measured by hand.

@@ -24,6 +24,9 @@ pub type WaitingLimit = Int where it >= 1
 // so does using it once its table has been removed.
 pub type TableId { stamp: Stamp, index: Size }
 
+// No index is used twice, so two ids are equal just when they name the same table.
+TableId is Equal
+
 // An open read, which holds one version of a table. It can't be copied or dropped, and only
 // `end_read` uses it up. So code doesn't compile if it loses a read, even by failing, or ends one
 // twice, or looks at its table afterward. Using it with another Rcu panics.
@@ -424,6 +427,7 @@ simd fn Rcu.end_read_aside(edit self, processor: Int, slot: Size, is_late: Bool)
 // Publishes the first version of a table.
 pub fn Rcu.add_table(edit self, take table: Table) -> TableId {
   claim @owns_table(result) and identical(@latest(result), old table)
+
   // The id is a new one, so it equals that of no other table, not even one that has been removed.
   claim not (old self).has_issued(result)
   claim every id: TableId { id == result or @owns_table(id) == (old self).owns_table(id) }

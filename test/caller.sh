@@ -35,4 +35,4 @@ END
 refused private-field 'id = TableId { stamp: 0, index: 0 }'
 refused private-field 'id = TableId { ..id, index: 1 }'
 refused private-field 'id.index = 1'
-refused not-ordered 'if id < tables.add_table(8) { return }'
+refused not-comparable 'if id < tables.add_table(8) { return }'
