@@ -4,7 +4,7 @@ import random
 import ../rcu { Rcu, Read, TableId }
 import ../scheduler { Scheduler }
 
-type Load = farm | backlog | late_reads | many_holds | crowd | recovery | tangle
+type Load = farm | backlog | late_reads | many_holds | crowd | recovery | tangle | parade
 
 // The order in which stuck handlers finish. `outward` spreads from one point to both ends, and
 // `inward` is that backward. `thinning` takes every other one of those that are left, in rounds.
@@ -40,6 +40,7 @@ fn main() -> u8 {
     :crowd => run_crowd()
     :recovery => run_recovery(bench.arrange(5000))
     :tangle => run_tangle(bench.arrange(5000), bench.reach, bench.spread)
+    :parade => run_parade(bench.arrange(200_000))
   }
 
   Log.line("took {(Clock.monotonic() - start).ms()} ms")
@@ -177,6 +178,25 @@ fn run_tangle(order: [Int], reach: Size, is_spread: Bool) {
 
   grower.recover(reads, order)
   Console.print("{grower.ran} ran, backlog {grower.tables.backlog()}")
+}
+
+// Each processor is set aside at its own moment. Their reads all end before any callback is run.
+fn run_parade(order: [Int]) {
+  var grower = Grower.new(order.size), reads = List<Read?>(), in_order = 0
+  for processor in 0..order.size { reads.push(grower.begin_read(processor)) }
+  for processor in 0..order.size {
+    grower.update()
+    grower.tables.set_aside(processor)
+  }
+
+  for processor in order { grower.end_read(edit reads[processor]) }
+  expect_all_ended(reads)
+  Console.print("set aside: {grower.tables.set_aside_processors()}")
+  grower.tables.run_callbacks((take callback, take table) => {
+    if callback == in_order and table == in_order { in_order += 1 }
+  })
+
+  Console.print("{in_order} ran in order, leaving {grower.tables.backlog()}")
 }
 
 // The numbers of this many processors, which were set aside from 0 upward.

@@ -48,6 +48,10 @@ for order in oldest newest outward inward shuffled; do
 999 ran, backlog 205001, 205003 slots
 211000 ran, backlog 0, 205003 slots
 END
+  quickly_gives --load parade --order $order <<END
+set aside: []
+200000 ran in order, leaving 0
+END
 done
 
 # Code that guesses which read will end last is slow for the orders that start where it guesses, and
