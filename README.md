@@ -188,6 +188,8 @@ million tables in about 0.05 s.
   its open reads keep back, and each later read is counted on its table (keepers.stet). A callback
   that's passed over is filed under the oldest reads that keep it. When those end, all that are
   still kept back move to the next oldest together, and only the rest are looked at (waitlist.stet).
+  Those counts are kept in order, and ones that are done with are skipped and later swept, so ending
+  a read moves no others (holds.stet).
 - **The fast farm,** in fast/, has three stages that run side by side. The first makes the seed's
   random numbers in vectors, the second works out each handler's steps from a table, and the third
   makes the calls on the `Rcu`. The plain farm, at about 20 ns a step, takes a run of under 150,000

@@ -2,13 +2,7 @@
 //
 // A read is early if it was open when its processor was set aside, and late if it began afterward.
 // Nobody noted which tables the early ones have, so they share a Hold on all that they could have.
-
-// Covers each table that was the latest, or was still waiting for a grace period, at some moment.
-// Tables and callbacks are both numbered as they arrive, so two counts say which those are.
-pub data Hold {
-  table_count: Size,  // that had been published by then
-  safe_count: Size,   // of callbacks whose grace period was over
-}
+import ./holds { Hold, Holds }
 
 // Some open reads that keep tables back together, until the last of them ends.
 pub type Keeper = early_reads(Hold) | late_reads(Size)  // of the table in this slot
@@ -16,27 +10,18 @@ pub type Keeper = early_reads(Hold) | late_reads(Size)  // of the table in this 
 // A processor's open reads.
 type Aside { hold: Hold, early_count: Size, late_count: Size = 0 }
 
-// Processors that are set aside together share a Hold, so it costs no more to have thousands.
-type SharedHold { hold: Hold, processor_count: Size }
-
 // The table in a slot, by its number and that of its callback, if it has been retired.
 type Tenant { number: Size = 0, callback: Size? = none, late_count: Size = 0 }
 
 pub type Keepers {
   asides: Map<Int, Aside> = Map(),  // by processor
-  holds: List<SharedHold> = [],     // that still have early reads, oldest first
-  tenants: List<Tenant> = [],       // for each slot
+  holds: Holds = Holds.new(),
+  tenants: List<Tenant> = [],  // for each slot
   table_count: Size = 0,
 }
-  // The holds are just those that some processor's early reads have, in order.
-  claim every listed in @holds { listed.processor_count == @sharer_count(listed.hold) > 0 }
-  claim every _, aside in @asides {
-    aside.early_count == 0 or any listed in @holds { listed.hold == aside.hold }
-  }
-  claim every j in 0..@holds.size {
-    every i in 0..j { @holds[i].hold.precedes(@holds[j].hold) }
-  }
-  claim every listed in @holds { listed.hold.table_count <= @table_count }
+  // The open holds are just those that some processor's early reads have.
+  claim every hold: Hold { @holds.sharer_count(hold) == @sharer_count(hold) }
+  claim every _, aside in @asides { aside.hold.table_count <= @table_count }
   claim every tenant in @tenants { tenant.number < @table_count }
   // Each late read is counted once for its processor, and once for its table.
   claim @tenants.sum(tenant => tenant.late_count) == @asides.values().sum(aside => aside.late_count)
@@ -105,11 +90,7 @@ pub fn Keepers.set_aside(edit self, processor: Int, read_count: Size, safe_count
 
   hold = Hold { table_count: @table_count, safe_count }
   @asides[processor] = Aside { hold, early_count: read_count }
-  if edit @holds.last() is some(newest) and newest.hold == hold {
-    newest.processor_count += 1
-  } else {
-    @holds.push(SharedHold { hold, processor_count: 1 })
-  }
+  @holds.join(hold)
 }
 
 // A `simd fn` isn't inlined in ordinary code, where this would crowd a handler's registers.
@@ -147,13 +128,7 @@ pub fn Keepers.end_early_read(edit self, processor: Int) -> Keeper? {
   edit aside = @asides.get(processor) else panic("the processor is set aside")
   aside.early_count -= 1
   if aside.early_count > 0 { return none }
-
-  hold = aside.hold
-  at = @holds.partition_point(shared_hold => shared_hold.hold.is_older_than(hold))
-  @holds[at].processor_count -= 1
-  if @holds[at].processor_count > 0 { return none }
-  @holds.remove(at)
-  :early_reads(hold)
+  if @holds.leave(aside.hold) { :early_reads(aside.hold) } else { none }
 }
 
 // Makes a processor ordinary again if it has no read open, and says whether it did.
@@ -178,7 +153,7 @@ pub fn Keepers.keeper_of(self, slot: Size) -> Keeper? {
   Tenant { number, callback, late_count } = @tenants[slot]
   if late_count > 0 { return :late_reads(slot) }
   retired_as = callback else panic("the table has been retired")
-  hold = try @oldest_hold_after(number + 1)
+  hold = try @holds.oldest_after(number + 1)
   if hold.safe_count <= retired_as { :early_reads(hold) } else { none }
 }
 
@@ -188,17 +163,7 @@ pub fn Keepers.heir_of(self, ended: Keeper) -> Hold? {
   claim if result is some(heir) { @is_heir(heir, ended) }
 
   :early_reads(hold) = ended else return none
-  @oldest_hold_after(hold.table_count)
-}
-
-// The oldest of the holds that began once this many tables had been published.
-fn Keepers.oldest_hold_after(self, table_count: Size) -> Hold? {
-  at = @holds.partition_point(shared_hold => shared_hold.hold.table_count < table_count)
-  @holds.get(at)?.hold
-}
-
-fn Hold.is_older_than(self, other: Hold) -> Bool {
-  @table_count < other.table_count or @safe_count < other.safe_count
+  @holds.oldest_after(hold.table_count)
 }
 
 // The claims above are written in terms of these definitions, which are never compiled.
@@ -261,18 +226,14 @@ pub spec fn Keepers.is_heir(self, heir: Hold, ended: Keeper) -> Bool {
 }
 
 // No processor was set aside after more than this many callbacks had had their grace period.
-pub spec fn Keepers.is_no_later_than(self, safe_count: Int) -> Bool {
-  every p: Int {
+pub spec fn Keepers.is_no_later_than(self, safe_count: Size) -> Bool {
+  @holds.is_no_later_than(Hold { table_count: @table_count, safe_count }) and every p: Int {
     if @hold_of(p) is some(hold) { hold.safe_count <= safe_count }
   }
 }
 
 spec fn Keepers.sharer_count(self, hold: Hold) -> Int {
   @asides.values().count(aside => aside.hold == hold and aside.early_count > 0)
-}
-
-spec fn Hold.precedes(self, other: Hold) -> Bool {
-  self != other and @table_count <= other.table_count and @safe_count <= other.safe_count
 }
 
 pub spec fn Keepers.has_same_reads(self, before: Keepers) -> Bool {

@@ -2,7 +2,8 @@
 // costs nothing more until that one ends. Then those that its heir keeps back go to the heir all
 // together, and only the others are due for another look. Looking at each of them every time would
 // be slow whenever the Keepers end in just the order that they're picked.
-import ./keepers { Hold, Keeper, Keepers }
+import ./holds { Hold }
+import ./keepers { Keeper, Keepers }
 
 // The callbacks of a Keeper that has ended.
 type Released { keeper: Keeper, numbers: Heap<Size> }

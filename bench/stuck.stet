@@ -21,6 +21,8 @@ data Bench {
   reach: Size = 5000,
   // Spreads a tangle's updates among the moments when its handlers are set aside.
   spread: Bool = false,
+  // Runs the callbacks after each of a parade's reads ends.
+  busy: Bool = false,
   seed: Int = 1,
 }
 
@@ -40,7 +42,7 @@ fn main() -> u8 {
     :crowd => run_crowd()
     :recovery => run_recovery(bench.arrange(5000))
     :tangle => run_tangle(bench.arrange(5000), bench.reach, bench.spread)
-    :parade => run_parade(bench.arrange(200_000))
+    :parade => run_parade(bench.arrange(200_000), bench.busy)
   }
 
   Log.line("took {(Clock.monotonic() - start).ms()} ms")
@@ -180,8 +182,9 @@ fn run_tangle(order: [Int], reach: Size, is_spread: Bool) {
   Console.print("{grower.ran} ran, backlog {grower.tables.backlog()}")
 }
 
-// Each processor is set aside at its own moment. Their reads all end before any callback is run.
-fn run_parade(order: [Int]) {
+// Each processor is set aside at its own moment. Unless it's busy, their reads all end before any
+// callback is run.
+fn run_parade(order: [Int], is_busy: Bool) {
   var grower = Grower.new(order.size), reads = List<Read?>(), in_order = 0
   for processor in 0..order.size { reads.push(grower.begin_read(processor)) }
   for processor in 0..order.size {
@@ -189,9 +192,14 @@ fn run_parade(order: [Int]) {
     grower.tables.set_aside(processor)
   }
 
-  for processor in order { grower.end_read(edit reads[processor]) }
+  for processor in order {
+    grower.end_read(edit reads[processor])
+    if is_busy { grower.run() }
+  }
+
   expect_all_ended(reads)
   Console.print("set aside: {grower.tables.set_aside_processors()}")
+  if is_busy { return grower.print() }
   grower.tables.run_callbacks((take callback, take table) => {
     if callback == in_order and table == in_order { in_order += 1 }
   })

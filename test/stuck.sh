@@ -52,6 +52,10 @@ END
 set aside: []
 200000 ran in order, leaving 0
 END
+  quickly_gives --load parade --busy --order $order <<END
+set aside: []
+200000 ran, backlog 0, 200001 slots
+END
 done
 
 # Code that guesses which read will end last is slow for the orders that start where it guesses, and
