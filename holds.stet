@@ -76,13 +76,13 @@ pub fn Holds.leave(edit self, hold: Hold) -> Bool {
 // Makes a block of the hold that has just ended. While the other half of the block that's twice
 // the size has ended too, it joins the two.
 fn mark_ended(edit listed: [SharedHold], at: Size) {
-  var start = at, size = 1
-  loop {
+  var start = at
+  for level in 0..=56 {  // A list has at most 2^56 items.
+    size = 1 << level
     listed[start].skip = size
     other = if (start & size) == 0 { start + size } else { start - size }
     if listed.get(other)?.skip != size { return }
     start = min(start, other)
-    size *= 2
   }
 }
 

@@ -72,6 +72,11 @@ fn Waitlist.hand_over(edit self, take numbers: Heap<Size>, heir: Hold) {
   claim every number in (old numbers).items() { @is_due(number) or @is_inherited(number, heir) }
 
   while numbers.peek() is some(oldest) and oldest < heir.safe_count {
+    invariant is_ordered(numbers) and is_ordered(@due) and @has_all_of(old self)
+    invariant every number in (old numbers).items() {
+      @is_due(number) or numbers.items().has(number)
+    }
+
     @due.push(oldest, is_older)
     numbers.pop(is_older)
   }
