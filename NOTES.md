@@ -1,9 +1,7 @@
 # Notes
 
 ## Open questions about the spec
-- **Does removing a table count as an update, for the waiting limit?** We say yes. It leaves a
-  callback just as `publish` does, so otherwise a stuck handler would grow the pool with each crop,
-  against rule 9.
+None.
 
 ## Rules that must always hold
 1. A table that my handler is reading is never reclaimed or changed under it, even if the table was
@@ -56,8 +54,8 @@
   backlog, don't count toward a run's limit, and don't make the others slow.
 - When an update leaves at least the waiting limit of callbacks waiting for a grace period, that
   moment's holdouts are set aside. The next period's are left alone until a later update.
-- There's no waiting limit at first, and one under 1 is refused. Only `publish` and `remove_table`
-  count as updates, so neither giving a limit nor `add_table` sets anyone aside.
+- There's no waiting limit until I give one, and one under 1 is refused. A removal counts as an
+  update for it, as `publish` does. Neither giving a limit nor `add_table` sets anyone aside.
 - Callbacks belong to no processor, and run only inside `run_callbacks`.
 - A callback that fails counts as having run, and the rest are kept for the next call.
 - The scheduler picks each step's processor at random, with equal odds, whether or not it's idle.

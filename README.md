@@ -2,7 +2,8 @@
 
 Read-copy-update for a simulated multiprocessor, as a Stet package. A mushroom farm's sensor
 handlers keep reading rule tables while the grower replaces them, and each old table goes to a
-callback once no reader can still hold it. A table and a callback can be any types that you like.
+callback once no reader can still hold it. A table and a callback can be any types that own
+their data, unless they're `must finish`.
 
 ## Using it
 Add this folder to your project with `stet add PATH farm/rcu`, and write `may use Random` below its
@@ -172,7 +173,9 @@ made, checking each id's stamp has added about 7% to the short reads, or half a 
 Testing for a processor that's set aside has added up to half a nanosecond more, which is 3% to 14%
 of those two loads. An update takes about 5 ns longer, which shows as about 10% on the farm with an
 update in 10. bench/stuck.stet times stuck handlers: with 100,001 callbacks kept back, a million
-other updates and their callbacks take about 0.1 s. Testing for a removed table left both loads of
+other updates and their callbacks take about 0.1 s. So does ending 5,000 stuck reads that keep back
+200,000, in any order and with a run after each. Ending the reads of 200,000 handlers that were each
+set aside at their own moment takes 0.1 s to 0.4 s. Testing for a removed table left both loads of
 reads within the noise of their times before it. bench/crops.stet adds, replaces and removes a
 million tables in about 0.05 s.
 
@@ -188,8 +191,8 @@ million tables in about 0.05 s.
   its open reads keep back, and each later read is counted on its table (keepers.stet). A callback
   that's passed over is filed under the oldest reads that keep it. When those end, all that are
   still kept back move to the next oldest together, and only the rest are looked at (waitlist.stet).
-  Those counts are kept in order, and ones that are done with are skipped and later swept, so ending
-  a read moves no others (holds.stet).
+  The pairs of counts are listed oldest first, and one whose reads have ended is skipped until the
+  list is next swept, so ending a read moves none of the others (holds.stet).
 - **The fast farm,** in fast/, has three stages that run side by side. The first makes the seed's
   random numbers in vectors, the second works out each handler's steps from a table, and the third
   makes the calls on the `Rcu`. The plain farm, at about 20 ns a step, takes a run of under 150,000
@@ -232,7 +235,10 @@ about whole runs, in history.stet and proved.stet, use Ints for tables and callb
   `set_aside_processors` just those that are set aside, both in rising order.
 - The pool grows only when all of its slots are in use.
 - The tree's root is empty exactly when every processor that the period waits for has reported.
-- `begin_read`, `get` and `end_read` always come to an end, and never allocate.
+- `begin_read`, `get` and `end_read` always come to an end, and never allocate. On a processor that's
+  set aside, `end_read` takes a bounded number of steps, however many others are and whatever they
+  keep back. That counts a Map's lookup by the size of its key. The speed of running the callbacks
+  is only tested.
 - `power_for` gives the same power as a plain search for the first rule that fits.
 - `simulate_farm` gives `plain_farm`'s report, for every seed and size at which both return. The
   proof goes by the farm's constants and recipes as they're written, and fails if one changes in a
@@ -260,8 +266,9 @@ and playback.stet, and fast/agreement.stet shows that those add up to the model'
   keep to them don't panic.
 - Tested from a project that adds the package: comparing ids, and using them as keys.
 - Tested at full size: that the pool stays small with a stuck handler and a limit, and that many
-  kept-back callbacks, reads or set-aside processors don't make the other callbacks slow. A million
-  crops in turn need only three slots. The bytes that they leave behind were measured by hand.
+  kept-back callbacks, reads or set-aside processors don't make the other callbacks slow, for a
+  dozen orders in which the reads can end. A million crops in turn need only three slots. The bytes
+  that they leave behind were measured by hand.
 - Tested against the plain farm and recorded reports: that the fast farm finishes an ordinary run,
   on one core or several, and doesn't panic or give up.
 - Also tested: that a seed gives the run that it always has, that the scheduler is fair and ticks a
