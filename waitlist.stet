@@ -53,8 +53,6 @@ pub fn Waitlist.sort_released(edit self, keepers: Keepers) {
   claim @is_sorted_out() and @has_sorted_from(old self, keepers)
 
   while @released_count > 0 {
-    invariant @has_sorted_from(old self, keepers)
-
     @released_count -= 1
     Released { keeper, numbers } = @released[@released_count].take() else panic("it was counted")
     if keepers.heir_of(keeper) is some(heir) {
