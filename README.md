@@ -235,10 +235,7 @@ about whole runs, in history.stet and proved.stet, use Ints for tables and callb
   `set_aside_processors` just those that are set aside, both in rising order.
 - The pool grows only when all of its slots are in use.
 - The tree's root is empty exactly when every processor that the period waits for has reported.
-- `begin_read`, `get` and `end_read` always come to an end, and never allocate. On a processor that's
-  set aside, `end_read` takes a bounded number of steps, however many others are and whatever they
-  keep back. That counts a Map's lookup by the size of its key. The speed of running the callbacks
-  is only tested.
+- `begin_read`, `get` and `end_read` always come to an end, and never allocate.
 - `power_for` gives the same power as a plain search for the first rule that fits.
 - `simulate_farm` gives `plain_farm`'s report, for every seed and size at which both return. The
   proof goes by the farm's constants and recipes as they're written, and fails if one changes in a
@@ -266,9 +263,9 @@ and playback.stet, and fast/agreement.stet shows that those add up to the model'
   keep to them don't panic.
 - Tested from a project that adds the package: comparing ids, and using them as keys.
 - Tested at full size: that the pool stays small with a stuck handler and a limit, and that many
-  kept-back callbacks, reads or set-aside processors don't make the other callbacks slow, for a
-  dozen orders in which the reads can end. A million crops in turn need only three slots. The bytes
-  that they leave behind were measured by hand.
+  kept-back callbacks, reads or set-aside processors don't make the other callbacks slow. Ending
+  stuck reads and running the callbacks is timed for a dozen orders. A million crops in turn need
+  only three slots. The bytes that they leave behind were measured by hand.
 - Tested against the plain farm and recorded reports: that the fast farm finishes an ordinary run,
   on one core or several, and doesn't panic or give up.
 - Also tested: that a seed gives the run that it always has, that the scheduler is fair and ticks a

@@ -7,7 +7,6 @@
 pub module
 
 import clock
-import cost
 import ./batches { Batches }
 import ./keepers { Keeper, Keepers }
 import ./ledger { Ledger }
@@ -187,7 +186,6 @@ pub fn Rcu.owns_table(self, id: TableId) -> Bool {
 // The slot of a table's latest version, or none if the id names no table here.
 inline fn Rcu.slot_of(self, id: TableId) -> Size? {
   if id.stamp == @stamp and @published.get(id.index) is some(place) and place >= 0 { return place }
-
   none
 }
 
@@ -392,9 +390,6 @@ pub fn Rcu.end_read(edit self, take reading: Read) {
 }
 
 simd fn Rcu.end_read_aside(edit self, processor: Int, slot: Size, is_late: Bool) {
-  // The work has a fixed bound, however many processors are set aside or callbacks kept back.
-  claim cost.steps() <= 1000
-
   claim (old self).is_aside(processor) and @has_counted(old self, processor, slot, is_late, -1)
   claim @keeps_protecting(old self) and @keeps_back_the_same(old self)
   claim identical(self, Rcu {

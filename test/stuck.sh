@@ -52,20 +52,21 @@ END
 set aside: []
 200000 ran in order, leaving 0
 END
-  quickly_gives --load parade --busy --order $order <<END
-set aside: []
-200000 ran, backlog 0, 200001 slots
-END
 done
 
 # Code that guesses which read will end last is slow for the orders that start where it guesses, and
 # code that moves callbacks in groups may be for those that thin the reads out evenly. So this
-# starts from every eighth of the way, whichever processors keep back which callbacks.
-for tangle in '' --spread '--reach 1000' '--reach 1000 --spread'; do
-  for start in $(seq 0 8); do
-    echo '210000 ran, backlog 0' | quickly_gives --load tangle $tangle --order outward --start $start
+# starts from every eighth of the way, with very many processors or with many callbacks, whichever
+# processors keep back which.
+is_quick_in_order() {
+  quickly_gives --load parade --busy --order "$@" <<END
+set aside: []
+200000 ran, backlog 0, 200001 slots
+END
+  for tangle in '' --spread '--reach 1000' '--reach 1000 --spread'; do
+    echo '210000 ran, backlog 0' | quickly_gives --load tangle $tangle --order "$@"
   done
-  for order in inward shuffled thinning; do
-    echo '210000 ran, backlog 0' | quickly_gives --load tangle $tangle --order $order
-  done
-done
+}
+
+for start in $(seq 0 8); do is_quick_in_order outward --start $start; done
+for order in inward shuffled thinning; do is_quick_in_order $order; done
