@@ -50,10 +50,11 @@ holds up every callback as a stuck read does, and the pool grows with each updat
 catch the failure, or set its processor aside, by hand or with a waiting limit. See "When a handler
 is stuck".
 
-Using a `Read` or a `TableId` with another `Rcu` panics, and `owns_read` and `owns_table` say whether
-it would. To tell them apart, `Rcu.new` gives each a random 63-bit stamp, which affects nothing else.
-To do without Random, call `Rcu.with_stamp(processor_count, stamp)`, with a different stamp for each.
-Two with one stamp can't be told apart, but an id that names no table in one is still refused by it.
+Using a `Read` or a `TableId` with another `Rcu` panics, and `owns_read` and `owns_table` say
+whether it would. To tell them apart, `Rcu.new` gives each a random 63-bit stamp, which affects
+nothing else. To do without Random, call `Rcu.with_stamp(processor_count, stamp)`, with a different
+stamp for each. Two with one stamp can't be told apart, but an id that names no table in one is
+still refused by it.
 
 You can compare `TableId`s with `==`, and use them as the keys of a Map or a Set, so a callback can
 carry one to say which crop it's for. Two are equal just when they name the same table of the same
