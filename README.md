@@ -5,6 +5,10 @@ handlers keep reading rule tables while the grower replaces them, and each old t
 callback once no reader can still hold it. A table and a callback can be any types that own
 their data, unless they're `must finish`.
 
+Each call is one indivisible step, so locks and weak memory ordering aren't simulated. The pool of
+tables grows as needed, and never shrinks. Callbacks belong to no processor, and run only inside
+`run_callbacks`. One that fails counts as having run, and the rest are kept for the next call.
+
 ## Using it
 Add this folder to your project with `stet add PATH farm/rcu`, and write `may use Random` below its
 entry in your package.stet, for `Rcu.new`.
@@ -53,8 +57,8 @@ is stuck".
 Using a `Read` or a `TableId` with another `Rcu` panics, and `owns_read` and `owns_table` say
 whether it would. To tell them apart, `Rcu.new` gives each a random 63-bit stamp, which affects
 nothing else. To do without Random, call `Rcu.with_stamp(processor_count, stamp)`, with a different
-stamp for each. Two with one stamp can't be told apart, but an id that names no table in one is
-still refused by it.
+stamp for each. Two with one stamp can't be told apart, so ending a read on the wrong one can
+reclaim a table under a reader. An id that names no table in one is still refused by it.
 
 You can compare `TableId`s with `==`, and use them as the keys of a Map or a Set, so a callback can
 carry one to say which crop it's for. Two are equal just when they name the same table of the same
