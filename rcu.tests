@@ -1,15 +1,7 @@
+import ./tests/helpers { all_awake, tick_all }
+
 // In these tests a table is its name, and a callback is a number.
 type Names = Rcu<Text, Int>
-
-fn all_awake(processor_count: Size) -> Names {
-  var rcu = Names.new(processor_count)
-  for processor in 0..processor_count { rcu.wake(processor) }
-  rcu
-}
-
-fn tick_all(edit rcu: Names) {
-  for processor in 0..rcu.processor_count() { rcu.tick(processor) }
-}
 
 fn reclaimed(edit rcu: Names) -> List<(Int, Text)> {
   var ran = List<(Int, Text)>()
@@ -18,7 +10,7 @@ fn reclaimed(edit rcu: Names) -> List<(Int, Text)> {
 }
 
 test "a reader keeps its table, while a later one gets the new table" {
-  var rcu = all_awake(2)
+  var rcu: Names = all_awake(2)
   id = rcu.add_table("damp")
   early = rcu.begin_read(0, id)
   rcu.publish(id, "dry", 1)
@@ -33,7 +25,7 @@ test "a reader keeps its table, while a later one gets the new table" {
 }
 
 test "a table that's retired midway through a grace period waits for the next one" {
-  var rcu = all_awake(2)
+  var rcu: Names = all_awake(2)
   id = rcu.add_table("first")
   rcu.publish(id, "second", 1)
 
@@ -62,7 +54,7 @@ test "a processor that wakes midway doesn't hold up that period, but is protecte
 }
 
 test "a processor reports only when its last read ends, in either order" {
-  var rcu = all_awake(1)
+  var rcu: Names = all_awake(1)
   humidity = rcu.add_table("damp")
   airflow = rcu.add_table("still")
   var first = rcu.begin_read(0, humidity), last = rcu.begin_read(0, airflow)
@@ -83,7 +75,7 @@ test "with every processor idle, a callback is ready at once" {
 }
 
 test "the last processor to go idle leaves no batch behind" {
-  var rcu = all_awake(300)
+  var rcu: Names = all_awake(300)
   id = rcu.add_table("first")
   rcu.publish(id, "second", 1)
   rcu.publish(id, "third", 2)
@@ -92,7 +84,7 @@ test "the last processor to go idle leaves no batch behind" {
 }
 
 test "one grace period serves a thousand updates" {
-  var rcu = all_awake(1)
+  var rcu: Names = all_awake(1)
   id = rcu.add_table("0")
   for n in 1..=1001 { rcu.publish(id, "{n}", n) }
   rcu.tick(0)
@@ -102,7 +94,7 @@ test "one grace period serves a thousand updates" {
 }
 
 test "a steady turnover of tables needs no more slots" {
-  var rcu = all_awake(3)
+  var rcu: Names = all_awake(3)
   id = rcu.add_table("0")
   for n in 1..=100 {
     rcu.publish(id, "{n}", n)
@@ -136,7 +128,7 @@ test "a callback can be a stored function" {
 }
 
 test "two Rcus that have had the same calls still know their own reads and ids" {
-  var first = all_awake(1), second = all_awake(1)
+  var first: Names = all_awake(1), second: Names = all_awake(1)
   (first_id, second_id) = (first.add_table("damp"), second.add_table("damp"))
   reading = first.begin_read(0, first_id)
   expect first.owns_read(reading) and not second.owns_read(reading)

@@ -1,3 +1,5 @@
+import ./tests/helpers { Letters, all_awake, run }
+
 // The processors that are picked, over several calls with these numbers of steps.
 fn order(seed: Int, step_counts: [Size]) -> List<Int> {
   var scheduler = Scheduler.new(seed), tables = Rcu<Int, Int>.new(10), picked = List<Int>()
@@ -21,8 +23,7 @@ test "each processor gets its share of the steps" {
 }
 
 test "its ticks end a grace period, but not under a reader" {
-  var scheduler = Scheduler.new(7), tables = Rcu<Text, Int>.new(100)
-  for processor in 0..100 { tables.wake(processor) }
+  var scheduler = Scheduler.new(7), tables = all_awake<Text, Int>(100)
   id = tables.add_table("damp")
   reading = tables.begin_read(42, id)
   tables.publish(id, "dry", 1)
@@ -35,8 +36,7 @@ test "its ticks end a grace period, but not under a reader" {
 data Unplugged {}
 
 test "a handler that always fails, and never reads, holds up no callback" {
-  var scheduler = Scheduler.new(42), tables = Rcu<Text, Int>.new(8), ran = List<Int>()
-  for processor in 0..8 { tables.wake(processor) }
+  var scheduler = Scheduler.new(42), tables = all_awake<Text, Int>(8), ran = List<Int>()
   tables.publish(tables.add_table("damp"), "dry", 1)
   for _ in 0..100 {
     scheduler.run(edit tables, 100, (edit _, processor) => {
@@ -49,30 +49,26 @@ test "a handler that always fails, and never reads, holds up no callback" {
 }
 
 test "a read that's kept between failing steps holds up callbacks until it ends" {
-  var scheduler = Scheduler.new(42), tables = Rcu<Char, Int>.new(2), given = ""
+  var scheduler = Scheduler.new(42), tables: Letters = all_awake(2)
   id = tables.add_table('A')
-  for processor in 0..2 { tables.wake(processor) }
   kept = tables.begin_read(0, id)
-  tables.publish(id, 'B', 1)
+  tables.publish(id, 'B', 'A')
   for _ in 0..100 {
     scheduler.run(edit tables, 10, (edit _, processor) => {
       if processor == 0 { fail Unplugged {} }
     }) catch _ {}
   }
 
-  tables.run_callbacks((_, take table) => given.push_char(table))
-  expect given == "" and tables.holdouts() == [0] and tables.get(kept) == 'A'
+  expect run(edit tables) == "" and tables.holdouts() == [0] and tables.get(kept) == 'A'
   tables.end_read(kept)
-  tables.run_callbacks((_, take table) => given.push_char(table))
-  expect given == "A"
+  expect run(edit tables) == "A"
 }
 
 type Remedy = nothing | setting_aside | waiting_limit
 
 test "or until it's set aside, by hand or by a limit" {
-  var scheduler = Scheduler.new(42), tables = Rcu<Int, Int>.new(8), ran = 0
+  var scheduler = Scheduler.new(42), tables = all_awake<Int, Int>(8), ran = 0
   id = tables.add_table(0)
-  for processor in 0..8 { tables.wake(processor) }
   kept = tables.begin_read(3, id)
   remedy = each(Remedy.all)
   if remedy is :waiting_limit { tables.set_waiting_limit(10) }

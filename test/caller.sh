@@ -11,7 +11,7 @@ stet add "$package" farm/rcu > /dev/null
 echo '  may use Random' >> package.stet
 
 mkdir tests
-for name in ids remove set_aside; do
+for name in helpers ids remove set_aside; do
   sed 's|^import rcu |import farm/rcu |' "$package/tests/$name.tests" > tests/$name.tests
 done
 stet test

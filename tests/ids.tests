@@ -1,12 +1,12 @@
 // Which ids can be used, and which are equal. test/misuse.sh has the calls that are refused.
 import rcu { Rcu, TableId }
-
-type Letters = Rcu<Char, Char>
+import ./helpers { Letters }
 
 test "an id that names no table here would be refused, even if the stamp is the same" {
-  var first = Letters.with_stamp(1, 5), second = Letters.with_stamp(1, 5)
+  var first = Letters.with_stamp(1, each(5, 6)), second = Letters.with_stamp(1, 5)
+  x = second.add_table('X')
+  expect not first.owns_table(x)
   a = first.add_table('A')
-  _ = second.add_table('X')
   y = second.add_table('Y')
   expect not first.owns_table(y) and second.owns_table(y)
   expect first.owns_table(a) and first.latest(a) == 'A'

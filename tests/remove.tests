@@ -1,19 +1,5 @@
 // Removing a table when its crop is over. test/misuse.sh has the calls that are then refused.
-import rcu { Rcu }
-
-// A table is a letter, and so is the callback that's left for it.
-type Letters = Rcu<Char, Char>
-
-// The tables that a run hands over, each of which has to come with its own callback.
-fn run(edit tables: Letters, limit: Size? = none) -> Text {
-  var given = ""
-  tables.run_callbacks(limit, (take callback, take table) => {
-    expect callback == table
-    given.push_char(table)
-  })
-
-  given
-}
+import ./helpers { Letters, all_awake, run, tick_all }
 
 test "a removed table goes to its callback once, and its slot is used again" {
   var tables = Letters.new(2)
@@ -49,19 +35,12 @@ test "an id would be refused at once, and still would when another table has its
   tables.end_read(reading)
 }
 
-test "asking about an id from an Rcu with more tables says no, whatever its stamp" {
-  var tables = Letters.with_stamp(2, 7)
-  id = tables.add_table('A')
-  expect not Letters.with_stamp(2, each(7, 8)).owns_table(id)
-}
-
 test "removing one table leaves another to be read" {
-  var tables = Letters.new(2)
+  var tables: Letters = all_awake(2)
   (first, second) = (tables.add_table('A'), tables.add_table('X'))
-  for processor in 0..2 { tables.wake(processor) }
   tables.end_read(tables.begin_read(0, first))
   tables.remove_table(first, 'A')
-  for processor in 0..2 { tables.tick(processor) }
+  tick_all(edit tables)
   expect run(edit tables) == "A"
   reading = tables.begin_read(1, second)
   expect tables.get(reading) == 'X'
@@ -69,16 +48,15 @@ test "removing one table leaves another to be read" {
 }
 
 test "a reader keeps a table that's removed, even midway through a grace period" {
-  var tables = Letters.new(2)
+  var tables: Letters = all_awake(2)
   id = tables.add_table('A')
-  for processor in 0..2 { tables.wake(processor) }
   tables.publish(id, 'B', 'A')
 
   // Processor 0 has reported by the time that it picks up B.
   tables.tick(0)
   reading = tables.begin_read(0, id)
   tables.remove_table(id, 'B')
-  for step in 0..6 { tables.tick(step % 2) }
+  for _ in 0..3 { tick_all(edit tables) }
   expect run(edit tables) == "A"
   for letter in "XY".chars { _ = tables.add_table(letter) }
   expect tables.owns_read(reading) and tables.get(reading) == 'B'

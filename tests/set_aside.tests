@@ -1,12 +1,12 @@
 // Carrying on past a handler that's stuck in a read.
-import rcu { Rcu, TableId }
+import rcu { TableId }
+import ./helpers { Letters, all_awake, run }
 
-// It starts with one table, A. A table is a letter, and so is the callback that's left for it.
-type Shelf { rcu: Rcu<Char, Char>, id: TableId }
+// It starts with one table, A.
+type Shelf { rcu: Letters, id: TableId }
 
 fn Shelf.new(awake_count: Size) -> Shelf {
-  var tables = Rcu<Char, Char>.new(awake_count)
-  for processor in 0..awake_count { tables.wake(processor) }
+  var tables: Letters = all_awake(awake_count)
   id = tables.add_table('A')
   Shelf { rcu: tables, id }
 }
@@ -16,17 +16,6 @@ fn Shelf.publish(edit self, letters: Str) {
     replaced = @rcu.latest(@id)
     @rcu.publish(@id, letter, replaced)
   }
-}
-
-// The tables that a run hands over, each of which has to come with its own callback.
-fn Shelf.run(edit self, limit: Size? = none) -> Text {
-  var given = ""
-  @rcu.run_callbacks(limit, (take callback, take table) => {
-    expect callback == table
-    given.push_char(table)
-  })
-
-  given
 }
 
 test "periods go on without a stuck reader, which keeps back only what it could have" {
@@ -39,15 +28,15 @@ test "periods go on without a stuck reader, which keeps back only what it could 
   expect shelf.rcu.grace_periods == 1 and shelf.rcu.holdouts() == [1]
   expect shelf.rcu.set_aside_processors() == [0]
   shelf.rcu.tick(1)
-  expect shelf.rcu.grace_periods == 2 and shelf.run() == ""
+  expect shelf.rcu.grace_periods == 2 and run(edit shelf.rcu) == ""
   for letter in ["D", "E"] {
     shelf.publish(letter)
     shelf.rcu.tick(1)
   }
 
-  expect shelf.run() == "D" and shelf.rcu.backlog() == 3 and shelf.rcu.get(stuck) == 'A'
+  expect run(edit shelf.rcu) == "D" and shelf.rcu.backlog() == 3 and shelf.rcu.get(stuck) == 'A'
   shelf.rcu.end_read(stuck)
-  expect shelf.rcu.set_aside_processors() == [] and shelf.run() == "ABC"
+  expect shelf.rcu.set_aside_processors() == [] and run(edit shelf.rcu) == "ABC"
   shelf.publish("F")
   expect shelf.rcu.holdouts() == [0, 1]
 }
@@ -67,12 +56,12 @@ test "a read that begins on a set-aside processor keeps back only its own table"
   }
 
   shelf.publish("DE")
-  expect shelf.run() == "BD"
+  expect run(edit shelf.rcu) == "BD"
   shelf.rcu.end_read(first)
-  expect shelf.rcu.set_aside_processors() == [0] and shelf.run() == "A"
+  expect shelf.rcu.set_aside_processors() == [0] and run(edit shelf.rcu) == "A"
   expect shelf.rcu.get(second) == 'C'
   shelf.rcu.end_read(second)
-  expect shelf.run() == "C" and shelf.rcu.set_aside_processors() == []
+  expect run(edit shelf.rcu) == "C" and shelf.rcu.set_aside_processors() == []
 }
 
 test "a callback that's kept back doesn't count toward a run's limit" {
@@ -81,11 +70,11 @@ test "a callback that's kept back doesn't count toward a run's limit" {
   second = shelf.rcu.begin_read(1, shelf.id)
   for processor in 0..2 { shelf.rcu.set_aside(processor) }
   shelf.publish("BCDE")
-  expect shelf.run(1) == "B"
+  expect run(edit shelf.rcu, 1) == "B"
   shelf.rcu.end_read(first)
-  expect shelf.run(1) == "C"
+  expect run(edit shelf.rcu, 1) == "C"
   shelf.rcu.end_read(second)
-  expect shelf.run() == "AD"
+  expect run(edit shelf.rcu) == "AD"
 }
 
 test "each table that was the latest is kept back, but not one that was safe or came later" {
@@ -98,9 +87,9 @@ test "each table that was the latest is kept back, but not one that was safe or 
   later = shelf.rcu.add_table('Y')
   shelf.rcu.publish(unread, 'Z', 'X')
   shelf.rcu.publish(later, 'Z', 'Y')
-  expect shelf.run() == "AY"
+  expect run(edit shelf.rcu) == "AY"
   shelf.rcu.end_read(stuck)
-  expect shelf.run() == "X"
+  expect run(edit shelf.rcu) == "X"
 }
 
 data Jammed {}
@@ -110,10 +99,10 @@ test "a kept-back callback that fails has run, and the others stay" {
   stuck = shelf.rcu.begin_read(0, shelf.id)
   shelf.publish("BC")
   shelf.rcu.set_aside(0)
-  expect shelf.run() == ""
+  expect run(edit shelf.rcu) == ""
   shelf.rcu.end_read(stuck)
   expect shelf.rcu.run_callbacks((_, _) => fail Jammed {}) fails Jammed {}
-  expect shelf.run() == "B" and shelf.rcu.backlog() == 0
+  expect run(edit shelf.rcu) == "B" and shelf.rcu.backlog() == 0
 }
 
 test "the update that reaches the waiting limit sets aside that period's holdouts" {
@@ -126,9 +115,9 @@ test "the update that reaches the waiting limit sets aside that period's holdout
   expect shelf.rcu.grace_periods == 1 and shelf.rcu.set_aside_processors() == [0]
   expect shelf.rcu.holdouts() == [1]
   shelf.rcu.tick(1)
-  expect shelf.run() == ""
+  expect run(edit shelf.rcu) == ""
   shelf.rcu.end_read(stuck)
-  expect shelf.run() == "ABC"
+  expect run(edit shelf.rcu) == "ABC"
 }
 
 test "a limit does nothing until the next update, and can be changed or removed" {
@@ -138,7 +127,7 @@ test "a limit does nothing until the next update, and can be changed or removed"
   shelf.rcu.set_waiting_limit(1)
   _ = shelf.rcu.add_table('X')
   shelf.rcu.tick(0)
-  expect shelf.run() == "" and shelf.rcu.holdouts() == [0]
+  expect run(edit shelf.rcu) == "" and shelf.rcu.holdouts() == [0]
   limit = each(none, some(3), some(4))
   shelf.rcu.set_waiting_limit(limit)
   shelf.publish("D")
@@ -152,7 +141,7 @@ test "callbacks that are ready or kept back don't count toward the waiting limit
   shelf.publish("BCD")
   shelf.rcu.set_aside(0)
   for _ in 0..2 { shelf.rcu.tick(1) }
-  if each(false, true) { expect shelf.run() == "" }
+  if each(false, true) { expect run(edit shelf.rcu) == "" }
   shelf.rcu.set_waiting_limit(2)
   shelf.publish("E")
   expect shelf.rcu.holdouts() == [1] and shelf.rcu.grace_periods == 2
