@@ -45,13 +45,18 @@ test "the fast farm gives the plain one's report, at every size and pace" {
   expect pipeline.simulate(options, blocks_per_round: 1) == plain_farm(options)
 }
 
-test "and over several rounds of its stages" {
+test "the fast farm gives the plain one's report over several rounds of its stages" {
   set_time_limit(120s)
   options = Options { steps: 100_000, steps_per_update: each(3, 300) }
   expect pipeline.simulate(options, blocks_per_round: each(3, 8)) == plain_farm(options)
 }
 
-test "and from any seed, wherever the run stops" (seed: Int, extra: u8, steps: u16, pace: u8) {
+test "the fast farm gives the plain one's report from any seed, wherever the run stops" (
+  seed: Int,
+  extra: u8,
+  steps: u16,
+  pace: u8,
+) {
   options = Options {
     seed,
     processors: 20 + Int(extra),
@@ -63,13 +68,17 @@ test "and from any seed, wherever the run stops" (seed: Int, extra: u8, steps: u
 }
 
 // Here an update often begins a grace period, in a step whose own processor then reports at once.
-test "and where grace periods come and go" {
+test "the fast farm gives the plain one's report where grace periods come and go" {
   options = Options { seed: each(0..8), processors: 8, steps: 40_000, steps_per_update: 60 }
   expect pipeline.simulate(options, blocks_per_round: 1) == plain_farm(options)
 }
 
 // A short run can end before the fast farm has to give up, so these try its answers too.
-test "on a few processors, it gives that report or none" (seed: Int, steps: u8, pace: u8) {
+test "the fast farm gives the plain one's report or none, on a few processors" (
+  seed: Int,
+  steps: u8,
+  pace: u8,
+) {
   options = Options {
     seed,
     processors: each(1, 2, 3, 5),

@@ -22,7 +22,7 @@ test "each processor gets its share of the steps" {
   }
 }
 
-test "its ticks end a grace period, but not under a reader" {
+test "a scheduler's ticks end a grace period, but not under a reader" {
   var scheduler = Scheduler.new(7), tables = all_awake<Text, Int>(100)
   id = tables.add_table("damp")
   reading = tables.begin_read(42, id)
@@ -66,7 +66,7 @@ test "a read that's kept between failing steps holds up callbacks until it ends"
 
 type Remedy = nothing | setting_aside | waiting_limit
 
-test "or until it's set aside, by hand or by a limit" {
+test "a read that's kept between failing steps holds up callbacks until it's set aside" {
   var scheduler = Scheduler.new(42), tables = all_awake<Int, Int>(8), ran = 0
   id = tables.add_table(0)
   kept = tables.begin_read(3, id)

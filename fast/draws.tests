@@ -18,7 +18,7 @@ test "the draws are the generator's own, from one block to the next" (seed: Int)
   expect_plain_draws(random.new(seed), [303, 512], [3, 101, 512], 2)
 }
 
-test "so they are for a bound at which the top 32 bits are often one short" {
+test "the draws are the generator's own for a bound at which the top 32 bits are often one short" {
   expect_plain_draws(random.new(1), [1_000_000_007], [1_000_000_007], 2)
 }
 
@@ -42,7 +42,7 @@ test "a draw that `below` would throw away is refused" {
   expect not draws.fill(edit block, [3])
 }
 
-test "so is one that lies between two edges, where neither rounding will do" {
+test "a draw is refused if it lies between two edges, where neither rounding will do" {
   var draws = Draws.new(random.new(1)), block = List.filled(block_size, u32(0))
   expect not draws.fill(edit block, [1_000_000_007, 2_000_000_011])
 }

@@ -242,52 +242,57 @@ test "any steps agree with the model and do no harm" (steps: List<Step>) {
   _ = trial.finish()
 }
 
-// Takes a thousand steps of the first `kinds` kinds, and returns the number of grace periods.
-fn long_run(seed: u32, kinds: Int) -> Size {
-  var trial = deep_trial(), rng = random.new(seed)
-  for _ in 0..1000 {
-    (who, which) = (rng.below(4), rng.below(2))
-    trial.apply(match rng.below(kinds) {
-      0 | 1 => :begin(who, which)
-      2 | 3 => :end_oldest(who)
-      4 | 5 => :end_newest(who)
-      6 => :tick(who)
-      7 => :wake(who)
-      8 => :go_idle(who)
-      9 => :publish(which)
-      10 | 11 => :run_one
-      12 => :set_aside(who)
-      13 => :begin(who, which)
-      14 | 15 => :publish(which)
-      16 => :set_waiting_limit(Limit.of(rng.below(8)))
-      17 => :remove_table(which)
-      else => :add_table(which)
+// What a run may do, besides reading, publishing, running callbacks, ticking, waking and idling.
+type Feature = setting_aside | waiting_limit | removal
+
+// A step that's listed twice is twice as likely.
+fn random_step(edit rng: random.Rng, features: [Feature]) -> Step {
+  (who, which) = (rng.below(4), rng.below(2))
+  var choices: List<Step> = [:tick(who), :wake(who), :go_idle(who), :publish(which)]
+  for _ in 0..2 {
+    choices.extend([:begin(who, which), :end_oldest(who), :end_newest(who), :run_one])
+  }
+
+  for feature in features {
+    choices.extend(match feature {
+      :setting_aside => [:set_aside(who), :begin(who, which), :publish(which), :publish(which)]
+      :waiting_limit => [:set_waiting_limit(Limit.of(rng.below(8)))]
+      :removal => [:remove_table(which), :add_table(which), :add_table(which)]
     })
   }
 
+  choices[rng.below(choices.size)]
+}
+
+// Takes a thousand steps, and returns the number of grace periods.
+fn long_run(seed: u32, features: [Feature]) -> Size {
+  var trial = deep_trial(), rng = random.new(seed)
+  for _ in 0..1000 { trial.apply(random_step(edit rng, features)) }
   trial.finish()
 }
 
-test "so does a long run, with many grace periods" (seed: u32) { expect long_run(seed, 12) > 0 }
-
-test "and one where processors are set aside, by hand or by a limit too" (seed: u32) {
-  set_time_limit(120s)
-  expect long_run(seed, each(16, 17)) > 0
+test "a long run with many grace periods agrees with the model" (seed: u32) {
+  expect long_run(seed, []) > 0
 }
 
-test "and one where tables are removed and added as well" (seed: u32) {
+test "a long run that sets processors aside by hand agrees with the model" (seed: u32) {
   set_time_limit(120s)
-  expect long_run(seed, 20) > 0
+  expect long_run(seed, [:setting_aside]) > 0
+}
+
+test "a long run that has waiting limits agrees with the model" (seed: u32) {
+  set_time_limit(120s)
+  expect long_run(seed, [:setting_aside, :waiting_limit]) > 0
+}
+
+test "a long run that removes and adds tables agrees with the model" (seed: u32) {
+  set_time_limit(120s)
+  expect long_run(seed, Feature.all) > 0
 }
 
 // Tries every way to extend the steps by up to `depth` more. Callbacks run as soon as they can,
 // which is the worst case for a reader.
-fn explore(
-  edit steps: List<Step>,
-  depth: Int,
-  may_set_aside: Bool = false,
-  may_remove: Bool = false,
-) {
+fn explore(edit steps: List<Step>, depth: Int, features: [Feature]) {
   var trial = Trial.new(2, [0, 1])
   for step in steps {
     trial.apply(step)
@@ -306,38 +311,38 @@ fn explore(
       }
     )
 
-    if may_set_aside and trial.is_reading(who) {
+    if features.has(:setting_aside) and trial.is_reading(who) {
       choices.push(if trial.model.aside.has(who) { :end_newest(who) } else { :set_aside(who) })
     }
   }
 
-  if may_remove { choices.extend([:remove_table(0), :add_table(0)]) }
+  if features.has(:removal) { choices.extend([:remove_table(0), :add_table(0)]) }
   choices.retain(step => trial.allows(step))
   _ = trial.finish()
   if depth == 0 { return }
   for step in choices {
     steps.push(step)
-    explore(edit steps, depth - 1, may_set_aside, may_remove)
+    explore(edit steps, depth - 1, features)
     _ = steps.pop()
   }
 }
 
-test "so does every interleaving of seven steps on two processors" {
+test "every interleaving of seven steps on two processors agrees with the model" {
   set_time_limit(120s)
   var steps = List<Step>()
-  explore(edit steps, 7)
+  explore(edit steps, 7, [])
 }
 
-test "and of five more once both are reading, if they may be set aside" {
+test "any five steps of two readers who may be set aside agree with the model" {
   set_time_limit(120s)
   limit = each(none, some(Limit(1)), some(Limit(2)))
   var steps: List<Step> = [:set_waiting_limit(limit), :begin(0, 0), :begin(1, 0)]
-  explore(edit steps, 5, may_set_aside: true)
+  explore(edit steps, 5, [:setting_aside])
 }
 
-test "and of five more if their table may be removed too, and another added" {
+test "any five steps of two readers whose table may be removed agree with the model" {
   set_time_limit(120s)
   limit = each(none, some(Limit(1)), some(Limit(2)))
   var steps: List<Step> = [:set_waiting_limit(limit), :begin(0, 0), :begin(1, 0)]
-  explore(edit steps, 5, may_set_aside: true, may_remove: true)
+  explore(edit steps, 5, [:setting_aside, :removal])
 }
