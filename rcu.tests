@@ -118,6 +118,19 @@ test "a limit or a failure leaves the other callbacks for later" {
   expect reclaimed(edit rcu) == [(4, "3")]
 }
 
+fn discard(take _rcu: Names) {}
+
+test "an Rcu can be dropped with a backlog, and those callbacks never run" {
+  var rcu = Names.new(1), ran = List<Text>()
+  id = rcu.add_table("A")
+  rcu.publish(id, "B", 1)
+  rcu.publish(id, "C", 2)
+  rcu.run_callbacks(1, (_, take table) => ran.push(table))
+  expect ran == ["A"] and rcu.backlog() == 1
+  discard(rcu)
+  expect ran == ["A"]
+}
+
 fn keep_as_spare(take table: Text, edit spares: List<Text>) { spares.push(table) }
 
 test "a callback can be a stored function" {

@@ -12,6 +12,16 @@ test "an id that names no table here would be refused, even if the stamp is the 
   expect first.owns_table(a) and first.latest(a) == 'A'
 }
 
+test "with one stamp, a stray id names this Rcu's own table once it has added that many" {
+  var first = Letters.with_stamp(1, 5), second = Letters.with_stamp(1, 5)
+  _ = first.add_table('A')
+  _ = second.add_table('X')
+  y = second.add_table('Y')
+  expect not first.owns_table(y)
+  expect first.add_table('B') == y
+  expect first.owns_table(y) and first.latest(y) == 'B' and second.latest(y) == 'Y'
+}
+
 test "a callback that carries an id can be matched to its crop" {
   var tables = Rcu<Char, TableId>.new(1), given = List<(Char, Text)>()
   (first, second) = (tables.add_table('A'), tables.add_table('A'))

@@ -1,5 +1,5 @@
 // Carrying on past a handler that's stuck in a read.
-import rcu { TableId }
+import rcu { Read, TableId }
 import ./helpers { Letters, all_awake, run }
 
 // It starts with one table, A.
@@ -146,4 +146,84 @@ test "callbacks that are ready or kept back don't count toward the waiting limit
   shelf.publish("E")
   expect shelf.rcu.holdouts() == [1] and shelf.rcu.grace_periods == 2
   shelf.rcu.end_read(stuck)
+}
+
+// Publishes B to G, while processor 0 begins each read before it ends the last. Returns what a run
+// gives after each, and the read that's still open.
+fn Shelf.publish_under_overlapping_reads(edit self) -> (List<Text>, Read) {
+  var reading = @rcu.begin_read(0, @id), given = List<Text>()
+  for letter in ["B", "C", "D", "E", "F", "G"] {
+    @publish(letter)
+    newer = @rcu.begin_read(0, @id)
+    @rcu.end_read(replace(edit reading, newer))
+    given.push(run(edit @rcu))
+  }
+
+  (given, reading)
+}
+
+test "reads that always overlap hold up every callback, if there's no waiting limit" {
+  var shelf = Shelf.new(1)
+  (given, last) = shelf.publish_under_overlapping_reads()
+  expect given == ["", "", "", "", "", ""]
+  expect shelf.rcu.backlog() == 6 and shelf.rcu.slot_count() == 7 and shelf.rcu.holdouts() == [0]
+  shelf.rcu.end_read(last)
+  expect run(edit shelf.rcu) == "A"
+  shelf.rcu.tick(0)
+  expect run(edit shelf.rcu) == "BCDEF"
+}
+
+test "a waiting limit keeps callbacks running under reads that always overlap" {
+  var shelf = Shelf.new(1)
+  shelf.rcu.set_waiting_limit(3)
+  (given, last) = shelf.publish_under_overlapping_reads()
+  expect given == ["", "", "ABC", "D", "E", "F"]
+  expect shelf.rcu.backlog() == 0 and shelf.rcu.slot_count() == 4
+  expect shelf.rcu.set_aside_processors() == [0]
+  shelf.rcu.end_read(last)
+  expect shelf.rcu.set_aside_processors() == []
+}
+
+test "a waiting limit reports for a processor that's never ticked, and doesn't set it aside" {
+  var shelf = Shelf.new(1)
+  shelf.rcu.set_waiting_limit(2)
+  for (letter, expected) in [("B", ""), ("C", "A"), ("D", "B")] {
+    shelf.publish(letter)
+    expect run(edit shelf.rcu) == expected
+  }
+
+  expect shelf.rcu.set_aside_processors() == [] and shelf.rcu.holdouts() == [0]
+  expect shelf.rcu.slot_count() == 3
+}
+
+test "reads that are begun and left open grow the pool, despite a waiting limit" {
+  var shelf = Shelf.new(1), reads = List<Read>(), given = List<Text>()
+  shelf.rcu.set_waiting_limit(1)
+  for letter in ["B", "C", "D", "E", "F"] {
+    reads.push(shelf.rcu.begin_read(0, shelf.id))
+    shelf.publish(letter)
+    expect run(edit shelf.rcu) == ""
+  }
+
+  expect shelf.rcu.slot_count() == 6
+  reads.reverse()
+  for reading in take reads {
+    shelf.rcu.end_read(reading)
+    given.push(run(edit shelf.rcu))
+  }
+
+  expect given == ["E", "D", "C", "", "AB"]
+}
+
+test "a table and a callback that are none are kept back and handed over like any others" {
+  var tables = all_awake<Int?, Int?>(1), given = List<(Int?, Int?)>()
+  id = tables.add_table(none)
+  stuck = tables.begin_read(0, id)
+  tables.set_aside(0)
+  tables.publish(id, 7, none)
+  tables.run_callbacks((take callback, take table) => given.push((callback, table)))
+  expect given == [] and tables.backlog() == 1 and tables.get(stuck) is none
+  tables.end_read(stuck)
+  tables.run_callbacks((take callback, take table) => given.push((callback, table)))
+  expect given == [(none, none)] and tables.latest(id) == 7 and tables.slot_count() == 2
 }
