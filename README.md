@@ -207,7 +207,7 @@ million tables in about 0.05 s.
 ## What's proved
 These are about calls that return, so they don't rule out a panic unless they say so. They cover any
 calls in any order, but with this package's own types and closures, and not with yours. The laws
-about whole runs, in history.stet and proved.stet, use Ints for tables and callbacks.
+about whole runs, in proofs/, use Ints for tables and callbacks.
 - A read gets the latest table, and that table stays in its slot, unchanged, until the read ends.
   That holds whatever any processor does meanwhile, whichever are set aside, and even if the table
   is removed.
@@ -248,8 +248,8 @@ about whole runs, in history.stet and proved.stet, use Ints for tables and callb
   which run side by side do what they would in turn.
 
 The farms' proof is long, but you needn't read it to trust that claim. Each farm is tied to
-farm_model.stet. Each stage in fast/ claims what it makes, in the terms of stream.stet, track.stet
-and playback.stet, and fast/agreement.stet shows that those add up to the model's run.
+proofs/farm_model.stet. Each stage in fast/ claims what it makes, and fast/proofs/agreement.stet
+shows that those add up to the model's run.
 
 ## What's only tested or checked at run time
 - Checked as it compiles: losing a read, ending it twice or using it afterward is refused.

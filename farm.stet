@@ -3,21 +3,21 @@
 // repeated, skipped or given the wrong table.
 //
 // The code in fast/ is built around the numbers here and the order of the random draws. If you
-// change those, change it and farm_model.stet too, or the proof that the farms agree will fail.
+// change those, change it and proofs/farm_model.stet too, or the farms' proof will fail.
 
 pub module
 
 part proofs/farm
 
 import random
-import ./farm_model { Headway, Model, last_world, model_after }
 import ./fast/pipeline
-import ./ledger { Ledger }
+import ./proofs/farm_model { Headway, Model, last_world, model_after }
+import ./proofs/ledger { Ledger }
+import ./proofs/stream
+import ./proofs/world { Version }
 import ./rcu { Rcu, Read, TableId }
 import ./rules { RuleTable, Sensor, Stage }
 import ./scheduler { Scheduler }
-import ./stream
-import ./world { Version }
 
 // A handler judges up to this many measurements by one table, one in each step.
 internal const longest_read = 8

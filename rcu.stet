@@ -9,9 +9,9 @@ pub module
 import clock
 import ./batches { Batches }
 import ./keepers { Keeper, Keepers }
-import ./ledger { Ledger }
 import ./mask_tree { MaskTree }
 import ./pool { Pool }
+import ./proofs/ledger { Ledger }
 import ./waitlist { Waitlist }
 
 // Tells one Rcu from another. It's only ever compared, so it has no bearing on how a run goes.

@@ -3,8 +3,8 @@
 pub module
 
 import random
+import ./proofs/stream
 import ./rcu { Rcu }
-import ./stream
 
 pub type Scheduler {
   rng: random.Rng,

@@ -6,8 +6,8 @@ part proofs/cues
 
 import random { Rng }
 import ../farm { longest_read, nap_odds }
+import ../proofs/stream { Place, advanced, answer, answered, output, skipped }
 import ../rules { Sensor, Stage }
-import ../stream { Place, advanced, answer, answered, output, skipped }
 import ./draws { Draws, block_size, least_draw_for, scale, stands_for }
 
 pub type Cue = u16

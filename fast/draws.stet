@@ -7,7 +7,7 @@
 part proofs/draws
 
 import random { Rng }
-import ../stream { advanced, is_kept, output, skipped }
+import ../proofs/stream { advanced, is_kept, output, skipped }
 
 const lane_count = 8
 

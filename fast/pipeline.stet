@@ -6,13 +6,13 @@
 
 import parallel
 import ../farm { Options, Report }
-import ../farm_model { last_world }
-import ./agreement { first_playback }
+import ../proofs/farm_model { last_world }
 import ./cues { Cue, CueMaker }
 import ./planner { Event, Planner, Script }
-import ./playback { Playback }
 import ./player { Player }
-import ./track
+import ./proofs/agreement { first_playback }
+import ./proofs/playback { Playback }
+import ./proofs/track
 
 // Past this, so many draws have to be made again one at a time that the plain farm is as fast.
 const most_steps_per_update = 1_000_000

@@ -6,10 +6,10 @@ part proofs/planner
 
 import random { Rng }
 import ../farm { Options }
-import ../stream { Place, advanced, answer, answered_times, output, skipped }
+import ../proofs/stream { Place, advanced, answer, answered_times, output, skipped }
 import ./cues { Cue, band_shifts, is_cue, is_run, row_size }
 import ./draws { Draws, block_size }
-import ./track { handler_turn, track_after, whole_turn }
+import ./proofs/track { handler_turn, track_after, whole_turn }
 
 // A handler's state, and also the record of a step that needs the Rcu, which is the state that the
 // step left. From the lowest bit up, it has:

@@ -8,14 +8,14 @@
 part proofs/player
 
 import ../farm { Report }
-import ../farm_model
-import ../ledger { Ledger }
+import ../proofs/farm_model
+import ../proofs/ledger { Ledger }
+import ../proofs/world { Tally, Version, first_world }
 import ../rcu { Rcu, Read, TableId }
 import ../rules { Sensor, Stage }
-import ../world { Tally, Version, first_world }
 import ./cues
 import ./planner { Event, processor_of }
-import ./playback { Playback, is_beginning, is_ending, is_update }
+import ./proofs/playback { Playback, is_beginning, is_ending, is_update }
 
 // Twice a table's edition, plus its sensor. It's also the callback that's left for the table.
 type Label = Int

@@ -1,8 +1,8 @@
 // What a player has to do with its events, taken strictly in order. Nothing here is compiled.
-import ../rules { Sensor, Stage }
-import ../world { Tally, Version, World }
-import ./planner { Event, processor_of }
-import ./player
+import ../../proofs/world { Tally, Version, World }
+import ../../rules { Sensor, Stage }
+import ../planner { Event, processor_of }
+import ../player
 
 pub spec data Playback {
   world: World,

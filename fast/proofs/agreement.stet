@@ -1,18 +1,18 @@
 // Why playing the track's events leaves the world that the plain farm's model does, although the
 // player leaves out most ticks and runs callbacks sooner. Nothing here is compiled.
-import ../farm { Options, callbacks_per_step }
-import ../farm_model { Headway, Model, last_world, model_after }
-import ../ledger { Ledger }
-import ../rules { Sensor, Stage }
-import ../stream
-import ./cues
-import ../world { Version, World, first_world }
-import ./planner {
+import ../../farm { Options, callbacks_per_step }
+import ../../proofs/farm_model { Headway, Model, last_world, model_after }
+import ../../proofs/ledger { Ledger }
+import ../../proofs/stream
+import ../../proofs/world { Version, World, first_world }
+import ../../rules { Sensor, Stage }
+import ../cues
+import ../planner {
   Event, ending, free, idle, measurements_of, processor_bits, processor_of, state_bits, unticked,
   visiting,
 }
+import ../player { tally_of }
 import ./playback { Playback, is_beginning, is_update }
-import ./player { tally_of }
 import ./track { Turn, closing, handler_turn, track_after, whole_turn }
 
 pub spec fn first_playback(options: Options) -> Playback {

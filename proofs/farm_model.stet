@@ -1,8 +1,8 @@
 // The plain farm, as a function from one step to the next. Both farms are proved to give this one's
 // report, which is how they're known to agree. Nothing here is compiled.
 import random { Rng }
-import ./farm { Options, callbacks_per_step, longest_read, nap_odds }
-import ./rules { Sensor, Stage }
+import ../farm { Options, callbacks_per_step, longest_read, nap_odds }
+import ../rules { Sensor, Stage }
 import ./stream { answer, answered }
 import ./world { Tally, Version, World, first_world }
 

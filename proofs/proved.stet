@@ -1,10 +1,14 @@
 // Laws about whole runs. This file is only here for its proofs, and users can't import it.
+import ../rcu { Rcu, Read, Stamp, TableId }
 import ./history { History, Jammed, Step }
-import ./rcu { Rcu, Read, Stamp, TableId }
 
 // Whatever state a read begins in, and whatever any processor does while it's open, its slot still
 // has the table that was the latest when it began. The steps may begin other reads, and may end
 // those or the ones that were already open. Any number of `others` may be from other Rcus.
+//
+// This can't use `History.apply`, since a History has to hold every open read of its Rcu, and no
+// others, and to have left every callback. Here the Rcu may have reads and callbacks that nobody
+// has told this function about.
 pub fn read_through(
   edit tables: Rcu<Int, Int>,
   edit others: List<Read>,

@@ -1,6 +1,10 @@
 // An Rcu, beside a record of all that its caller has given it and been given. The claims on a
 // History hold after any steps, in any order. This file is only here for its proofs.
-import ./rcu { Rcu, Read, TableId, WaitingLimit }
+//
+// A History starts with a new Rcu and makes every call itself, which is how it can account for each
+// callback. `read_through` in proved.stet plays the same steps without that assumption, so a new
+// kind of Step needs an arm both there and in `History.apply`.
+import ../rcu { Rcu, Read, TableId, WaitingLimit }
 
 pub type Step =
   | begin_read(Int, TableId)

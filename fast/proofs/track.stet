@@ -1,11 +1,11 @@
 // The events that a planner has to make, worked out one step at a time from the plain generator.
 // Nothing here is compiled.
 import random { Rng }
-import ../farm { Options, longest_read, nap_odds }
-import ../rules { Sensor, Stage }
-import ../stream { answer, answered }
-import ./cues { band_of }
-import ./planner {
+import ../../farm { Options, longest_read, nap_odds }
+import ../../proofs/stream { answer, answered }
+import ../../rules { Sensor, Stage }
+import ../cues { band_of }
+import ../planner {
   Event, ending, free, idle, processor_bits, state_bits, unticked, updating, visiting, waking,
 }
 

@@ -1,8 +1,8 @@
 // What a farm's steps have done, as far as its report depends on it. The plain farm and the fast
 // one both claim what they do to a World. Nothing here is compiled.
-import ./farm { Report }
+import ../farm { Report }
+import ../rules { Sensor, Stage }
 import ./ledger { Ledger }
-import ./rules { Sensor, Stage }
 
 // One of the tables that a sensor has had.
 pub spec data Version { sensor: Sensor, edition: Int, stage: Stage }
