@@ -3,10 +3,14 @@
 //
 // Each call is one indivisible step of the simulation. Processors are numbered from 0, and passing
 // a number that's out of range panics.
+//
+// This file has the calls. An Rcu's fields and invariants are in rcu/state.stet, and the longer
+// work behind the calls is in the rest of that folder. `stet doc rcu.stet --code` prints this file
+// without its claims.
 
 pub module
 
-part proofs/rcu
+part rcu/state, rcu/periods, rcu/aside, rcu/reclaim, proofs/rcu
 
 import clock
 import ./batches { Batches }
@@ -38,109 +42,6 @@ pub unique type Read {
   slot: Size,
   internal readonly is_late: Bool,  // whether it began while its processor was set aside
 } must finish
-
-// How many reads a processor has open, or `idle`, or `aside` if the Keepers are counting them. With
-// all of that in one word, an ordinary read needs one load.
-type Activity = Int where aside <= it
-const idle = -1
-const aside = -2
-
-// The slot of a table's latest version, or `removed`. That mark stays for good, so an old id can't
-// come to name another table.
-type Place = Int where removed <= it <= 1 << 56
-const removed = -1
-
-type Retired<Callback: Owned> { slot: Size, callback: Callback }
-type Reclaimed<Table: Owned, Callback: Owned> { number: Size, callback: Callback, table: Table }
-
-// A Callback is any value that says what to do with an old table, such as a case of a variant or a
-// stored function. An Rcu is unique, since a copy of one would run each callback a second time.
-pub unique type Rcu<Table: Owned, Callback: Owned> {
-  stamp: Stamp,
-  pool: Pool<Table>,
-  published: List<Place>,    // for each TableId
-  activity: List<Activity>,  // for each processor
-  tree: MaskTree,
-  batches: Batches<Retired<Callback>>,
-  keepers: Keepers,
-  waitlist: Waitlist,
-  waiting_limit: WaitingLimit?,
-  // The number of grace periods that have ended.
-  pub readonly grace_periods: Size,
-} where activity.size == tree.processor_count
-  claim every p in 0..@activity.size { @tree.is_awake(p) == (@activity[p] >= 0) }
-  // A processor is set aside only while it has a read open, and no grace period waits for it.
-  claim every p: Int { @keepers.is_aside(p) == (@activity.get(p) == aside) }
-  claim every p in 0..@activity.size {
-    if @activity[p] == aside { @keepers.read_count(p) > 0 and not @tree.is_pending(p) }
-  }
-  claim @keepers.is_no_later_than(@batches.safe_count())
-  claim every slot: Size { @keepers.has_slot(slot) or not @is_in_use(slot) }
-  claim owns_slots(@pool, @published, @batches, @keepers)
-  claim @pool.used_count() == @published.count(place => place != removed) + @backlog()
-  claim is_filed(@batches, @waitlist, @keepers, none)
-  claim every method {
-    @stamp == old @stamp and @processor_count() == old @processor_count()
-  }
-  claim every pub method {
-    if (old self).is_moving() { @is_moving() }
-  }
-  // Only `wake` ends a processor's idleness, and only `go_idle` begins it.
-  claim every pub method except [wake] {
-    every p in 0..@processor_count() { @is_idle(p) or not (old self).is_idle(p) }
-  }
-  claim every pub method except [go_idle] {
-    every p in 0..@processor_count() { (old self).is_idle(p) or not @is_idle(p) }
-  }
-  // Only these two calls replace or remove a table.
-  claim every pub method except [publish, remove_table] {
-    every i, slot in old @published {
-      @published[i] == slot
-        and (slot == removed or identical(@pool.get(slot), (old @pool).get(slot)))
-    }
-  }
-  // A removed table's id stays refused. Only `add_table` has an id accepted, and only
-  // `remove_table` has one refused.
-  claim every pub method {
-    every id: TableId { @has_removed(id) or not (old self).has_removed(id) }
-  }
-  claim every pub method except [add_table] {
-    every id: TableId { (old self).owns_table(id) or not @owns_table(id) }
-  }
-  claim every pub method except [remove_table] {
-    every id: TableId { @owns_table(id) or not (old self).owns_table(id) }
-  }
-  // Only these calls add or remove a callback.
-  claim every pub method except [publish, remove_table, run_callbacks] {
-    @batches.has_same_callbacks(old @batches)
-  }
-  // A table that waits for its callback stays as it is.
-  claim every pub method {
-    every number: Size {
-      if @batches.get(number) is some(Retired { slot, .. }) {
-        identical(@pool.get(slot), (old @pool).get(slot))
-      }
-    }
-  }
-  // Only these two calls open or close a read.
-  claim every pub method except [begin_read, end_read] { @has_same_reads(old self) }
-  // No call disturbs a table that a reader holds, until the reads that are counted with it end.
-  claim every pub method { @keeps_protecting(old self) }
-  // No call changes what a processor keeps back, unless it sets it aside or ends its early reads.
-  claim every pub method {
-    if (old self).is_moving() { @keeps_back_the_same(old self) }
-  }
-  // Only these calls set a processor aside, make it ordinary again, or change the waiting limit.
-  claim every pub method except [set_aside, publish, remove_table] {
-    every p: Int { (old self).is_aside(p) or not @is_aside(p) }
-  }
-  claim every pub method except [end_read] {
-    every p: Int { @is_aside(p) or not (old self).is_aside(p) }
-  }
-  claim every pub method except [set_waiting_limit] { @waiting_limit == old @waiting_limit }
-  claim every pub method except [set_aside, set_waiting_limit] {
-    if (old self).is_plain() { @is_plain() }
-  }
 
 // Every processor starts idle. The stamp is drawn at random, since two Rcus that have had the same
 // calls are alike in every other way.
@@ -245,14 +146,6 @@ pub fn Rcu.tick(edit self, processor: Int) {
   @report_upward(processor)
 }
 
-// A `simd fn` isn't inlined in ordinary code, so a handler's loop has the registers to itself.
-simd fn Rcu.report_upward(edit self, processor: Int) {
-  claim @ledger() == (old self).ledger().passed(processor)
-
-  @tree.report(processor)
-  @advance()
-}
-
 // The processors that the current grace period is still waiting for, in rising order.
 pub fn Rcu.holdouts(self) -> List<Int> {
   claim @tree.lists_pending(result, @processor_count())
@@ -279,31 +172,6 @@ pub fn Rcu.set_aside(edit self, processor: Int) {
 
   @stop_waiting_for(processor)
   @advance()
-}
-
-// Sets a processor aside or reports for it, and leaves the caller to end the period.
-fn Rcu.stop_waiting_for(edit self, processor: Int) {
-  claim @has_only_set_aside(old self)
-  claim identical(@batches, old @batches) and @grace_periods == old @grace_periods
-  claim every p in 0..@processor_count() {
-    @tree.is_pending(p) == ((old @tree).is_pending(p) and p != processor)
-      and @is_aside(p) == ((old self).is_aside(p) or (p == processor and @open_read_count(p) > 0))
-  }
-
-  spec before = (old self).ledger()
-  claim @ledger().owing == before.owing.with_item_at(processor, false)
-  claim @ledger().awake
-    == if old @activity[processor] > 0 {
-      before.awake.with_item_at(processor, false)
-    } else {
-      before.awake
-    }
-
-  read_count = @activity[processor]
-  if read_count <= 0 { return @tree.report(processor) }
-  @keepers.set_aside(processor, read_count, @batches.safe_count())
-  @activity[processor] = aside
-  @tree.go_idle(processor)
 }
 
 // The processors that are set aside, in rising order.
@@ -391,38 +259,6 @@ pub fn Rcu.end_read(edit self, take reading: Read) {
   }
 }
 
-simd fn Rcu.end_read_aside(edit self, processor: Int, slot: Size, is_late: Bool) {
-  claim (old self).is_aside(processor) and @has_counted(old self, processor, slot, is_late, -1)
-  claim @keeps_protecting(old self) and @keeps_back_the_same(old self)
-  claim identical(self, Rcu {
-    ..old self,
-    activity: @activity,
-    tree: @tree,
-    keepers: @keepers,
-    waitlist: @waitlist,
-  })
-
-  claim every p: Int {
-    @activity.get(p) == (old @activity).get(p) or (p == processor and @activity[p] == 0)
-  }
-
-  claim every p in 0..@processor_count() { @tree.is_pending(p) == (old @tree).is_pending(p) }
-  claim @ledger()
-    == if @is_aside(processor) { (old self).ledger() } else { (old self).ledger().woken(processor) }
-
-  if @activity[processor] != aside { panic("a processor counts each of its open reads") }
-  ended = if is_late {
-    @keepers.end_late_read(processor, slot)
-  } else {
-    @keepers.end_early_read(processor)
-  }
-
-  if ended is some(keeper) { @waitlist.release(keeper) }
-  if not @keepers.restore(processor) { return }
-  @activity[processor] = 0
-  @tree.wake(processor)
-}
-
 // Writers
 
 // Publishes the first version of a table.
@@ -489,34 +325,6 @@ inline fn Rcu.finish_update(edit self) {
   if @waiting_limit is some(limit) and @batches.unready_count() >= limit { @set_holdouts_aside() }
 }
 
-// This ends the current period, and leaves the next one's holdouts alone.
-simd fn Rcu.set_holdouts_aside(edit self) {
-  claim @has_cut_short(old self, (old self).ledger())
-  claim @is_moving() and @has_only_set_aside(old self)
-
-  @stop_waiting_for_all()
-  prove @ledger() == Ledger {
-    ..(old self).ledger(),
-    awake: @ledger().awake,
-    owing: (old self).ledger().owing.map(_ => false),
-  }
-
-  @advance()
-}
-
-fn Rcu.stop_waiting_for_all(edit self) {
-  claim @has_only_set_aside(old self) and @has_let_off(old self, @processor_count())
-  claim identical(@batches, old @batches) and @grace_periods == old @grace_periods
-
-  holdouts = @holdouts()
-  for at, processor in holdouts {
-    invariant @has_only_set_aside(old self)
-    invariant @has_let_off(old self, holdouts.get(at) else @processor_count())
-
-    @stop_waiting_for(processor)
-  }
-}
-
 // Frees the slots of the old tables that are safe to reclaim, oldest first, and passes each table
 // to `run` with its callback. Given a `limit`, it stops after that many. Callbacks belong to no
 // processor, so this works even when they're all idle. Those that are kept back for a processor
@@ -550,105 +358,4 @@ pub fn Rcu.run_callbacks<Table: Owned, Callback: Owned, E>(
     prove done < runnable.size and number == runnable[done]
     run(callback, table)
   }
-}
-
-// Removes the oldest callback that can run, with its table. Most runs find nothing ready, so
-// `simd` keeps this out of a handler's loop.
-simd fn Rcu.reclaim_next(edit self) -> Reclaimed<Table, Callback>? {
-  proved require @batches.has_ready()
-  claim @has_only_reclaimed(old self)
-  claim @ledger() == (old self).ledger().reclaimed(Int(result is not none))
-  claim if (old self).is_plain() { @is_plain() }
-  claim if @has_nobody_aside() { result is not none }
-  claim if result is some(Reclaimed { number, callback, table }) {
-    (old self).can_run(number) and (old self).owes(number, callback, table) and every other: Size {
-      @is_owed(other) == (other != number and (old self).is_owed(other))
-        and (other >= number or not (old self).can_run(other))
-    }
-  } else {
-    every number: Size {
-      @is_owed(number) == (old self).is_owed(number) and not @can_run(number)
-    }
-  }
-
-  // With nobody set aside, any one that's ready can run. This names one for the prover.
-  spec ready = if @batches.ready_count > 0 {
-    @batches.front
-  } else {
-    @batches.passed_over.keys()[0]
-  }
-
-  prove @can_run(ready) or @is_kept_back(ready)
-
-  number = if @keepers.is_empty() and @batches.passed_over.is_empty() {
-    @batches.front
-  } else {
-    try first_not_kept(edit @batches, edit @waitlist, @keepers)
-  }
-
-  Retired { slot, callback } = @batches.remove(number)
-  Reclaimed { number, callback, table: @pool.release(slot) }
-}
-
-// The number of the oldest callback that can run. Any that it passes over join the waitlist.
-fn first_not_kept<Callback: Owned>(
-  edit batches: Batches<Retired<Callback>>,
-  edit waitlist: Waitlist,
-  keepers: Keepers,
-) -> Size? {
-  proved require is_filed(batches, waitlist, keepers, none)
-  proved require every number, retired in batches.passed_over {
-    keepers.callback_of(retired.slot) == number
-  }
-
-  claim is_filed(batches, waitlist, keepers, result)
-  claim batches.has_same_batches(old batches) and batches.size() == (old batches).size()
-  claim every number: Size { identical(batches.get(number), (old batches).get(number)) }
-  claim if result is some(number) { can_run(batches, keepers, number) }
-  claim every number: Size {
-    if can_run(batches, keepers, number) { result is some(oldest) and oldest <= number }
-  }
-
-  // Those that were passed over before are older than any in the queue.
-  waitlist.sort_released(keepers)
-  while waitlist.take_due() is some(number) {
-    invariant is_filed(batches, waitlist, keepers, none) and waitlist.is_sorted_out()
-
-    retired = batches.passed_over.get(number) else panic("it has yet to run")
-    keeper = keepers.keeper_of(retired.slot) else return number
-    waitlist.block(number, keeper)
-  }
-
-  while batches.ready_count > 0 {
-    invariant is_filed(batches, waitlist, keepers, none)
-    invariant every number in 0..batches.front { not can_run(batches, keepers, number) }
-    invariant batches.has_same_batches(old batches) and batches.size() == (old batches).size()
-    invariant every number: Size { identical(batches.get(number), (old batches).get(number)) }
-
-    keeper = keepers.keeper_of(batches.queue[0].slot) else return batches.front
-    waitlist.block(batches.front, keeper)
-    batches.pass_over()
-  }
-
-  none
-}
-
-// Ends the grace period if the root is empty, and starts another if callbacks need one.
-fn Rcu.advance(edit self) {
-  claim @ledger() == (old self).ledger().settled()
-
-  if not @tree.is_clear() { return }
-  @end_period()
-  if @batches.next_count() == 0 { return }
-  @batches.start_period()
-  @tree.start_period()
-
-  // If every processor is idle, no report will come to end this one.
-  if @tree.is_clear() { @end_period() }
-}
-
-fn Rcu.end_period(edit self) {
-  if @batches.waiting_count == 0 { return }
-  @batches.end_period()
-  @grace_periods += 1
 }
