@@ -297,8 +297,7 @@ pub fn Rcu.publish(edit self, id: TableId, take table: Table, take callback: Cal
   fresh = @pool.store(table)
   slot = replace(edit @published[id.index], fresh)
   @keepers.note_published(fresh)
-  @keepers.note_retired(slot, @batches.added_count())
-  @batches.add(Retired { slot, callback })
+  retire(edit @batches, edit @keepers, Retired { slot, callback })
   @finish_update()
 }
 
@@ -312,9 +311,19 @@ pub fn Rcu.remove_table(edit self, id: TableId, take callback: Callback) {
   claim @has_applied_limit(old self, (old self).ledger().retired())
 
   slot = replace(edit @published[id.index], removed)
-  @keepers.note_retired(slot, @batches.added_count())
-  @batches.add(Retired { slot, callback })
+  retire(edit @batches, edit @keepers, Retired { slot, callback })
   @finish_update()
+}
+
+// Queues the callback for a table that's no longer published. This isn't a method, since the Rcu's
+// invariants don't hold until it's done.
+inline fn retire<Callback: Owned>(
+  edit batches: Batches<Retired<Callback>>,
+  edit keepers: Keepers,
+  take retired: Retired<Callback>,
+) {
+  keepers.note_retired(retired.slot, batches.added_count())
+  batches.add(retired)
 }
 
 // Starts a grace period for a new callback if none is under way, and applies the waiting limit.
