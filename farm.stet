@@ -151,7 +151,7 @@ fn Farm.new(edit tables: Tables, options: Options) -> Farm {
 
   var visits = List<Visit?>()
   for processor in 0..tables.processor_count() {
-    invariant every p in 0..processor { tables.ledger().awake[p] }
+    invariant every p in 0..processor { tables.ledger().is_enrolled[p] }
     invariant visits.size == processor and every visit in visits { visit is none }
 
     tables.wake(processor)

@@ -1,8 +1,8 @@
 import random
 
-fn all_awake(processor_count: Size) -> MaskTree {
+fn all_enrolled(processor_count: Size) -> MaskTree {
   var tree = MaskTree.new(processor_count)
-  for processor in 0..processor_count { tree.wake(processor) }
+  for processor in 0..processor_count { tree.enroll(processor) }
   tree
 }
 
@@ -17,7 +17,7 @@ fn report_as_a_tick_does(edit tree: MaskTree, processor: Int) {
 // These sizes lie on each side of where the tree gains a group or a level.
 test "the root empties on the last report, and no sooner" {
   count = each(1, 2, 63, 64, 65, 127, 128, 512, 4096, 4097, 5000)
-  var tree = all_awake(count), order = List.filled_by(count, i => i), rng = random.new(count)
+  var tree = all_enrolled(count), order = List.filled_by(count, i => i), rng = random.new(count)
   rng.shuffle(edit order)
   tree.start_period()
   expect tree.pending_processors() == order.sorted()
@@ -32,7 +32,7 @@ test "the root empties on the last report, and no sooner" {
 
 test "only the last of a group reports upward" {
   // The first 64 processors make up group 0, which is the root's last member.
-  var tree = all_awake(127)
+  var tree = all_enrolled(127)
   tree.start_period()
   for processor in 0..63 { tree.report(processor) }
   expect tree.groups[1].pending == u64.max_value()
@@ -40,9 +40,9 @@ test "only the last of a group reports upward" {
   expect tree.groups[1].pending == u64.max_value() >> 1
 }
 
-test "a period in which everyone is idle is over at once" {
-  var tree = all_awake(300)
-  for processor in 0..300 { tree.go_idle(processor) }
+test "a period for which nobody is enrolled is over at once" {
+  var tree = all_enrolled(300)
+  for processor in 0..300 { tree.withdraw(processor) }
   tree.start_period()
   expect tree.is_clear()
 }
@@ -52,19 +52,19 @@ test "a period in which everyone is idle is over at once" {
 const watched = [0, 1, 64, 2000, 4081, 4999]
 
 type Watched = Int where 0 <= it < 6
-type Step = wake(Watched) | go_idle(Watched) | report(Watched) | start_period
+type Step = enroll(Watched) | withdraw(Watched) | report(Watched) | start_period
 
 test "the tree agrees with a flag for each processor" (steps: List<Step>) {
-  var tree = MaskTree.new(5000), awake = [false; 6], pending = [false; 6]
+  var tree = MaskTree.new(5000), enrolled = [false; 6], pending = [false; 6]
   for step in steps {
     match step {
-      :wake(i) => {
-        tree.wake(watched[i])
-        awake[i] = true
+      :enroll(i) => {
+        tree.enroll(watched[i])
+        enrolled[i] = true
       }
-      :go_idle(i) => {
-        tree.go_idle(watched[i])
-        awake[i] = false
+      :withdraw(i) => {
+        tree.withdraw(watched[i])
+        enrolled[i] = false
         pending[i] = false
       }
       :report(i) => {
@@ -73,14 +73,14 @@ test "the tree agrees with a flag for each processor" (steps: List<Step>) {
       }
       :start_period => if not pending.has(true) {
         tree.start_period()
-        pending = copy awake
+        pending = copy enrolled
       }
     }
 
     expect tree.is_clear() == not pending.has(true)
     expect tree.pending_processors() == watched.filter(processor => tree.is_pending(processor))
     for i, processor in watched {
-      expect tree.is_awake(processor) == awake[i] and tree.is_pending(processor) == pending[i]
+      expect tree.is_enrolled(processor) == enrolled[i] and tree.is_pending(processor) == pending[i]
     }
   }
 }

@@ -114,23 +114,28 @@ pub fn Rcu.wake(edit self, processor: Int) {
   }
 
   claim @ledger()
-    == if @is_aside(processor) { (old self).ledger() } else { (old self).ledger().woken(processor) }
+    == if @is_aside(processor) {
+      (old self).ledger()
+    } else {
+      (old self).ledger().enrolled(processor)
+    }
+
   claim @has_same_tables(old self)
 
   if not @is_idle(processor) { return }
   @activity[processor] = 0
-  @tree.wake(processor)
+  @tree.enroll(processor)
 }
 
 // No grace period waits for an idle processor, so it needs no more steps until it's woken.
 pub fn Rcu.go_idle(edit self, processor: Int) {
   require not @is_reading(processor)
   claim @is_idle(processor)
-  claim @ledger() == (old self).ledger().idled(processor)
+  claim @ledger() == (old self).ledger().withdrawn(processor)
   claim @has_same_tables(old self)
 
   @activity[processor] = idle
-  @tree.go_idle(processor)
+  @tree.withdraw(processor)
   @advance()
 }
 
@@ -165,7 +170,7 @@ pub fn Rcu.set_aside(edit self, processor: Int) {
   }
 
   claim if was_reading and not (old self).is_aside(processor) {
-    @ledger() == (old self).ledger().idled(processor)
+    @ledger() == (old self).ledger().withdrawn(processor)
   } else if (old self).is_moving() {
     @has_reported(old self, processor)
   }
@@ -238,7 +243,7 @@ pub fn Rcu.end_read(edit self, take reading: Read) {
   // A processor that was set aside is ordinary again, but only for periods that begin later.
   spec on = old reading.processor
   claim if (old self).is_aside(on) {
-    @ledger() == if @is_aside(on) { (old self).ledger() } else { (old self).ledger().woken(on) }
+    @ledger() == if @is_aside(on) { (old self).ledger() } else { (old self).ledger().enrolled(on) }
   } else if (old self).is_moving() {
     @has_reported(old self, on)
   }

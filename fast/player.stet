@@ -74,7 +74,7 @@ pub fn Player.new(processor_count: Size) -> Player {
   airflow = tables.add_table(Edition { label: 1, powers: recipes[4] })
   var visits = List<Visit?>()
   for processor in 0..processor_count {
-    invariant every p in 0..processor { tables.ledger().awake[p] }
+    invariant every p in 0..processor { tables.ledger().is_enrolled[p] }
     invariant visits.size == processor and every visit in visits { visit is none }
 
     tables.wake(processor)
@@ -129,7 +129,7 @@ pub fn Player.close(take self) {
 }
 
 // Whether an event begins a read or ends one is a coin toss, which is slow to branch on. So the
-// beginnings are set aside, and are played in bursts. Nothing can tell that one has been put off,
+// beginnings are put off, and are played in bursts. Nothing can tell that one has been put off,
 // until a table is replaced or that read ends.
 simd fn Player.play_chunk(edit self, events: [Event]) {
   require events.size <= chunk_size

@@ -71,10 +71,10 @@ proof fn start_is_the_models(tables: Tables, shelves: [Shelf], options: Options)
     and tables.backlog() == 0
   require shelves.size == 2 and has_first_tables(tables, shelves)
   require every p in 0..options.processors {
-    tables.ledger().awake[p] and tables.open_read_count(p) == 0
+    tables.ledger().is_enrolled[p] and tables.open_read_count(p) == 0
   }
 
-  claim tables.ledger().awake == first.world.ledger.awake
+  claim tables.ledger().is_enrolled == first.world.ledger.is_enrolled
     and tables.ledger().owing == first.world.ledger.owing
   claim has_latest(tables, shelves[0], :humidity, first.world.humidity)
   claim has_latest(tables, shelves[1], :airflow, first.world.airflow)

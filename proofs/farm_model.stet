@@ -48,7 +48,7 @@ pub spec fn Model.handled(self, processor: Int) -> Model {
 
   asked = Model { ..self, rng: answered(@rng, nap_odds) }
   is_napping = answer(@rng, nap_odds) == 0
-  if @world.ledger.awake.get(processor) != true {
+  if @world.ledger.is_enrolled.get(processor) != true {
     if is_napping { Model { ..asked, world: @world.woken(processor) } } else { asked }
   } else if is_napping {
     Model { ..asked, world: @world.idled(processor) }

@@ -2,8 +2,8 @@
 // claims what it does to this, so a proof about a run can go by these few lines.
 
 pub spec data Ledger {
-  awake: List<Bool>,  // for each processor, counting one that's set aside as idle
-  owing: List<Bool>,  // whether the current grace period is waiting for it
+  is_enrolled: List<Bool>,  // for each processor, whether it's awake and isn't set aside
+  owing: List<Bool>,        // whether the current grace period is waiting for it
   // The sizes of the three batches of callbacks. Those that are kept back count as ready.
   ready: Int,
   waiting: Int,
@@ -19,8 +19,8 @@ pub spec fn Ledger.is_owed(self) -> Bool {
   any p in 0..@owing.size { @owing[p] }
 }
 
-pub spec fn Ledger.woken(self, processor: Int) -> Ledger {
-  Ledger { ..self, awake: with_flag(@awake, processor, true) }
+pub spec fn Ledger.enrolled(self, processor: Int) -> Ledger {
+  Ledger { ..self, is_enrolled: with_flag(@is_enrolled, processor, true) }
 }
 
 // A processor has passed a point outside any read.
@@ -28,8 +28,8 @@ pub spec fn Ledger.passed(self, processor: Int) -> Ledger {
   Ledger { ..self, owing: with_flag(@owing, processor, false) }.settled()
 }
 
-pub spec fn Ledger.idled(self, processor: Int) -> Ledger {
-  Ledger { ..self, awake: with_flag(@awake, processor, false) }.passed(processor)
+pub spec fn Ledger.withdrawn(self, processor: Int) -> Ledger {
+  Ledger { ..self, is_enrolled: with_flag(@is_enrolled, processor, false) }.passed(processor)
 }
 
 // A new table takes a slot, and the pool grows only if it has none to spare.
@@ -56,7 +56,7 @@ pub spec fn Ledger.settled(self) -> Ledger {
   if @is_owed() { return self }
   ended = @ended()
   if @next == 0 { return ended }
-  begun = Ledger { ..ended, owing: @awake, waiting: @next, next: 0 }
+  begun = Ledger { ..ended, owing: @is_enrolled, waiting: @next, next: 0 }
   if begun.is_owed() { begun } else { begun.ended() }
 }
 
@@ -68,7 +68,7 @@ spec fn with_flag(flags: [Bool], at: Int, flag: Bool) -> [Bool] {
   if 0 <= at < flags.size { flags.with_item_at(at, flag) } else { flags }
 }
 
-// A period is under way just when a callback needs one, and it waits only for those who are awake.
+// A period is under way just when a callback needs one, and it waits only for the enrolled.
 pub spec fn Ledger.is_moving(self) -> Bool {
   @is_owed() == (@waiting > 0)
     and (@waiting > 0 or @next == 0)
@@ -76,14 +76,14 @@ pub spec fn Ledger.is_moving(self) -> Bool {
     and @waiting >= 0
     and @next >= 0
     and @table_count <= @slot_count
-    and @owing.size == @awake.size
-    and every p in 0..@owing.size { @awake[p] or not @owing[p] }
+    and @owing.size == @is_enrolled.size
+    and every p in 0..@owing.size { @is_enrolled[p] or not @owing[p] }
 }
 
 // A change that keeps things moving, and makes no callback ready unless it ends a period.
 pub spec fn Ledger.follows(self, before: Ledger) -> Bool {
   @is_moving()
-    and @awake.size == before.awake.size
+    and @is_enrolled.size == before.is_enrolled.size
     and @periods >= before.periods
     and @ready >= before.ready
     and (@periods > before.periods or @ready == before.ready)
@@ -92,24 +92,25 @@ pub spec fn Ledger.follows(self, before: Ledger) -> Bool {
 pub proof fn reports_keep_moving(start: Ledger, processor: Int) {
   require start.is_moving(), 0 <= processor < start.owing.size
 
-  spec (passed, idled) = (start.passed(processor), start.idled(processor))
-  claim start.woken(processor).follows(start)
+  spec (passed, withdrawn) = (start.passed(processor), start.withdrawn(processor))
+  claim start.enrolled(processor).follows(start)
   claim passed.follows(start) and (passed.periods > start.periods or not passed.owing[processor])
-  claim idled.follows(start) and (idled.periods > start.periods or not idled.owing[processor])
+  claim withdrawn.follows(start)
+    and (withdrawn.periods > start.periods or not withdrawn.owing[processor])
   claim start.owing[processor] or passed == start
   claim (passed.table_count, passed.slot_count) == (start.table_count, start.slot_count)
-  claim (idled.table_count, idled.slot_count) == (start.table_count, start.slot_count)
+  claim (withdrawn.table_count, withdrawn.slot_count) == (start.table_count, start.slot_count)
 }
 
 pub proof fn publishing_keeps_moving(start: Ledger) {
   require start.is_moving()
-  claim start.published().follows(start) and start.published().awake == start.awake
+  claim start.published().follows(start) and start.published().is_enrolled == start.is_enrolled
 }
 
 // Running callbacks sooner makes no difference to the grace periods.
 pub proof fn reports_ignore_callbacks(start: Ledger, processor: Int, count: Int) {
   claim start.reclaimed(count).passed(processor) == start.passed(processor).reclaimed(count)
-  claim start.reclaimed(count).idled(processor) == start.idled(processor).reclaimed(count)
+  claim start.reclaimed(count).withdrawn(processor) == start.withdrawn(processor).reclaimed(count)
 }
 
 // Nor to the size of the pool, if that has a slot to spare anyway.

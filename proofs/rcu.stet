@@ -136,16 +136,16 @@ internal spec fn Rcu.is_waiting_for(self, processor: Int) -> Bool {
 }
 
 // No callback is left without a grace period that will lead to it, and a grace period waits only
-// for processors that are awake.
+// for processors that are enrolled.
 internal spec fn Rcu.is_moving(self) -> Bool {
   @tree.is_clear() == (@batches.waiting_count == 0)
     and (@batches.waiting_count > 0 or @batches.next_count() == 0)
-    and every p in 0..@processor_count() { @tree.is_awake(p) or not @tree.is_pending(p) }
+    and every p in 0..@processor_count() { @tree.is_enrolled(p) or not @tree.is_pending(p) }
 }
 
 internal spec fn Rcu.ledger(self) -> Ledger {
   Ledger {
-    awake: awake_flags(@tree),
+    is_enrolled: enrolled_flags(@tree),
     owing: pending_flags(@tree),
     ready: @batches.passed_over.size + @batches.ready_count,
     waiting: @batches.waiting_count,
@@ -156,13 +156,13 @@ internal spec fn Rcu.ledger(self) -> Ledger {
   }
 }
 
-spec fn awake_flags(tree: MaskTree) -> [Bool] {
+spec fn enrolled_flags(tree: MaskTree) -> [Bool] {
   opaque
 
   claim result.size == tree.processor_count
-  claim every p in 0..tree.processor_count { result[p] == tree.is_awake(p) }
+  claim every p in 0..tree.processor_count { result[p] == tree.is_enrolled(p) }
 
-  range_list(0, tree.processor_count).map(p => tree.is_awake(p))
+  range_list(0, tree.processor_count).map(p => tree.is_enrolled(p))
 }
 
 spec fn pending_flags(tree: MaskTree) -> [Bool] {
@@ -228,7 +228,7 @@ spec fn Rcu.has_let_off(self, before: Rcu<Table, Callback>, end: Int) -> Bool {
 
 // Each holdout in `ledger` that's reading has been set aside, and so that period has ended.
 spec fn Rcu.has_cut_short(self, before: Rcu<Table, Callback>, ledger: Ledger) -> Bool {
-  @ledger() == Ledger { ..ledger, awake: @ledger().awake }.cut_short()
+  @ledger() == Ledger { ..ledger, is_enrolled: @ledger().is_enrolled }.cut_short()
     and every p in 0..@processor_count() {
       @is_aside(p)
         == (before.is_aside(p) or (ledger.owing.get(p) == true and @open_read_count(p) > 0))

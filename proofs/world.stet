@@ -27,7 +27,7 @@ pub spec fn first_world(processor_count: Int) -> World {
   processors = range_list(0, processor_count)
   World {
     ledger: Ledger {
-      awake: processors.map(_ => true),
+      is_enrolled: processors.map(_ => true),
       owing: processors.map(_ => false),
       ready: 0,
       waiting: 0,
@@ -83,11 +83,11 @@ pub spec fn World.updated(self, sensor: Sensor, stage: Stage) -> World {
 }
 
 pub spec fn World.woken(self, processor: Int) -> World {
-  World { ..self, ledger: @ledger.woken(processor) }
+  World { ..self, ledger: @ledger.enrolled(processor) }
 }
 
 pub spec fn World.idled(self, processor: Int) -> World {
-  World { ..self, ledger: @ledger.idled(processor) }
+  World { ..self, ledger: @ledger.withdrawn(processor) }
 }
 
 pub spec fn World.reclaimed(self, count: Int) -> World {

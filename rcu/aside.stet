@@ -14,18 +14,18 @@ fn Rcu.stop_waiting_for(edit self, processor: Int) {
 
   spec before = (old self).ledger()
   claim @ledger().owing == before.owing.with_item_at(processor, false)
-  claim @ledger().awake
+  claim @ledger().is_enrolled
     == if old @activity[processor] > 0 {
-      before.awake.with_item_at(processor, false)
+      before.is_enrolled.with_item_at(processor, false)
     } else {
-      before.awake
+      before.is_enrolled
     }
 
   read_count = @activity[processor]
   if read_count <= 0 { return @tree.report(processor) }
   @keepers.set_aside(processor, read_count, @batches.safe_count())
   @activity[processor] = aside
-  @tree.go_idle(processor)
+  @tree.withdraw(processor)
 }
 
 // This ends the current period, and leaves the next one's holdouts alone. Few updates reach the
@@ -37,7 +37,7 @@ simd fn Rcu.set_holdouts_aside(edit self) {
   @stop_waiting_for_all()
   prove @ledger() == Ledger {
     ..(old self).ledger(),
-    awake: @ledger().awake,
+    is_enrolled: @ledger().is_enrolled,
     owing: (old self).ledger().owing.map(_ => false),
   }
 
@@ -76,7 +76,11 @@ simd fn Rcu.end_read_aside(edit self, processor: Int, slot: Size, is_late: Bool)
 
   claim every p in 0..@processor_count() { @tree.is_pending(p) == (old @tree).is_pending(p) }
   claim @ledger()
-    == if @is_aside(processor) { (old self).ledger() } else { (old self).ledger().woken(processor) }
+    == if @is_aside(processor) {
+      (old self).ledger()
+    } else {
+      (old self).ledger().enrolled(processor)
+    }
 
   if @activity[processor] != aside { panic("a processor counts each of its open reads") }
   ended = if is_late {
@@ -88,5 +92,5 @@ simd fn Rcu.end_read_aside(edit self, processor: Int, slot: Size, is_late: Bool)
   if ended is some(keeper) { @waitlist.release(keeper) }
   if not @keepers.restore(processor) { return }
   @activity[processor] = 0
-  @tree.wake(processor)
+  @tree.enroll(processor)
 }

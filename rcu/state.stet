@@ -30,7 +30,7 @@ pub unique type Rcu<Table: Owned, Callback: Owned> {
   // The number of grace periods that have ended.
   pub readonly grace_periods: Size,
 } where activity.size == tree.processor_count
-  claim every p in 0..@activity.size { @tree.is_awake(p) == (@activity[p] >= 0) }
+  claim every p in 0..@activity.size { @tree.is_enrolled(p) == (@activity[p] >= 0) }
   // A processor is set aside only while it has a read open, and no grace period waits for it.
   claim every p: Int { @keepers.is_aside(p) == (@activity.get(p) == aside) }
   claim every p in 0..@activity.size {

@@ -64,11 +64,11 @@ spec fn is_encoded(
 
 spec fn are_encoded(handlers: [Event], model: Model) -> Bool {
   world = model.world
-  handlers.size == model.headways.size == world.visits.size == world.ledger.awake.size
+  handlers.size == model.headways.size == world.visits.size == world.ledger.is_enrolled.size
     and world.humidity.sensor == :humidity
     and world.airflow.sensor == :airflow
     and every p in 0..handlers.size {
-      is_encoded(handlers[p], p, world.visits[p], world.ledger.awake[p], model.headways[p])
+      is_encoded(handlers[p], p, world.visits[p], world.ledger.is_enrolled[p], model.headways[p])
     }
 }
 
@@ -134,7 +134,7 @@ proof fn step_agrees(model: Model, handlers: [Event], start: Playback, processor
   handler_agrees(model, handlers, processor)
   deed_agrees(model.world, start, own.events, handled.world, processor)
   grown = handled.grown(pace)
-  awake_stay(grown.world, processor)
+  enrolled_stay(grown.world, processor)
   if stream.answer(own.rng, pace) != 0 {
     plain_step_agrees(model.world, start, own.events, handled.world, processor)
   } else {
@@ -163,8 +163,8 @@ spec fn ticked(world: World, processor: Int) -> World {
   world.reclaimed(min(world.ledger.ready, callbacks_per_step)).ticked(processor)
 }
 
-proof fn awake_stay(world: World, processor: Int) {
-  claim ticked(world, processor).ledger.awake == world.ledger.awake
+proof fn enrolled_stay(world: World, processor: Int) {
+  claim ticked(world, processor).ledger.is_enrolled == world.ledger.is_enrolled
   claim ticked(world, processor) == World { ..world, ledger: ticked(world, processor).ledger }
 }
 
@@ -178,7 +178,7 @@ spec fn done(start: Playback, events: [Event]) -> Playback {
 spec fn is_deed(before: World, events: [Event], after: World, processor: Int) -> Bool {
   event = events.first()
     else return after == before
-      and (before.visit(processor) is not none or before.ledger.awake.get(processor) == false)
+      and (before.visit(processor) is not none or before.ledger.is_enrolled.get(processor) == false)
   events.size == 1
     and processor_of(event) == processor
     and (event & unticked) == 0
@@ -191,7 +191,7 @@ spec fn is_deed(before: World, events: [Event], after: World, processor: Int) ->
     } else if (event & 15) == planner.waking {
       not is_update(event)
         and before.visit(processor) is none
-        and before.ledger.awake.get(processor) == false
+        and before.ledger.is_enrolled.get(processor) == false
         and after == before.woken(processor)
     } else {
       not is_update(event) and before.visit(processor) is none and after == before.idled(processor)
@@ -218,14 +218,14 @@ proof fn handler_agrees(model: Model, handlers: [Event], processor: Int) {
 spec fn has_handler(model: Model, handler: Event, processor: Int) -> Bool {
   world = model.world
   world.has_processor(processor)
-    and model.headways.size == world.visits.size == world.ledger.awake.size
+    and model.headways.size == world.visits.size == world.ledger.is_enrolled.size
     and world.humidity.sensor == :humidity
     and world.airflow.sensor == :airflow
     and is_encoded(
       handler,
       processor,
       world.visits[processor],
-      world.ledger.awake[processor],
+      world.ledger.is_enrolled[processor],
       model.headways[processor],
     )
 }
@@ -241,7 +241,7 @@ spec fn is_turn_of(model: Model, handler: Event, processor: Int) -> Bool {
       p == processor
         or (next.headways[p] == model.headways[p]
           and next.world.visits[p] == model.world.visits[p]
-          and next.world.ledger.awake[p] == model.world.ledger.awake[p])
+          and next.world.ledger.is_enrolled[p] == model.world.ledger.is_enrolled[p])
     }
 }
 
@@ -275,7 +275,7 @@ proof fn resting_agrees(model: Model, handler: Event, processor: Int) {
   player.nothing_is_tallied(model.world.latest(Sensor.all[sensor]), length + 1)
   is_napping = stream.answer(model.rng, farm.nap_odds) == 0
   prove is_turn_of(model, handler, processor) by {
-    cases model.world.ledger.awake[processor], is_napping
+    cases model.world.ledger.is_enrolled[processor], is_napping
   }
 }
 
@@ -331,7 +331,7 @@ proof fn update_is_read_back(handler: Event, sensor: Int, stage: Int) {
 spec fn is_midway(playback: Playback, world: World, start: Ledger, processor: Int) -> Bool {
   is_ahead(playback, world, start.ready)
     and world.has_processor(processor)
-    and world.visits.size == world.ledger.awake.size
+    and world.visits.size == world.ledger.is_enrolled.size
     and world.ledger.periods >= start.periods
     and world.ledger.ready >= start.ready >= 0
     and (playback.is_lost or playback.periods_seen == start.periods)
@@ -345,7 +345,7 @@ proof fn deed_agrees(
   processor: Int,
 ) {
   require is_level(start, before), is_deed(before, events, after, processor)
-  require before.has_processor(processor), before.visits.size == before.ledger.awake.size
+  require before.has_processor(processor), before.visits.size == before.ledger.is_enrolled.size
 
   spec now = done(start, events)
   claim is_midway(now, after, before.ledger, processor)
@@ -367,7 +367,7 @@ proof fn plain_step_agrees(
   processor: Int,
 ) {
   require is_level(start, before), is_deed(before, events, after, processor)
-  require before.has_processor(processor), before.visits.size == before.ledger.awake.size
+  require before.has_processor(processor), before.visits.size == before.ledger.is_enrolled.size
   claim is_level(start.played(events), ticked(after, processor))
 
   deed_agrees(before, start, events, after, processor)
