@@ -12,7 +12,7 @@ const fanout = 64
 // Each mask has a bit for each member, which is a processor or another group.
 type Group {
   enrolled: u64 = 0,  // members that are, or that contain, an enrolled processor
-  pending: u64 = 0,   // members that haven't reported in this grace period
+  holdouts: u64 = 0,  // members that haven't reported in this grace period
 }
 
 pub type MaskTree { groups: List<Group>, pub readonly processor_count: Size }
@@ -21,14 +21,14 @@ pub type MaskTree { groups: List<Group>, pub readonly processor_count: Size }
     and (groups.size - 1) * (fanout - 1) < processor_count <= groups.size * (fanout - 1) + 1
   // A group's bit in the group above it says whether its own mask has any bits.
   claim every g in 0..@groups.size - 1 {
-    pending_at(@groups, @processor_count + g) == (@groups[g].pending != 0)
+    holdout_at(@groups, @processor_count + g) == (@groups[g].holdouts != 0)
   }
   claim every g in 0..@groups.size - 1 {
     enrolled_at(@groups, @processor_count + g) == (@groups[g].enrolled != 0)
   }
   // The spare bits of the root are never set.
   claim every at in @processor_count + @groups.size - 1..@groups.size * fanout {
-    not pending_at(@groups, at) and not enrolled_at(@groups, at)
+    not holdout_at(@groups, at) and not enrolled_at(@groups, at)
   }
 
 // At first no processor is enrolled.
@@ -42,19 +42,19 @@ pub fn MaskTree.new(processor_count: Size) -> MaskTree {
   MaskTree { groups: List.filled(group_count, Group {}), processor_count }
 }
 
-// Whether the root is empty, which means that no processor is pending.
+// Whether the root is empty, which means that there are no holdouts.
 pub fn MaskTree.is_clear(self) -> Bool {
-  claim result == every p in 0..@processor_count { not @is_pending(p) }
+  claim result == every p in 0..@processor_count { not @is_holdout(p) }
 
   root = @groups.size - 1
-  proof if @groups[root].pending != 0 { pending_below(self, root) }
+  proof if @groups[root].holdouts != 0 { holdout_below(self, root) }
   prove every p in 0..@processor_count {
-    @groups[root].pending != 0 or not pending_at(@groups, p)
+    @groups[root].holdouts != 0 or not holdout_at(@groups, p)
   } by {
-    pending_above(self, p)
+    holdout_above(self, p)
   }
 
-  @groups[root].pending == 0
+  @groups[root].holdouts == 0
 }
 
 pub fn MaskTree.is_enrolled(self, processor: Int) -> Bool {
@@ -63,23 +63,23 @@ pub fn MaskTree.is_enrolled(self, processor: Int) -> Bool {
   (@groups[group_of(processor)].enrolled & bit_of(processor)) != 0
 }
 
-pub fn MaskTree.is_pending(self, processor: Int) -> Bool {
+pub fn MaskTree.is_holdout(self, processor: Int) -> Bool {
   require 0 <= processor < @processor_count
 
-  (@groups[group_of(processor)].pending & bit_of(processor)) != 0
+  (@groups[group_of(processor)].holdouts & bit_of(processor)) != 0
 }
 
 // The processors that have yet to report, in rising order.
-pub fn MaskTree.pending_processors(self) -> List<Int> {
-  claim @lists_pending(result, @processor_count)
+pub fn MaskTree.holdouts(self) -> List<Int> {
+  claim @lists_holdouts(result, @processor_count)
 
   var found = List<Int>()
   for g, group in @groups {
-    if group.pending == 0 { continue }
+    if group.holdouts == 0 { continue }
     for processor in g * fanout..min((g + 1) * fanout, @processor_count) {
-      invariant @lists_pending(found, processor)
+      invariant @lists_holdouts(found, processor)
 
-      if @is_pending(processor) { found.push(processor) }
+      if @is_holdout(processor) { found.push(processor) }
     }
   }
 
@@ -90,17 +90,17 @@ pub fn MaskTree.pending_processors(self) -> List<Int> {
 pub fn MaskTree.start_period(edit self) {
   require @is_clear()
   claim every p in 0..@processor_count {
-    @is_pending(p) == (old self).is_enrolled(p) and @is_enrolled(p) == (old self).is_enrolled(p)
+    @is_holdout(p) == (old self).is_enrolled(p) and @is_enrolled(p) == (old self).is_enrolled(p)
   }
 
-  for edit group in @groups { group.pending = group.enrolled }
+  for edit group in @groups { group.holdouts = group.enrolled }
 }
 
 // Whether a processor is the only member of its group that has yet to report.
 pub fn MaskTree.is_last_in_group(self, processor: Int) -> Bool {
   require 0 <= processor < @processor_count
 
-  @groups[group_of(processor)].pending == bit_of(processor)
+  @groups[group_of(processor)].holdouts == bit_of(processor)
 }
 
 // Clears the bit of a processor that isn't the last in its group, so there's nothing to pass
@@ -109,19 +109,19 @@ pub fn MaskTree.report_in_group(edit self, processor: Int) {
   require 0 <= processor < @processor_count, not @is_last_in_group(processor)
   claim @is_clear() == (old self).is_clear()
   claim every p in 0..@processor_count {
-    @is_pending(p) == (p != processor and (old self).is_pending(p))
+    @is_holdout(p) == (p != processor and (old self).is_holdout(p))
       and @is_enrolled(p) == (old self).is_enrolled(p)
   }
 
-  proof keeps_a_bit(@groups[group_of(processor)].pending, processor % fanout)
-  @groups[group_of(processor)].pending &= ~bit_of(processor)
+  proof keeps_a_bit(@groups[group_of(processor)].holdouts, processor % fanout)
+  @groups[group_of(processor)].holdouts &= ~bit_of(processor)
 }
 
 // Clears a processor's bit. The last member of each group to report clears that group's bit too.
 pub fn MaskTree.report(edit self, processor: Int) {
   require 0 <= processor < @processor_count
   claim every p in 0..@processor_count {
-    @is_pending(p) == (p != processor and (old self).is_pending(p))
+    @is_holdout(p) == (p != processor and (old self).is_holdout(p))
       and @is_enrolled(p) == (old self).is_enrolled(p)
   }
 
@@ -130,19 +130,19 @@ pub fn MaskTree.report(edit self, processor: Int) {
   while at < root {
     decreases root - at
     invariant at == processor
-      or (@processor_count <= at <= root and @groups[at - @processor_count].pending == 0)
+      or (@processor_count <= at <= root and @groups[at - @processor_count].holdouts == 0)
     invariant every g in 0..@groups.size - 1 {
       @processor_count + g == at
-        or pending_at(@groups, @processor_count + g) == (@groups[g].pending != 0)
+        or holdout_at(@groups, @processor_count + g) == (@groups[g].holdouts != 0)
     }
 
     invariant every p in 0..@processor_count {
-      pending_at(@groups, p) == (pending_at(old @groups, p) and (p == at or p != processor))
+      holdout_at(@groups, p) == (holdout_at(old @groups, p) and (p == at or p != processor))
     }
 
     edit group = @groups[group_of(at)]
-    group.pending &= ~bit_of(at)
-    if group.pending != 0 { return }
+    group.holdouts &= ~bit_of(at)
+    if group.holdouts != 0 { return }
     at = @processor_count + group_of(at)
   }
 }
@@ -152,7 +152,7 @@ pub fn MaskTree.enroll(edit self, processor: Int) {
   require 0 <= processor < @processor_count
   claim every p in 0..@processor_count {
     @is_enrolled(p) == (p == processor or (old self).is_enrolled(p))
-      and @is_pending(p) == (old self).is_pending(p)
+      and @is_holdout(p) == (old self).is_holdout(p)
   }
 
   root = @processor_count + @groups.size - 1
@@ -183,7 +183,7 @@ pub fn MaskTree.withdraw(edit self, processor: Int) {
   require 0 <= processor < @processor_count
   claim every p in 0..@processor_count {
     @is_enrolled(p) == (p != processor and (old self).is_enrolled(p))
-      and @is_pending(p) == (p != processor and (old self).is_pending(p))
+      and @is_holdout(p) == (p != processor and (old self).is_holdout(p))
   }
 
   @report(processor)
@@ -221,18 +221,18 @@ fn bit_of(position: Int) -> u64 {
   u64(1) << (position % fanout)
 }
 
-// The list has just the pending processors that come before `end`, in rising order.
-pub spec fn MaskTree.lists_pending(self, list: [Int], end: Int) -> Bool {
-  (every p in list { 0 <= p < min(end, @processor_count) and @is_pending(p) })
-    and (every p in 0..min(end, @processor_count) { list.has(p) or not @is_pending(p) })
+// The list has just the holdouts that come before `end`, in rising order.
+pub spec fn MaskTree.lists_holdouts(self, list: [Int], end: Int) -> Bool {
+  (every p in list { 0 <= p < min(end, @processor_count) and @is_holdout(p) })
+    and (every p in 0..min(end, @processor_count) { list.has(p) or not @is_holdout(p) })
     and every j in 0..list.size {
       every i in 0..j { list[i] < list[j] }
     }
 }
 
-spec fn pending_at(groups: [Group], position: Int) -> Bool {
+spec fn holdout_at(groups: [Group], position: Int) -> Bool {
   0 <= position < groups.size * fanout
-    and has_bit(groups[position / fanout].pending, position % fanout)
+    and has_bit(groups[position / fanout].holdouts, position % fanout)
 }
 
 spec fn enrolled_at(groups: [Group], position: Int) -> Bool {
@@ -240,25 +240,25 @@ spec fn enrolled_at(groups: [Group], position: Int) -> Bool {
     and has_bit(groups[position / fanout].enrolled, position % fanout)
 }
 
-// Following set bits down from a group ends at a processor that's pending.
-proof fn pending_below(tree: MaskTree, group: Int) {
-  require 0 <= group < tree.groups.size, tree.groups[group].pending != 0
+// Following set bits down from a group ends at a holdout.
+proof fn holdout_below(tree: MaskTree, group: Int) {
+  require 0 <= group < tree.groups.size, tree.groups[group].holdouts != 0
   decreases group
-  claim any p in 0..tree.processor_count { tree.is_pending(p) }
+  claim any p in 0..tree.processor_count { tree.is_holdout(p) }
 
-  member = group * fanout + tree.groups[group].pending.trailing_zeros()
-  prove pending_at(tree.groups, member)
-  if member >= tree.processor_count { pending_below(tree, member - tree.processor_count) }
+  member = group * fanout + tree.groups[group].holdouts.trailing_zeros()
+  prove holdout_at(tree.groups, member)
+  if member >= tree.processor_count { holdout_below(tree, member - tree.processor_count) }
 }
 
 // Following a set bit up through the groups ends at a root that isn't empty.
-proof fn pending_above(tree: MaskTree, position: Int) {
+proof fn holdout_above(tree: MaskTree, position: Int) {
   require 0 <= position < tree.groups.size * fanout
   decreases tree.groups.size - position / fanout
-  claim if pending_at(tree.groups, position) { tree.groups[tree.groups.size - 1].pending != 0 }
+  claim if holdout_at(tree.groups, position) { tree.groups[tree.groups.size - 1].holdouts != 0 }
 
   group = position / fanout
-  if group < tree.groups.size - 1 { pending_above(tree, tree.processor_count + group) }
+  if group < tree.groups.size - 1 { holdout_above(tree, tree.processor_count + group) }
 }
 
 // Clearing a bit empties a mask only if that was its one bit.

@@ -20,11 +20,11 @@ test "the root empties on the last report, and no sooner" {
   var tree = all_enrolled(count), order = List.filled_by(count, i => i), rng = random.new(count)
   rng.shuffle(edit order)
   tree.start_period()
-  expect tree.pending_processors() == order.sorted()
+  expect tree.holdouts() == order.sorted()
   for processor in order {
-    expect not tree.is_clear() and tree.is_pending(processor)
+    expect not tree.is_clear() and tree.is_holdout(processor)
     report_as_a_tick_does(edit tree, processor)
-    expect not tree.is_pending(processor) and not tree.is_last_in_group(processor)
+    expect not tree.is_holdout(processor) and not tree.is_last_in_group(processor)
   }
 
   expect tree.is_clear()
@@ -35,9 +35,9 @@ test "only the last of a group reports upward" {
   var tree = all_enrolled(127)
   tree.start_period()
   for processor in 0..63 { tree.report(processor) }
-  expect tree.groups[1].pending == u64.max_value()
+  expect tree.groups[1].holdouts == u64.max_value()
   tree.report(63)
-  expect tree.groups[1].pending == u64.max_value() >> 1
+  expect tree.groups[1].holdouts == u64.max_value() >> 1
 }
 
 test "a period for which nobody is enrolled is over at once" {
@@ -55,32 +55,33 @@ type Watched = Int where 0 <= it < 6
 type Step = enroll(Watched) | withdraw(Watched) | report(Watched) | start_period
 
 test "the tree agrees with a flag for each processor" (steps: List<Step>) {
-  var tree = MaskTree.new(5000), enrolled = [false; 6], pending = [false; 6]
+  var tree = MaskTree.new(5000), is_enrolled = [false; 6], is_holdout = [false; 6]
   for step in steps {
     match step {
       :enroll(i) => {
         tree.enroll(watched[i])
-        enrolled[i] = true
+        is_enrolled[i] = true
       }
       :withdraw(i) => {
         tree.withdraw(watched[i])
-        enrolled[i] = false
-        pending[i] = false
+        is_enrolled[i] = false
+        is_holdout[i] = false
       }
       :report(i) => {
         report_as_a_tick_does(edit tree, watched[i])
-        pending[i] = false
+        is_holdout[i] = false
       }
-      :start_period => if not pending.has(true) {
+      :start_period => if not is_holdout.has(true) {
         tree.start_period()
-        pending = copy enrolled
+        is_holdout = copy is_enrolled
       }
     }
 
-    expect tree.is_clear() == not pending.has(true)
-    expect tree.pending_processors() == watched.filter(processor => tree.is_pending(processor))
+    expect tree.is_clear() == not is_holdout.has(true)
+    expect tree.holdouts() == watched.filter(processor => tree.is_holdout(processor))
     for i, processor in watched {
-      expect tree.is_enrolled(processor) == enrolled[i] and tree.is_pending(processor) == pending[i]
+      expect tree.is_enrolled(processor) == is_enrolled[i]
+        and tree.is_holdout(processor) == is_holdout[i]
     }
   }
 }

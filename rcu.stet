@@ -153,9 +153,9 @@ pub fn Rcu.tick(edit self, processor: Int) {
 
 // The processors that the current grace period is still waiting for, in rising order.
 pub fn Rcu.holdouts(self) -> List<Int> {
-  claim @tree.lists_pending(result, @processor_count())
+  claim @tree.lists_holdouts(result, @processor_count())
 
-  @tree.pending_processors()
+  @tree.holdouts()
 }
 
 // Carries on without a processor that may be stuck in a read. No grace period waits for it, not

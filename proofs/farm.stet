@@ -75,7 +75,7 @@ proof fn start_is_the_models(tables: Tables, shelves: [Shelf], options: Options)
   }
 
   claim tables.ledger().is_enrolled == first.world.ledger.is_enrolled
-    and tables.ledger().owing == first.world.ledger.owing
+    and tables.ledger().is_holdout == first.world.ledger.is_holdout
   claim has_latest(tables, shelves[0], :humidity, first.world.humidity)
   claim has_latest(tables, shelves[1], :airflow, first.world.airflow)
   claim first.headways.sum(headway => headway.tally.count) == 0

@@ -70,7 +70,7 @@ pub fn History.follow(edit self, steps: [Step]) -> Bool {
     invariant @has_kept_up_with(old self) and has_passed.size == @tables.processor_count()
     invariant if @tables.grace_periods == old @tables.grace_periods and (old self).is_in_period() {
       @is_in_period()
-        and every p in 0..has_passed.size { not (has_passed[p] and @tables.is_waiting_for(p)) }
+        and every p in 0..has_passed.size { not (has_passed[p] and @tables.is_holdout(p)) }
     } else {
       @covered_count() >= old @left.size
     }
@@ -108,9 +108,7 @@ pub fn History.apply(edit self, step: Step) {
   // A period waits for no more processors as it goes on, and not for one that has passed.
   claim if @tables.grace_periods == old @tables.grace_periods and (old self).is_in_period() {
     @is_in_period() and every p in 0..@tables.processor_count() {
-      if @tables.is_waiting_for(p) {
-        (old @tables).is_waiting_for(p) and (old self).passer(step) != p
-      }
+      if @tables.is_holdout(p) { (old @tables).is_holdout(p) and (old self).passer(step) != p }
     }
   } else {
     @covered_count() == @left.size

@@ -3,7 +3,7 @@
 
 pub spec data Ledger {
   is_enrolled: List<Bool>,  // for each processor, whether it's awake and isn't set aside
-  owing: List<Bool>,        // whether the current grace period is waiting for it
+  is_holdout: List<Bool>,   // whether the current grace period is waiting for it
   // The sizes of the three batches of callbacks. Those that are kept back count as ready.
   ready: Int,
   waiting: Int,
@@ -15,8 +15,8 @@ pub spec data Ledger {
 
 pub spec fn Ledger.backlog(self) -> Int { @ready + @waiting + @next }
 
-pub spec fn Ledger.is_owed(self) -> Bool {
-  any p in 0..@owing.size { @owing[p] }
+pub spec fn Ledger.has_holdouts(self) -> Bool {
+  any p in 0..@is_holdout.size { @is_holdout[p] }
 }
 
 pub spec fn Ledger.enrolled(self, processor: Int) -> Ledger {
@@ -25,7 +25,7 @@ pub spec fn Ledger.enrolled(self, processor: Int) -> Ledger {
 
 // A processor has passed a point outside any read.
 pub spec fn Ledger.passed(self, processor: Int) -> Ledger {
-  Ledger { ..self, owing: with_flag(@owing, processor, false) }.settled()
+  Ledger { ..self, is_holdout: with_flag(@is_holdout, processor, false) }.settled()
 }
 
 pub spec fn Ledger.withdrawn(self, processor: Int) -> Ledger {
@@ -48,16 +48,16 @@ pub spec fn Ledger.reclaimed(self, count: Int) -> Ledger {
 
 // The period waits for nobody any longer.
 pub spec fn Ledger.cut_short(self) -> Ledger {
-  Ledger { ..self, owing: @owing.map(_ => false) }.settled()
+  Ledger { ..self, is_holdout: @is_holdout.map(_ => false) }.settled()
 }
 
-// Once nobody is owing, the period ends, and another begins for every callback that's left.
+// Once there are no holdouts, the period ends, and another begins for every callback that's left.
 pub spec fn Ledger.settled(self) -> Ledger {
-  if @is_owed() { return self }
+  if @has_holdouts() { return self }
   ended = @ended()
   if @next == 0 { return ended }
-  begun = Ledger { ..ended, owing: @is_enrolled, waiting: @next, next: 0 }
-  if begun.is_owed() { begun } else { begun.ended() }
+  begun = Ledger { ..ended, is_holdout: @is_enrolled, waiting: @next, next: 0 }
+  if begun.has_holdouts() { begun } else { begun.ended() }
 }
 
 pub spec fn Ledger.ended(self) -> Ledger {
@@ -70,14 +70,14 @@ spec fn with_flag(flags: [Bool], at: Int, flag: Bool) -> [Bool] {
 
 // A period is under way just when a callback needs one, and it waits only for the enrolled.
 pub spec fn Ledger.is_moving(self) -> Bool {
-  @is_owed() == (@waiting > 0)
+  @has_holdouts() == (@waiting > 0)
     and (@waiting > 0 or @next == 0)
     and @ready >= 0
     and @waiting >= 0
     and @next >= 0
     and @table_count <= @slot_count
-    and @owing.size == @is_enrolled.size
-    and every p in 0..@owing.size { @is_enrolled[p] or not @owing[p] }
+    and @is_holdout.size == @is_enrolled.size
+    and every p in 0..@is_holdout.size { @is_enrolled[p] or not @is_holdout[p] }
 }
 
 // A change that keeps things moving, and makes no callback ready unless it ends a period.
@@ -90,14 +90,15 @@ pub spec fn Ledger.follows(self, before: Ledger) -> Bool {
 }
 
 pub proof fn reports_keep_moving(start: Ledger, processor: Int) {
-  require start.is_moving(), 0 <= processor < start.owing.size
+  require start.is_moving(), 0 <= processor < start.is_holdout.size
 
   spec (passed, withdrawn) = (start.passed(processor), start.withdrawn(processor))
   claim start.enrolled(processor).follows(start)
-  claim passed.follows(start) and (passed.periods > start.periods or not passed.owing[processor])
+  claim passed.follows(start)
+    and (passed.periods > start.periods or not passed.is_holdout[processor])
   claim withdrawn.follows(start)
-    and (withdrawn.periods > start.periods or not withdrawn.owing[processor])
-  claim start.owing[processor] or passed == start
+    and (withdrawn.periods > start.periods or not withdrawn.is_holdout[processor])
+  claim start.is_holdout[processor] or passed == start
   claim (passed.table_count, passed.slot_count) == (start.table_count, start.slot_count)
   claim (withdrawn.table_count, withdrawn.slot_count) == (start.table_count, start.slot_count)
 }

@@ -127,14 +127,14 @@ pub fn finish_callbacks(edit tables: Rcu<Int, Int>) {
   // The first round ends the current grace period, and the second ends the one after it.
   for processor in 0..tables.processor_count() {
     invariant tables.is_moving()
-    invariant tables.next_count() == 0 or every p in 0..processor { not tables.is_waiting_for(p) }
+    invariant tables.next_count() == 0 or every p in 0..processor { not tables.is_holdout(p) }
 
     if not tables.is_idle(processor) { tables.tick(processor) }
   }
 
   for processor in 0..tables.processor_count() {
     invariant tables.is_moving() and tables.next_count() == 0
-    invariant every p in 0..processor { not tables.is_waiting_for(p) }
+    invariant every p in 0..processor { not tables.is_holdout(p) }
 
     if not tables.is_idle(processor) { tables.tick(processor) }
   }

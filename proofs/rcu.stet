@@ -112,7 +112,7 @@ spec fn Rcu.protects(self, reading: Read) -> Bool {
     and if @keepers.callback_of(slot) is some(number) {
       number
         >= @batches.safe_count()
-          + if @tree.is_pending(processor) { 0 } else { @batches.waiting_count }
+          + if @tree.is_holdout(processor) { 0 } else { @batches.waiting_count }
     }
 }
 
@@ -131,8 +131,8 @@ internal spec fn Rcu.holds(self, reading: Read, table: Table) -> Bool {
 
 // Grace periods
 
-internal spec fn Rcu.is_waiting_for(self, processor: Int) -> Bool {
-  0 <= processor < @processor_count() and @tree.is_pending(processor)
+internal spec fn Rcu.is_holdout(self, processor: Int) -> Bool {
+  0 <= processor < @processor_count() and @tree.is_holdout(processor)
 }
 
 // No callback is left without a grace period that will lead to it, and a grace period waits only
@@ -140,13 +140,13 @@ internal spec fn Rcu.is_waiting_for(self, processor: Int) -> Bool {
 internal spec fn Rcu.is_moving(self) -> Bool {
   @tree.is_clear() == (@batches.waiting_count == 0)
     and (@batches.waiting_count > 0 or @batches.next_count() == 0)
-    and every p in 0..@processor_count() { @tree.is_enrolled(p) or not @tree.is_pending(p) }
+    and every p in 0..@processor_count() { @tree.is_enrolled(p) or not @tree.is_holdout(p) }
 }
 
 internal spec fn Rcu.ledger(self) -> Ledger {
   Ledger {
     is_enrolled: enrolled_flags(@tree),
-    owing: pending_flags(@tree),
+    is_holdout: holdout_flags(@tree),
     ready: @batches.passed_over.size + @batches.ready_count,
     waiting: @batches.waiting_count,
     next: @batches.next_count(),
@@ -165,13 +165,13 @@ spec fn enrolled_flags(tree: MaskTree) -> [Bool] {
   range_list(0, tree.processor_count).map(p => tree.is_enrolled(p))
 }
 
-spec fn pending_flags(tree: MaskTree) -> [Bool] {
+spec fn holdout_flags(tree: MaskTree) -> [Bool] {
   opaque
 
   claim result.size == tree.processor_count
-  claim every p in 0..tree.processor_count { result[p] == tree.is_pending(p) }
+  claim every p in 0..tree.processor_count { result[p] == tree.is_holdout(p) }
 
-  range_list(0, tree.processor_count).map(p => tree.is_pending(p))
+  range_list(0, tree.processor_count).map(p => tree.is_holdout(p))
 }
 
 // A call has counted as a point outside any read, unless the processor is still in one.
@@ -219,10 +219,9 @@ spec fn Rcu.keeps_back_the_same(self, before: Rcu<Table, Callback>) -> Bool {
 // The holdouts that come before `end` no longer are, and those that are reading are set aside.
 spec fn Rcu.has_let_off(self, before: Rcu<Table, Callback>, end: Int) -> Bool {
   every p in 0..@processor_count() {
-    @is_waiting_for(p) == (before.is_waiting_for(p) and p >= end)
+    @is_holdout(p) == (before.is_holdout(p) and p >= end)
       and @is_aside(p)
-        == (before.is_aside(p)
-          or (before.is_waiting_for(p) and p < end and @open_read_count(p) > 0))
+        == (before.is_aside(p) or (before.is_holdout(p) and p < end and @open_read_count(p) > 0))
   }
 }
 
@@ -231,7 +230,7 @@ spec fn Rcu.has_cut_short(self, before: Rcu<Table, Callback>, ledger: Ledger) ->
   @ledger() == Ledger { ..ledger, is_enrolled: @ledger().is_enrolled }.cut_short()
     and every p in 0..@processor_count() {
       @is_aside(p)
-        == (before.is_aside(p) or (ledger.owing.get(p) == true and @open_read_count(p) > 0))
+        == (before.is_aside(p) or (ledger.is_holdout.get(p) == true and @open_read_count(p) > 0))
     }
 }
 

@@ -28,7 +28,7 @@ pub spec fn first_world(processor_count: Int) -> World {
   World {
     ledger: Ledger {
       is_enrolled: processors.map(_ => true),
-      owing: processors.map(_ => false),
+      is_holdout: processors.map(_ => false),
       ready: 0,
       waiting: 0,
       next: 0,

@@ -8,12 +8,12 @@ fn Rcu.stop_waiting_for(edit self, processor: Int) {
   claim @has_only_set_aside(old self)
   claim identical(@batches, old @batches) and @grace_periods == old @grace_periods
   claim every p in 0..@processor_count() {
-    @tree.is_pending(p) == ((old @tree).is_pending(p) and p != processor)
+    @tree.is_holdout(p) == ((old @tree).is_holdout(p) and p != processor)
       and @is_aside(p) == ((old self).is_aside(p) or (p == processor and @open_read_count(p) > 0))
   }
 
   spec before = (old self).ledger()
-  claim @ledger().owing == before.owing.with_item_at(processor, false)
+  claim @ledger().is_holdout == before.is_holdout.with_item_at(processor, false)
   claim @ledger().is_enrolled
     == if old @activity[processor] > 0 {
       before.is_enrolled.with_item_at(processor, false)
@@ -38,7 +38,7 @@ simd fn Rcu.set_holdouts_aside(edit self) {
   prove @ledger() == Ledger {
     ..(old self).ledger(),
     is_enrolled: @ledger().is_enrolled,
-    owing: (old self).ledger().owing.map(_ => false),
+    is_holdout: (old self).ledger().is_holdout.map(_ => false),
   }
 
   @advance()
@@ -74,7 +74,7 @@ simd fn Rcu.end_read_aside(edit self, processor: Int, slot: Size, is_late: Bool)
     @activity.get(p) == (old @activity).get(p) or (p == processor and @activity[p] == 0)
   }
 
-  claim every p in 0..@processor_count() { @tree.is_pending(p) == (old @tree).is_pending(p) }
+  claim every p in 0..@processor_count() { @tree.is_holdout(p) == (old @tree).is_holdout(p) }
   claim @ledger()
     == if @is_aside(processor) {
       (old self).ledger()

@@ -34,7 +34,7 @@ pub unique type Rcu<Table: Owned, Callback: Owned> {
   // A processor is set aside only while it has a read open, and no grace period waits for it.
   claim every p: Int { @keepers.is_aside(p) == (@activity.get(p) == aside) }
   claim every p in 0..@activity.size {
-    if @activity[p] == aside { @keepers.read_count(p) > 0 and not @tree.is_pending(p) }
+    if @activity[p] == aside { @keepers.read_count(p) > 0 and not @tree.is_holdout(p) }
   }
   claim @keepers.is_no_later_than(@batches.safe_count())
   claim every slot: Size { @keepers.has_slot(slot) or not @is_in_use(slot) }

@@ -5,24 +5,24 @@ import rcu { Rcu, Read, TableId }
 // The model has no tree, pool or queue. A table is a version number that's never used twice.
 type Model {
   awake: List<Int> = [],
-  owing: List<Int> = [],    // the processors that this grace period is waiting for
-  covered: List<Int> = [],  // the versions that were retired before it began
-  later: List<Int> = [],    // and those retired since
-  safe: List<Int> = [],     // the versions whose period is over, and whose callback hasn't run
+  holdouts: List<Int> = [],  // the processors that this grace period is waiting for
+  covered: List<Int> = [],   // the versions that were retired before it began
+  later: List<Int> = [],     // and those retired since
+  safe: List<Int> = [],      // the versions whose period is over, and whose callback hasn't run
   periods: Int = 0,
   aside: List<Int> = [],
   waiting_limit: Int? = none,
   most_alive: Int = 2,  // the most versions that there have been at once
 }
 
-fn Model.passes(edit self, processor: Int) { @owing.retain(other => other != processor) }
+fn Model.passes(edit self, processor: Int) { @holdouts.retain(other => other != processor) }
 
 fn Model.settle(edit self) {
-  while @owing.is_empty() and @covered.size + @later.size > 0 {
+  while @holdouts.is_empty() and @covered.size + @later.size > 0 {
     if not @covered.is_empty() { @periods += 1 }
     @safe.extend(@covered)
     @covered = replace(edit @later, [])
-    if not @covered.is_empty() { @owing = @awake.filter(other => not @aside.has(other)) }
+    if not @covered.is_empty() { @holdouts = @awake.filter(other => not @aside.has(other)) }
   }
 }
 
@@ -150,7 +150,7 @@ fn Trial.apply(edit self, step: Step) {
   }
 
   @model.settle()
-  expect @rcu.grace_periods == @model.periods and @rcu.holdouts() == @model.owing.sorted()
+  expect @rcu.grace_periods == @model.periods and @rcu.holdouts() == @model.holdouts.sorted()
   expect @rcu.set_aside_processors() == @model.aside.sorted()
   expect @rcu.backlog() == @retired_count() - @ran.size
   @model.most_alive = max(@model.most_alive, @version_count - @ran.size)
@@ -172,7 +172,7 @@ fn Trial.update_in_model(edit self, which: Which, successor: Int?) {
   @latest[which] = successor
   @model.settle()
   if @model.waiting_limit is some(limit) and @model.covered.size + @model.later.size >= limit {
-    for processor in copy @model.owing { @set_aside_in_model(processor) }
+    for processor in copy @model.holdouts { @set_aside_in_model(processor) }
   }
 }
 

@@ -94,7 +94,7 @@ spec fn is_level(playback: Playback, world: World) -> Bool {
 // Since the step began, no period has ended, and the tick that ends the step would change nothing.
 spec fn is_quiet(world: World, start: Ledger, processor: Int) -> Bool {
   world.ledger.ready == start.ready
-    and (world.visit(processor) is not none or world.ledger.owing.get(processor) == false)
+    and (world.visit(processor) is not none or world.ledger.is_holdout.get(processor) == false)
 }
 
 proof fn steps_agree(options: Options, count: Int) {
