@@ -136,7 +136,7 @@ fn Farm.new(edit tables: Tables, options: Options) -> Farm {
       and tables.is_plain()
       and tables.processor_count() == options.processors
     invariant tables.ledger()
-      == Ledger { ..(old tables).ledger(), table_count: count, slot_count: count }
+      == Ledger { ..(old tables).ledger(), used_count: count, slot_count: count }
 
     // Each shelf so far has its sensor's first table, under an id of its own.
     invariant has_first_tables(tables, shelves)

@@ -6,8 +6,8 @@
 // Covers each table that was the latest, or was still waiting for a grace period, at some moment.
 // Tables and callbacks are both numbered as they arrive, so two counts say which those are.
 pub data Hold {
-  table_count: Size,  // that had been published by then
-  safe_count: Size,   // of callbacks whose grace period was over
+  published_count: Size,  // of tables, by then
+  safe_count: Size,       // of callbacks whose grace period was over
 }
 
 // Processors that are set aside together share a Hold, so it costs no more to have thousands.
@@ -87,21 +87,25 @@ fn mark_ended(edit listed: [SharedHold], at: Size) {
 }
 
 // The oldest of the open holds that began once this many tables had been published.
-pub fn Holds.oldest_after(self, table_count: Size) -> Hold? {
-  claim if result is some(hold) { @sharer_count(hold) > 0 and hold.table_count >= table_count }
+pub fn Holds.oldest_after(self, published_count: Size) -> Hold? {
+  claim if result is some(hold) {
+    @sharer_count(hold) > 0 and hold.published_count >= published_count
+  }
+
   claim every other: Hold {
-    if @sharer_count(other) > 0 and other.table_count >= table_count {
+    if @sharer_count(other) > 0 and other.published_count >= published_count {
       result is some(hold) and hold.is_no_later_than(other)
     }
   }
 
-  var at = @listed.partition_point(shared_hold => shared_hold.hold.table_count < table_count)
+  var at =
+    @listed.partition_point(shared_hold => shared_hold.hold.published_count < published_count)
   while at < @listed.size and @listed[at].skip > 0 { at += @listed[at].skip }
   @listed.get(at)?.hold
 }
 
 pub fn Hold.is_no_later_than(self, other: Hold) -> Bool {
-  @table_count <= other.table_count and @safe_count <= other.safe_count
+  @published_count <= other.published_count and @safe_count <= other.safe_count
 }
 
 // The claims above are written in terms of these definitions, which are never compiled.

@@ -38,7 +38,7 @@ test "callbacks that the next hold keeps back go to it, and aren't looked at" {
   own_count = each(4, 8)
   for number in reverse 0..9 {
     safe_count = if number < own_count { 0 } else { 3 }
-    waitlist.block(number, :early_reads(Hold { table_count: 1, safe_count }))
+    waitlist.block(number, :early_reads(Hold { published_count: 1, safe_count }))
   }
 
   for processor in 0..3 {

@@ -42,7 +42,7 @@ spec fn has_visit(
     and not visit.reading.is_late
     and (visit.label.sensor, visit.label.edition) == (version.sensor, version.edition)
     and visit.measurements_left == headway.measurements_left
-    and tables.holds(visit.reading, Edition {
+    and tables.is_read_of(visit.reading, Edition {
       label: visit.label,
       rules: rules.recipe(version.sensor, version.stage),
     })

@@ -36,7 +36,7 @@ pub type History {
 }
   claim accounts_for(@left, @handed, @tables)
   // Every open read still has its table, and the Rcu counts just those reads.
-  claim every held in @held { @tables.holds(held.reading, held.table) }
+  claim every held in @held { @tables.is_read_of(held.reading, held.table) }
   claim every p in 0..@tables.processor_count() {
     @tables.open_read_count(p) == @held.count(held => held.reading.processor == p)
   }

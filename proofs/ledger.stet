@@ -8,8 +8,8 @@ pub spec data Ledger {
   ready: Int,
   waiting: Int,
   next: Int,
-  periods: Int,      // that have ended
-  table_count: Int,  // published or retired
+  periods: Int,     // that have ended
+  used_count: Int,  // of slots, by tables that are published or retired
   slot_count: Int,
 }
 
@@ -34,7 +34,7 @@ pub spec fn Ledger.withdrawn(self, processor: Int) -> Ledger {
 
 // A new table takes a slot, and the pool grows only if it has none to spare.
 pub spec fn Ledger.stored(self) -> Ledger {
-  Ledger { ..self, table_count: @table_count + 1, slot_count: max(@slot_count, @table_count + 1) }
+  Ledger { ..self, used_count: @used_count + 1, slot_count: max(@slot_count, @used_count + 1) }
 }
 
 // A table that's replaced or removed keeps its slot, and its callback joins the next batch.
@@ -43,7 +43,7 @@ pub spec fn Ledger.retired(self) -> Ledger { Ledger { ..self, next: @next + 1 }.
 pub spec fn Ledger.published(self) -> Ledger { @stored().retired() }
 
 pub spec fn Ledger.reclaimed(self, count: Int) -> Ledger {
-  Ledger { ..self, ready: @ready - count, table_count: @table_count - count }
+  Ledger { ..self, ready: @ready - count, used_count: @used_count - count }
 }
 
 // The period waits for nobody any longer.
@@ -75,7 +75,7 @@ pub spec fn Ledger.is_moving(self) -> Bool {
     and @ready >= 0
     and @waiting >= 0
     and @next >= 0
-    and @table_count <= @slot_count
+    and @used_count <= @slot_count
     and @is_holdout.size == @is_enrolled.size
     and every p in 0..@is_holdout.size { @is_enrolled[p] or not @is_holdout[p] }
 }
@@ -99,8 +99,8 @@ pub proof fn reports_keep_moving(start: Ledger, processor: Int) {
   claim withdrawn.follows(start)
     and (withdrawn.periods > start.periods or not withdrawn.is_holdout[processor])
   claim start.is_holdout[processor] or passed == start
-  claim (passed.table_count, passed.slot_count) == (start.table_count, start.slot_count)
-  claim (withdrawn.table_count, withdrawn.slot_count) == (start.table_count, start.slot_count)
+  claim (passed.used_count, passed.slot_count) == (start.used_count, start.slot_count)
+  claim (withdrawn.used_count, withdrawn.slot_count) == (start.used_count, start.slot_count)
 }
 
 pub proof fn publishing_keeps_moving(start: Ledger) {
@@ -116,6 +116,6 @@ pub proof fn reports_ignore_callbacks(start: Ledger, processor: Int, count: Int)
 
 // Nor to the size of the pool, if that has a slot to spare anyway.
 pub proof fn publishing_ignores_callbacks(start: Ledger, count: Int) {
-  require count == 0 or (count > 0 and start.table_count < start.slot_count)
+  require count == 0 or (count > 0 and start.used_count < start.slot_count)
   claim start.reclaimed(count).published() == start.published().reclaimed(count)
 }

@@ -20,13 +20,13 @@ pub fn read_through(
     count_like(reading, tables, others) <= tables.count_like(reading)
   }
 
-  claim tables.holds(result, (old tables).latest(id))
+  claim tables.is_read_of(result, (old tables).latest(id))
   claim tables.get(result) == (old tables).latest(id)
 
   reading = tables.begin_read(processor, id)
   for step in steps {
     // The read has its table after every step, and not just the last.
-    invariant tables.holds(reading, (old tables).latest(id))
+    invariant tables.is_read_of(reading, (old tables).latest(id))
     invariant count_like(reading, tables, others) < tables.count_like(reading)
 
     match step {

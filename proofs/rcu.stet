@@ -125,7 +125,7 @@ spec fn Rcu.keeps_protecting(self, before: Rcu<Table, Callback>) -> Bool {
 }
 
 // The read is this Rcu's, and has this table for as long as it's open.
-internal spec fn Rcu.holds(self, reading: Read, table: Table) -> Bool {
+internal spec fn Rcu.is_read_of(self, reading: Read, table: Table) -> Bool {
   @owns_read(reading) and @protects(reading) and identical(@pool.get(reading.slot), some(table))
 }
 
@@ -151,7 +151,7 @@ internal spec fn Rcu.ledger(self) -> Ledger {
     waiting: @batches.waiting_count,
     next: @batches.next_count(),
     periods: @grace_periods,
-    table_count: @pool.used_count(),
+    used_count: @pool.used_count(),
     slot_count: @slot_count(),
   }
 }
@@ -366,7 +366,7 @@ internal spec fn Rcu.has_same_tables(self, before: Rcu<Table, Callback>) -> Bool
     and @is_plain() == before.is_plain()
     and (every reading: Read {
       every table: Table {
-        if before.holds(reading, table) { @holds(reading, table) }
+        if before.is_read_of(reading, table) { @is_read_of(reading, table) }
       }
     })
     and (every id: TableId {

@@ -33,7 +33,7 @@ pub spec fn first_world(processor_count: Int) -> World {
       waiting: 0,
       next: 0,
       periods: 0,
-      table_count: 2,
+      used_count: 2,
       slot_count: 2,
     },
     visits: processors.map(_ => no_visit()),

@@ -88,7 +88,7 @@ spec fn is_level(playback: Playback, world: World) -> Bool {
   is_ahead(playback, world, ledger.ready)
     and (playback.is_lost
       or (playback.periods_seen == ledger.periods
-        and (ledger.ready == 0 or ledger.table_count < ledger.slot_count)))
+        and (ledger.ready == 0 or ledger.used_count < ledger.slot_count)))
 }
 
 // Since the step began, no period has ended, and the tick that ends the step would change nothing.
@@ -350,9 +350,7 @@ proof fn deed_agrees(
   spec now = done(start, events)
   claim is_midway(now, after, before.ledger, processor)
   claim after.ledger.periods != before.ledger.periods or is_quiet(after, before.ledger, processor)
-  claim now.is_lost
-    or before.ledger.ready == 0
-    or after.ledger.table_count < after.ledger.slot_count
+  claim now.is_lost or before.ledger.ready == 0 or after.ledger.used_count < after.ledger.slot_count
   claim if events.size == 0 or is_beginning(events[0]) { after.ledger == before.ledger }
 
   ledger.reports_keep_moving(before.ledger, processor)
@@ -387,7 +385,7 @@ proof fn update_agrees(
 
   require is_midway(now, world, start, processor), is_update_of(event, processor, sensor, stage)
   require world.ledger.periods != start.periods or is_quiet(world, start, processor)
-  require now.is_lost or start.ready == 0 or world.ledger.table_count < world.ledger.slot_count
+  require now.is_lost or start.ready == 0 or world.ledger.used_count < world.ledger.slot_count
 
   claim is_level(now.after(event), ticked(world.updated(sensor, stage), processor))
 

@@ -25,7 +25,10 @@ spec fn Player.has_visit(self, processor: Int, expected: Version?) -> Bool {
     and visit.reading.processor == processor
     and not visit.reading.is_late
     and is_label(visit.label, version)
-    and @tables.holds(visit.reading, Edition { label: visit.label, powers: powers_of(version) })
+    and @tables.is_read_of(visit.reading, Edition {
+      label: visit.label,
+      powers: powers_of(version),
+    })
 }
 
 spec fn Player.has_latest(self, sensor: Sensor, version: Version) -> Bool {
