@@ -12,8 +12,9 @@ import ./draws { Draws, block_size, least_draw_for, scale, stands_for }
 
 pub type Cue = u16
 
-// A cue's fields. The low four bits are how a visit would open: its sensor, times 8, plus its
-// length less one.
+// A cue's fields. The lowest are how a visit would open: its length less one, and above that a bit
+// for its sensor.
+const length_width = longest_read.trailing_zeros()
 pub const opening_bits = 15
 pub const band_shifts = [4, 7]       // three bits for each sensor, with a measurement's band
 pub const naps = 1 << 10             // an idle handler would wake, or a free one go idle
@@ -21,6 +22,9 @@ pub const updates_after_1 = 1 << 11  // the grower would act, in a step of this 
 pub const updates_after_2 = 1 << 12
 pub const updates_after_4 = 1 << 13
 pub const stage_shift = 14
+
+// The sensor in the opening that a word's lowest bits have.
+pub inline fn opening_sensor(word: u64) -> Int { Int((word >> length_width) & 1) }
 
 // Measurements in one band get the same power from every recipe, so a band can stand for them.
 pub const band_count = 8

@@ -5,7 +5,7 @@
 part proofs/planner
 
 import random { Rng }
-import ../farm { Options }
+import ../farm { Options, longest_read }
 import ../proofs/stream { Place, advanced, answer, answered_times, output, skipped }
 import ./cues { Cue, band_shifts, is_cue, is_run, row_size }
 import ./draws { Draws, block_size }
@@ -15,27 +15,60 @@ import ./proofs/track { handler_turn, track_after, whole_turn }
 // step left. From the lowest bit up, it has:
 //
 //      8 bits   a code
-//     32 bits   for each measurement of the visit, four bits with 8 plus its band
+//     32 bits   for each measurement of the visit, a nibble with `noted_bit` plus its band
 //     24 bits   the processor
 pub type Event = u64
 
-pub const most_processors = 1 << 24
+const measurements_shift = 8
+const processor_shift = 40
 
-// The codes. As a state, `visiting` is added to the sensor times 8, and to one less than the number
-// of measurements that are left. As an event, it begins a read.
+pub const most_processors = 1 << 24
+pub const processor_bits: u64 = (most_processors - 1) << processor_shift
+
+// A measurement's nibble has this bit once it has been made, so that band 0 isn't taken for none.
+pub const noted_bit = 8
+pub const nibble_size = 4
+
+// The codes. As a state, `visiting` is added to a cue's opening, whose length counts down with each
+// measurement. As an event, it begins a read.
 pub const visiting = 16
 pub const free = 0  // as an event, the read ends
 pub const idle = 1
 pub const ending = 2     // only a state: the next step ends the read
 pub const waking = 3     // only an event
-pub const updating = 8   // only an event, which is added to the sensor times 4 and the stage
+pub const updating = 8   // only an event, which is added to a recipe's number
 pub const unticked = 32  // added to an event that isn't the last of its step
 pub const state_bits = 31
 
-pub const processor_bits: u64 = (most_processors - 1) << 40
+// The part of a code that's below `visiting`.
+const deed_bits = visiting - 1
 
-pub inline fn processor_of(event: Event) -> Int { Int(event >> 40) }
-pub inline fn measurements_of(event: Event) -> u32 { u32((event >> 8) & 0xffff_ffff) }
+// A recipe's number has its stage in this many bits, and its sensor in the next.
+const stage_width = 2
+pub const recipe_count = 8
+
+pub inline fn recipe_number(sensor: Int, stage: Int) -> Int { (sensor << stage_width) + stage }
+
+// What any event says.
+pub inline fn processor_of(event: Event) -> Int { Int(event >> processor_shift) }
+pub inline fn begins_read(event: Event) -> Bool { (event & visiting) != 0 }
+pub inline fn ends_step(event: Event) -> Bool { (event & unticked) == 0 }
+
+// What an event does if it doesn't begin a read. If it's none of these, its processor goes idle.
+pub inline fn ends_read(event: Event) -> Bool { (event & deed_bits) == free }
+pub inline fn wakes(event: Event) -> Bool { (event & deed_bits) == waking }
+pub inline fn replaces_table(event: Event) -> Bool { (event & updating) != 0 }
+
+// What the beginning of a read says, and what its end does.
+pub inline fn sensor_read_by(event: Event) -> Int { cues.opening_sensor(event) }
+
+pub inline fn measurements_of(event: Event) -> u32 {
+  u32((event >> measurements_shift) & 0xffff_ffff)
+}
+
+// What an update says.
+pub inline fn sensor_updated_by(event: Event) -> Int { Int((event >> stage_width) & 1) }
+pub inline fn recipe_of(event: Event) -> Int { Int(event & (recipe_count - 1)) }
 
 // What a step does in each state, unless it's unusual.
 type Move {
@@ -53,11 +86,12 @@ inline fn Move.applied(self, state: Event, cue: u64) -> Event {
   (state & @kept) | ((cue & @chosen) * @placed) | @added
 }
 
+const state_count = state_bits + 1
 const moves = all_moves()
 
-fn all_moves() -> [Move; 32] {
-  var all = [move_in(free); 32]
-  for state in 0..32 { all[state] = move_in(state) }
+fn all_moves() -> [Move; state_count] {
+  var all = [move_in(free); state_count]
+  for state in 0..state_count { all[state] = move_in(state) }
   all
 }
 
@@ -73,18 +107,19 @@ fn move_in(state: Int) -> Move {
       event_count: 1,
     }
     planner.idle => Move { added: idle, unusual: cues.naps | cues.updates_after_2, draw_count: 2 }
-    ending..=15 => Move {
+    _ if state < visiting => Move {
       added: free,
       unusual: cues.updates_after_1,
       draw_count: 1,
       event_count: 1,
     }
     else => {
-      (shift, place) = (band_shifts[(state - visiting) / 8], 8 + 4 * (state % 8))
+      (sensor, later_count) = ((state - visiting) / longest_read, state % longest_read)
+      (shift, place) = (band_shifts[sensor], measurements_shift + nibble_size * later_count)
       Move {
-        chosen: u64(7) << shift,
+        chosen: u64(cues.band_count - 1) << shift,
         placed: u64(1) << (place - shift),
-        added: (u64(8) << place) + u64(if state % 8 == 0 { ending } else { state - 1 }),
+        added: (u64(noted_bit) << place) + u64(if later_count == 0 { ending } else { state - 1 }),
         unusual: cues.updates_after_2,
         draw_count: 2,
       }
@@ -118,7 +153,10 @@ pub fn Planner.new(options: Options) -> Planner {
 
   Planner {
     options: proof_only(options),
-    handlers: List.filled_by(options.processors, processor => (u64(processor) << 40) + free),
+    handlers: List.filled_by(
+      options.processors,
+      processor => (u64(processor) << processor_shift) + free,
+    ),
     scheduler: Draws.new(random.stream(options.seed, 1)),
     picks: List.filled(block_size, 0),
     steps_left: options.steps,
@@ -349,9 +387,9 @@ fn take_unusual_step(
   // The last draw so far was the grower's. The sensor is the next, which a cue has in its opening.
   choice = run[at + draw_count - 1]
   if (choice & cues.updates_after_1) == 0 { return (draw_count, event_count) }
-  (sensor, stage) = ((choice >> 3) & 1, run[at + draw_count + 1] >> cues.stage_shift)
+  (sensor, stage) = (cues.opening_sensor(choice), run[at + draw_count + 1] >> cues.stage_shift)
   events[0] |= unticked
-  events[event_count] = processor | u64(updating + sensor * 4 + stage)
+  events[event_count] = processor | u64(updating + recipe_number(sensor, stage))
   (draw_count + 2, event_count + 1)
 }
 

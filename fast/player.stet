@@ -14,30 +14,41 @@ import ../proofs/world { Tally, Version, first_world }
 import ../rcu { Rcu, Read, TableId }
 import ../rules { Sensor, Stage }
 import ./cues
-import ./planner { Event, processor_of }
+import ./planner { Event, noted_bit, processor_of, recipe_count, recipe_number }
 import ./proofs/playback { Playback, is_beginning, is_ending, is_update }
 
 // Twice a table's edition, plus its sensor. It's also the callback that's left for the table.
 type Label = Int
 
-// The power for each four bits of an event's measurements, which are 0 where there's none.
+const first_labels: [Label; 2] = [0, 1]  // for each sensor
+
+inline fn sensor_of(label: Label) -> Int { label & 1 }
+inline fn edition_of(label: Label) -> Int { label / 2 }
+inline fn next_edition(label: Label) -> Label { label + 2 }
+
+// The power for each nibble of an event's measurements, which is 0 where there's none.
 type Powers = [u8; 16]
 
 type Edition { label: Label, powers: Powers }
 
-// By the sensor times 4, plus the stage.
+// By `recipe_number`.
 const recipes = all_recipes()
 
-fn all_recipes() -> [Powers; 8] {
-  var all = [[u8(0); 16]; 8]
+fn all_recipes() -> [Powers; recipe_count] {
+  var all = [[u8(0); 16]; recipe_count]
   for sensor in Sensor.all {
     for stage in Stage.all {
-      edit powers = all[Int(sensor) * 4 + Int(stage)]
-      for band, power in cues.band_powers(sensor, stage) { powers[8 + band] = power }
+      edit powers = all[recipe_number(Int(sensor), Int(stage))]
+      for band, power in cues.band_powers(sensor, stage) { powers[noted_bit + band] = power }
     }
   }
 
   all
+}
+
+inline fn first_edition(sensor: Sensor) -> Edition {
+  powers = recipes[recipe_number(Int(sensor), Int(Stage.colonizing))]
+  Edition { label: first_labels[Int(sensor)], powers }
 }
 
 type Visit { reading: Read, label: Label }
@@ -48,8 +59,8 @@ const chunk_size = 1024
 pub type Player {
   tables: Rcu<Edition, Label>,
   ids: [TableId; 2],
-  latest: [Label; 2] = [0, 1],
-  next_to_reclaim: [Label; 2] = [0, 1],
+  latest: [Label; 2] = first_labels,
+  next_to_reclaim: [Label; 2] = first_labels,
   visits: List<Visit?>,
   // The grace periods that had ended when callbacks last ran.
   periods_seen: Int = 0,
@@ -70,8 +81,8 @@ pub fn Player.new(processor_count: Size) -> Player {
 
   // No read or id leaves a Player, so any stamp will do.
   var tables = Rcu<Edition, Label>.with_stamp(processor_count, 0)
-  humidity = tables.add_table(Edition { label: 0, powers: recipes[0] })
-  airflow = tables.add_table(Edition { label: 1, powers: recipes[4] })
+  humidity = tables.add_table(first_edition(:humidity))
+  airflow = tables.add_table(first_edition(:airflow))
   var visits = List<Visit?>()
   for processor in 0..processor_count {
     invariant every p in 0..processor { tables.ledger().is_enrolled[p] }
@@ -114,8 +125,8 @@ pub fn Player.finish(edit self) -> Report {
     outdated_reads: @outdated_reads,
     measurements: @measurements,
     total_power: @total_power,
-    updates: @latest.sum(label => label / 2),
-    callbacks: @next_to_reclaim.sum(label => label / 2),
+    updates: @latest.sum(label => edition_of(label)),
+    callbacks: @next_to_reclaim.sum(label => edition_of(label)),
     grace_periods: @tables.grace_periods,
     slots: @tables.slot_count(),
   }
@@ -143,7 +154,7 @@ simd fn Player.play_chunk(edit self, events: [Event]) {
 
     beginnings[beginning_count] = event
     others[at - beginning_count] = u16(at)
-    beginning_count += Int((event & planner.visiting) != 0)
+    beginning_count += Int(planner.begins_read(event))
   }
 
   var begun = 0
@@ -183,10 +194,10 @@ simd fn Player.play_chunk(edit self, events: [Event]) {
 inline fn Player.is_held_up(self, event: Event) -> Bool {
   claim @playback.is_garbled or result == needs_beginnings(@playback, event)
 
-  if (event & 15) == planner.free {
+  if planner.ends_read(event) {
     @visits[processor_of(event)] is none
   } else {
-    (event & planner.updating) != 0
+    planner.replaces_table(event)
   }
 }
 
@@ -196,9 +207,9 @@ inline fn Player.play_event(edit self, event: Event) {
   claim (old @playback).after(event).is_garbled or @playback == (old @playback).after(event)
 
   processor = processor_of(event)
-  if (event & 15) == planner.free {
+  if planner.ends_read(event) {
     @end_visit(event)
-  } else if (event & planner.updating) != 0 {
+  } else if planner.replaces_table(event) {
     @update(event)
 
     // With no other callback waiting, this one has begun a grace period.
@@ -207,9 +218,7 @@ inline fn Player.play_event(edit self, event: Event) {
     @wake_or_go_idle(event)
   }
 
-  if @tables.grace_periods != @periods_seen and (event & planner.unticked) == 0 {
-    @end_step(processor)
-  }
+  if @tables.grace_periods != @periods_seen and planner.ends_step(event) { @end_step(processor) }
 }
 
 inline fn Player.begin_visits(edit self, events: [Event]) {
@@ -227,7 +236,7 @@ inline fn Player.begin_visits(edit self, events: [Event]) {
 inline fn Player.begin_visit(edit self, event: Event) {
   claim @playback == (old @playback).begun(event)
 
-  (processor, sensor) = (processor_of(event), Int((event >> 3) & 1))
+  (processor, sensor) = (processor_of(event), planner.sensor_read_by(event))
   visit = Visit { reading: @tables.begin_read(processor, @ids[sensor]), label: @latest[sensor] }
 
   none = replace(edit @visits[processor], visit) else panic("a handler makes one visit at a time")
@@ -245,11 +254,11 @@ inline fn Player.end_visit(edit self, event: Event) {
   @total_power += total_power(held.powers, measurements)
   @tables.end_read(reading)
   @reads += 1
-  @outdated_reads += Int(label < @latest[label & 1])
+  @outdated_reads += Int(label < @latest[sensor_of(label)])
   proof if not @playback.is_garbled
       and @playback.world.visit(processor_of(event)) is some(version) {
     prove is_label(label, version)
-    prove (label & 1) == Int(version.sensor)
+    prove sensor_of(label) == Int(version.sensor)
     prove @tables.ledger() == @playback.ended(event).world.ledger
     prove every p in 0..@visits.size { @has_visit(p, @playback.ended(event).world.visits[p]) }
   }
@@ -257,16 +266,20 @@ inline fn Player.end_visit(edit self, event: Event) {
   @playback = proof_only(@playback.ended(event))
 }
 
-inline fn count_of(measurements: u32) -> Int { (measurements & 0x8888_8888).count_ones() }
+const noted_bits = noted_bit * 0x1111_1111  // that bit of every nibble
+const nibble_bits = 15
+
+inline fn count_of(measurements: u32) -> Int { (measurements & noted_bits).count_ones() }
 
 inline fn total_power(powers: Powers, measurements: u32) -> Int {
   claim result == power_of_first(powers, measurements, 8)
 
-  spread = (u64(measurements) << 28) | u64(measurements)
+  // This gives each nibble the low half of a byte, with the even ones first and then the odd ones.
+  spread = (u64(measurements) << (32 - planner.nibble_size)) | u64(measurements)
   var total = 0
   for k in 0..8 {
-    prove (u8.wrap(spread >> (8 * k)) & 15) == nibble(measurements, k)
-    total += powers[u8.wrap(spread >> (8 * k)) & 15]
+    prove (u8.wrap(spread >> (8 * k)) & nibble_bits) == nibble(measurements, k)
+    total += powers[u8.wrap(spread >> (8 * k)) & nibble_bits]
   }
 
   total
@@ -275,10 +288,15 @@ inline fn total_power(powers: Powers, measurements: u32) -> Int {
 inline fn Player.update(edit self, event: Event) {
   claim @playback == (old @playback).updated(event)
 
-  sensor = Int((event >> 2) & 1)
+  sensor = planner.sensor_updated_by(event)
   retired = @latest[sensor]
-  @latest[sensor] += 2
-  @tables.publish(@ids[sensor], Edition { label: retired + 2, powers: recipes[event & 7] }, retired)
+  label = next_edition(retired)
+  @latest[sensor] = label
+  @tables.publish(
+    @ids[sensor],
+    Edition { label, powers: recipes[planner.recipe_of(event)] },
+    retired,
+  )
 
   // These steps keep the proof quick.
   proof if not @playback.updated(event).is_garbled {
@@ -294,7 +312,7 @@ inline fn Player.wake_or_go_idle(edit self, event: Event) {
   claim @playback == (old @playback).acted(event)
 
   processor = processor_of(event)
-  if (event & 15) == planner.waking { @tables.wake(processor) } else { @tables.go_idle(processor) }
+  if planner.wakes(event) { @tables.wake(processor) } else { @tables.go_idle(processor) }
   @playback = proof_only(@playback.acted(event))
 }
 
@@ -318,8 +336,9 @@ fn Player.reclaim(edit self) {
   @periods_seen = @tables.grace_periods
   @tables.run_callbacks((take label, take retired) => {
     if retired.label != label { panic("a callback was given the wrong table") }
-    if label != @next_to_reclaim[label & 1] { panic("a callback was repeated or skipped") }
-    @next_to_reclaim[label & 1] += 2
+    edit expected = @next_to_reclaim[sensor_of(label)]
+    if label != expected { panic("a callback was repeated or skipped") }
+    expected = next_edition(label)
   })
 
   @playback = proof_only(@playback.reclaimed())
