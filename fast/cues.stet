@@ -15,7 +15,7 @@ pub type Cue = u16
 // A cue's fields. The lowest are how a visit would open: its length less one, and above that a bit
 // for its sensor.
 const length_width = longest_read.trailing_zeros()
-pub const opening_bits = 15
+pub const opening_bits = Sensor.all.size * longest_read - 1
 pub const band_shifts = [4, 7]       // three bits for each sensor, with a measurement's band
 pub const naps = 1 << 10             // an idle handler would wake, or a free one go idle
 pub const updates_after_1 = 1 << 11  // the grower would act, in a step of this many draws
@@ -62,7 +62,16 @@ fn band_ends(sensor: Sensor) -> [u32; band_count - 1] {
 
 const humidity_ends = band_ends(:humidity)
 const airflow_ends = band_ends(:airflow)
-const stage_ends = [least_draw_for(1, 3) - 1, least_draw_for(2, 3) - 1]
+const stage_count = u32(Stage.all.size)
+const stage_ends = [least_draw_for(1, stage_count) - 1, least_draw_for(2, stage_count) - 1]
+
+// The numbers of sensors and of lengths are powers of two, so each choice is a draw's top bits.
+const draw_width = 32
+const sensor_shift = draw_width - Sensor.all.size.trailing_zeros()
+const length_shift = draw_width - length_width
+
+// A handler naps or wakes at the draws below this.
+const nap_draws = u32((1 << draw_width) / nap_odds)
 
 // A cue looks this far past its own draw.
 const lookahead = 3
@@ -150,7 +159,7 @@ inline fn CueMaker.fill_block(edit self, edit cues: [Cue]) -> Bool {
 // Every bound that the farm draws below is one of these, or divides one.
 inline fn bounds_for(steps_per_update: u32) -> [u32; 4] {
   [
-    16,
+    nap_odds,
     u32(Stage.all.size * (Sensor.humidity.full_scale + 1)),
     u32(Sensor.airflow.full_scale + 1),
     steps_per_update,
@@ -174,8 +183,12 @@ inline fn decode_row(draws: [u32], last_update: u32) -> [u32; row_size] {
   claim every k in 0..row_size { result[k] == cue_at(draws, k, last_update) }
 
   var row = [u32(0); row_size]
-  for k in 0..row_size { row[k] = ((draws[k + 1] >> 31) << 3) | (draws[k + 2] >> 29) }
-  add_where(edit row, naps, k => draws[k] < (1 << 28))
+  for k in 0..row_size {
+    (sensor, length) = (draws[k + 1] >> sensor_shift, draws[k + 2] >> length_shift)
+    row[k] = (sensor << length_width) | length
+  }
+
+  add_where(edit row, naps, k => draws[k] < nap_draws)
   add_where(edit row, updates_after_1, k => draws[k] <= last_update)
   add_where(edit row, updates_after_2, k => draws[k + 1] <= last_update)
   add_where(edit row, updates_after_4, k => draws[k + 3] <= last_update)
