@@ -4,12 +4,24 @@ import random
 import ../rcu { Rcu, Read, TableId }
 import ../scheduler { Scheduler }
 
-type Load = farm | backlog | late_reads | many_holds | crowd | recovery | tangle | parade
+// The function that runs each load says what it times.
+type Load =
+  | farm
+  | backlog
+  | late_reads
+  | shared_backlog
+  | uneven_backlog
+  | setting_aside_at_once
+  | ending_many_reads
 
 // The order in which stuck handlers finish. `outward` spreads from one point to both ends, and
 // `inward` is that backward. `thinning` takes every other one of those that are left, in rounds.
 type Order = oldest | newest | outward | inward | shuffled | thinning
 type Eighths = Int where 0 <= it <= 8
+
+// What follows the end of each stuck read. With `update`, its processor goes idle, and then there's
+// an update and a run.
+type Sequel = nothing | run | update
 
 // Times updates and callbacks while handlers are stuck.
 data Bench {
@@ -17,16 +29,17 @@ data Bench {
   order: Order = :oldest,
   // How many eighths of the handlers are older than the point that an order spreads from.
   start: Eighths = 4,
-  // How many of a tangle's handlers are reading at once, until they're set aside.
+  sequel: Sequel = :run,
+  // How many other updates there are while a shared backlog is kept back.
+  updates: Size = 1_000_000,
+  // How many handlers are reading at once while an uneven backlog builds up.
   reach: Size = 5000,
-  // Spreads a tangle's updates among the moments when its handlers are set aside.
+  // Spreads an uneven backlog's updates among the moments when its handlers are set aside.
   spread: Bool = false,
-  // Runs the callbacks after each of a parade's reads ends.
-  busy: Bool = false,
   seed: Int = 1,
 }
 
-Bench is cli.Cli { load as "--load", order as "--order" }
+Bench is cli.Cli { load as "--load", order as "--order", sequel as "--sequel" }
 
 // A table is its edition, counting from 0, and so is the callback that's left for it.
 type Grower { tables: Rcu<Int, Int>, id: TableId, ran: Size = 0 }
@@ -37,12 +50,11 @@ fn main() -> u8 {
   match bench.load {
     :farm => run_farm(bench.seed)
     :backlog => run_backlog()
-    :late_reads => run_late_reads()
-    :many_holds => run_many_holds()
-    :crowd => run_crowd()
-    :recovery => run_recovery(bench.arrange(5000))
-    :tangle => run_tangle(bench.arrange(5000), bench.reach, bench.spread)
-    :parade => run_parade(bench.arrange(200_000), bench.busy)
+    :late_reads => run_late_reads(bench)
+    :shared_backlog => run_shared_backlog(bench)
+    :uneven_backlog => run_uneven_backlog(bench)
+    :setting_aside_at_once => run_setting_aside_at_once(bench)
+    :ending_many_reads => run_ending_many_reads(bench)
   }
 
   Log.line("took {(Clock.monotonic() - start).ms()} ms")
@@ -94,23 +106,21 @@ fn take_step(edit tables: Rcu<Int, Int>, edit visit: Visit?, processor: Int, id:
 
 // One read keeps back 100,001 callbacks, while a million others run.
 fn run_backlog() {
-  var grower = Grower.new(1), in_order = 0
+  var grower = Grower.new(1)
   stuck = grower.begin_read(0)
   for _ in 0..100_000 { grower.update() }
   grower.tables.set_aside(0)
   for _ in 0..1_000_000 { grower.update_and_run() }
   grower.print()
   grower.tables.end_read(stuck)
-  grower.tables.run_callbacks((take callback, take table) => {
-    if callback == in_order and table == in_order { in_order += 1 }
-  })
-
+  in_order = grower.run_in_order()
   Console.print("{in_order} more ran in order, leaving {grower.tables.backlog()}")
 }
 
 // Beside as many that stay kept back, 200,000 later reads keep a table each, and end one at a time.
-fn run_late_reads() {
-  var grower = Grower.new(1), reads = List<Read>()
+// They're all on one processor, which can't go idle, so no update follows them.
+fn run_late_reads(bench: Bench) {
+  var grower = Grower.new(1), reads = List<Read?>()
   stuck = grower.begin_read(0)
   for _ in 0..200_000 { grower.update() }
   grower.tables.set_aside(0)
@@ -119,118 +129,86 @@ fn run_late_reads() {
     reads.push(grower.begin_read(0))
   }
 
-  grower.end_in_turn(reads)
+  grower.print()
+  grower.end_reads(reads, bench.arrange(200_000), :run)
+  grower.print()
   grower.tables.end_read(stuck)
 }
 
-// 5,000 processors are set aside at different moments, and all keep back the same 200,000.
-fn run_many_holds() {
-  var grower = Grower.new(5000), reads = List<Read>()
-  for processor in 0..5000 { reads.push(grower.begin_read(processor)) }
+// 5,000 processors are set aside at different moments, and all keep back the same 200,000. Other
+// updates come and go, and then the reads end.
+fn run_shared_backlog(bench: Bench) {
+  var grower = Grower.new(5000)
+  reads = grower.begin_read_on_each()
   for _ in 0..200_000 { grower.update() }
-  for processor in 0..5000 {
-    grower.update()
-    grower.tables.set_aside(processor)
-  }
-
-  for _ in 0..1_000_000 { grower.update_and_run() }
-  grower.end_in_turn(reads)
-}
-
-// One update sets aside a million processors.
-fn run_crowd() {
-  var grower = Grower.new(1_000_000), reads = List<Read>()
-  for processor in 0..1_000_000 { reads.push(grower.begin_read(processor)) }
-  grower.tables.set_waiting_limit(100_000)
-  for _ in 0..200_000 { grower.update_and_run() }
-  grower.end_in_turn(reads)
-}
-
-// Processors are set aside at different moments, and all keep back the same 200,000. They finish
-// in the given order, with an update and a run after each.
-fn run_recovery(order: [Int]) {
-  var grower = Grower.new(order.size), reads = List<Read?>()
-  for processor in 0..order.size { reads.push(grower.begin_read(processor)) }
-  for _ in 0..200_000 { grower.update() }
-  for processor in 0..order.size {
-    grower.update()
-    grower.tables.set_aside(processor)
-  }
-
-  for _ in 0..1000 { grower.update_and_run() }
+  grower.set_aside_in_turn()
+  for _ in 0..bench.updates { grower.update_and_run() }
   grower.print()
-  grower.recover(reads, order)
+  grower.end_reads(reads, bench.arrange(5000), bench.sequel)
   grower.print()
 }
 
-// The same, but different processors can keep back different ones of the 200,000.
-fn run_tangle(order: [Int], reach: Size, is_spread: Bool) {
-  var grower = Grower.new(order.size), reads = List<Read?>()
-  for processor in 0..order.size { grower.tables.go_idle(processor) }
-  for processor in 0..order.size {
-    while reads.size < min(processor + reach, order.size) {
+// Different ones of 5,000 processors keep back different ones of 200,000, until their reads end.
+fn run_uneven_backlog(bench: Bench) {
+  count = 5000
+  var grower = Grower.new(count), reads = List<Read?>()
+  for processor in 0..count { grower.tables.go_idle(processor) }
+  for processor in 0..count {
+    while reads.size < min(processor + bench.reach, count) {
       grower.tables.wake(reads.size)
       reads.push(grower.begin_read(reads.size))
     }
 
-    updates = if is_spread { 200_000 / order.size } else if processor == 0 { 200_000 } else { 0 }
+    updates = if bench.spread { 200_000 / count } else if processor == 0 { 200_000 } else { 0 }
     for _ in 0..=updates { grower.update_and_run() }
     grower.tables.set_aside(processor)
   }
 
-  grower.recover(reads, order)
+  grower.end_reads(reads, bench.arrange(count), bench.sequel)
   Console.print("{grower.ran} ran, backlog {grower.tables.backlog()}")
 }
 
-// Each processor is set aside at its own moment. Unless it's busy, their reads all end before any
-// callback is run.
-fn run_parade(order: [Int], is_busy: Bool) {
-  var grower = Grower.new(order.size), reads = List<Read?>(), in_order = 0
-  for processor in 0..order.size { reads.push(grower.begin_read(processor)) }
-  for processor in 0..order.size {
-    grower.update()
-    grower.tables.set_aside(processor)
-  }
+// One update sets aside a million processors, and later their reads end.
+fn run_setting_aside_at_once(bench: Bench) {
+  var grower = Grower.new(1_000_000)
+  reads = grower.begin_read_on_each()
+  grower.tables.set_waiting_limit(100_000)
+  for _ in 0..200_000 { grower.update_and_run() }
+  grower.print()
+  grower.end_reads(reads, bench.arrange(1_000_000), bench.sequel)
+  grower.print()
+}
 
-  for processor in order {
-    grower.end_read(edit reads[processor])
-    if is_busy { grower.run() }
-  }
-
-  expect_all_ended(reads)
+// The reads of 200,000 processors end, each of which was set aside at its own moment.
+fn run_ending_many_reads(bench: Bench) {
+  var grower = Grower.new(200_000)
+  reads = grower.begin_read_on_each()
+  grower.set_aside_in_turn()
+  grower.end_reads(reads, bench.arrange(200_000), bench.sequel)
   Console.print("set aside: {grower.tables.set_aside_processors()}")
-  if is_busy { return grower.print() }
-  grower.tables.run_callbacks((take callback, take table) => {
-    if callback == in_order and table == in_order { in_order += 1 }
-  })
-
+  if bench.sequel is not :nothing { return grower.print() }
+  in_order = grower.run_in_order()
   Console.print("{in_order} ran in order, leaving {grower.tables.backlog()}")
 }
 
-// The numbers of this many processors, which were set aside from 0 upward.
+// The order in which this many reads end. They're numbered from 0, oldest first.
 fn Bench.arrange(self, count: Size) -> List<Int> {
-  var processors = List.filled_by(count, i => Int(i)), rng = random.new(@seed)
+  var reads = List.filled_by(count, i => Int(i)), rng = random.new(@seed)
   match @order {
     :oldest | :newest => {}
-    :outward | :inward => processors.sort_by(p => distance(p, count * @start / 8, count))
-    :shuffled => rng.shuffle(edit processors)
-    :thinning => processors.sort_by(p => (p + 1) & -(p + 1))
+    :outward | :inward => reads.sort_by(n => distance(n, count * @start / 8, count))
+    :shuffled => rng.shuffle(edit reads)
+    :thinning => reads.sort_by(n => (n + 1) & -(n + 1))
   }
 
-  if @order is :newest | :inward { processors.reverse() }
-  processors
+  if @order is :newest | :inward { reads.reverse() }
+  reads
 }
 
-// How far a processor is from `start`, as a part of the way to its end of the line. So as they
+// How far a read is from `start`, as a part of the way to its end of the line. So as they
 // finish, `start` stays at the same fraction of those that are left.
-fn distance(processor: Int, start: Int, count: Int) -> F64 {
-  F64(4 * (processor - start) + 1) / F64(if processor < start { -start } else { count - start })
-}
-
-fn expect_all_ended(take reads: List<Read?>) {
-  for reading in take reads {
-    none = take reading else panic("an order has every processor")
-  }
+fn distance(number: Int, start: Int, count: Int) -> F64 {
+  F64(4 * (number - start) + 1) / F64(if number < start { -start } else { count - start })
 }
 
 fn Grower.new(awake_count: Size) -> Grower {
@@ -242,8 +220,18 @@ fn Grower.new(awake_count: Size) -> Grower {
 
 fn Grower.begin_read(edit self, processor: Int) -> Read { @tables.begin_read(processor, @id) }
 
-fn Grower.end_read(edit self, edit reading: Read?) {
-  @tables.end_read(reading.take() else panic("an order has each processor once"))
+fn Grower.begin_read_on_each(edit self) -> List<Read?> {
+  var reads = List<Read?>()
+  for processor in 0..@tables.processor_count() { reads.push(@begin_read(processor)) }
+  reads
+}
+
+// An update comes before each, so no two processors are set aside at the same moment.
+fn Grower.set_aside_in_turn(edit self) {
+  for processor in 0..@tables.processor_count() {
+    @update()
+    @tables.set_aside(processor)
+  }
 }
 
 fn Grower.update(edit self) {
@@ -263,26 +251,32 @@ fn Grower.update_and_run(edit self) {
   @run()
 }
 
-// Ends the reads with a run after each, and prints the counts before and after.
-fn Grower.end_in_turn(edit self, take reads: List<Read>) {
-  @print()
-  for reading in take reads {
-    @tables.end_read(reading)
-    @run()
-  }
+// Runs the callbacks, and counts those that come in order from the first edition.
+fn Grower.run_in_order(edit self) -> Int {
+  var in_order = 0
+  @tables.run_callbacks((take callback, take table) => {
+    if callback == in_order and table == in_order { in_order += 1 }
+  })
 
-  @print()
+  in_order
 }
 
-// Lets each processor finish and go idle, with an update and a run after each.
-fn Grower.recover(edit self, take reads: List<Read?>, order: [Int]) {
-  for processor in order {
-    @end_read(edit reads[processor])
-    @tables.go_idle(processor)
-    @update_and_run()
+fn Grower.end_reads(edit self, take reads: List<Read?>, order: [Int], sequel: Sequel) {
+  for at in order {
+    reading = reads[at].take() else panic("an order has each read once")
+    processor = reading.processor
+    @tables.end_read(reading)
+    match sequel {
+      :nothing => {}
+      :run => @run()
+      :update => {
+        @tables.go_idle(processor)
+        @update_and_run()
+      }
+    }
   }
 
-  expect_all_ended(reads)
+  for reading in take reads { none = take reading else panic("an order has every read") }
 }
 
 fn Grower.print(self) {

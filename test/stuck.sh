@@ -5,9 +5,13 @@ set -e
 mkdir -p tmp
 stet build bench/stuck.stet -o tmp/stuck-bench
 
-# Runs a load, and compares what it prints with standard input.
-gives() {
-  timeout 20 tmp/stuck-bench --load "$1" > tmp/stuck.txt < /dev/null
+# Runs the benchmark with the arguments that follow a limit in seconds, and compares what it prints
+# with standard input.
+gives_within() {
+  seconds=$1
+  shift
+  timeout "$seconds" tmp/stuck-bench "$@" > tmp/stuck.txt < /dev/null ||
+    { echo "this was slow or failed: $*"; exit 1; }
   diff - tmp/stuck.txt
 }
 
@@ -19,36 +23,29 @@ for seed in 1 2 3; do
   grep -qxF 'set aside: [300], with 0' tmp/stuck.txt
 done
 
-gives backlog <<END
+gives_within 20 --load backlog <<END
 999999 ran, backlog 100001, 100003 slots
 100001 more ran in order, leaving 0
 END
-gives late-reads <<END
+gives_within 20 --load late-reads <<END
 0 ran, backlog 400000, 400001 slots
 199999 ran, backlog 200001, 400001 slots
 END
-gives many-holds <<END
+gives_within 20 --load shared-backlog <<END
 999999 ran, backlog 205001, 205003 slots
 1205000 ran, backlog 0, 205003 slots
 END
-gives crowd <<END
+gives_within 20 --load setting-aside-at-once <<END
 99999 ran, backlog 100001, 100003 slots
 200000 ran, backlog 0, 100003 slots
 END
 
-# The same, but given all the arguments, for a load that takes a fraction of a second.
-quickly_gives() {
-  timeout 5 tmp/stuck-bench "$@" > tmp/stuck.txt < /dev/null ||
-    { echo "this was slow or failed: $*"; exit 1; }
-  diff - tmp/stuck.txt
-}
-
 for order in oldest newest outward inward shuffled; do
-  quickly_gives --load recovery --order $order <<END
+  gives_within 5 --load shared-backlog --updates 1000 --sequel update --order $order <<END
 999 ran, backlog 205001, 205003 slots
 211000 ran, backlog 0, 205003 slots
 END
-  quickly_gives --load parade --order $order <<END
+  gives_within 5 --load ending-many-reads --sequel nothing --order $order <<END
 set aside: []
 200000 ran in order, leaving 0
 END
@@ -59,12 +56,13 @@ done
 # starts from every eighth of the way, with very many processors or with many callbacks, whichever
 # processors keep back which.
 is_quick_in_order() {
-  quickly_gives --load parade --busy --order "$@" <<END
+  gives_within 5 --load ending-many-reads --sequel run --order "$@" <<END
 set aside: []
 200000 ran, backlog 0, 200001 slots
 END
-  for tangle in '' --spread '--reach 1000' '--reach 1000 --spread'; do
-    echo '210000 ran, backlog 0' | quickly_gives --load tangle $tangle --order "$@"
+  for shape in '' --spread '--reach 1000' '--reach 1000 --spread'; do
+    echo '210000 ran, backlog 0' |
+      gives_within 5 --load uneven-backlog $shape --sequel update --order "$@"
   done
 }
 
