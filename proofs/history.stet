@@ -142,12 +142,16 @@ fn History.end_read(edit self, at: Size) {
 }
 
 fn History.publish(edit self, id: TableId, table: Int) {
+  claim @has_kept_up_with(old self) and @has_updated(old self)
+
   callback = @left.size
   @left.push(Update { callback, replaced: @tables.latest(id) })
   @tables.publish(id, table, callback)
 }
 
 fn History.remove_table(edit self, id: TableId) {
+  claim @has_kept_up_with(old self) and @has_updated(old self)
+
   callback = @left.size
   @left.push(Update { callback, replaced: @tables.latest(id) })
   @tables.remove_table(id, callback)
@@ -247,4 +251,17 @@ spec fn History.has_kept_up_with(self, before: History) -> Bool {
     }
     and (@tables.grace_periods < before.tables.grace_periods + 2
       or @safe_count() >= before.left.size)
+}
+
+// An update has handed nothing over. It has left the period with no more holdouts, or else every
+// callback has been covered by one.
+spec fn History.has_updated(self, before: History) -> Bool {
+  @handed == before.handed
+    and if @tables.grace_periods == before.tables.grace_periods and before.is_in_period() {
+      @is_in_period() and every p in 0..@tables.processor_count() {
+        before.tables.is_holdout(p) or not @tables.is_holdout(p)
+      }
+    } else {
+      @covered_count() == @left.size
+    }
 }
