@@ -1,13 +1,12 @@
 # rcu
 
-Read-copy-update for a simulated multiprocessor, as a Stet package. A mushroom farm's sensor
-handlers keep reading rule tables while the grower replaces them, and each old table goes to a
-callback once no reader can still hold it. A table and a callback can be any types that own
-their data, unless they're `must finish`.
+This is a Stet package for read-copy-update (RCU) on a simulated multiprocessor. It lets a mushroom
+farm's sensor handlers keep reading their rule tables while the grower replaces them, and neither
+has to wait for the other. The grower leaves a callback with each update, and gets it back with the
+old table once no reader can still hold that table.
 
-Each call is one indivisible step, so locks and weak memory ordering aren't simulated. The pool of
-tables grows as needed, and never shrinks. Callbacks belong to no processor, and run only inside
-`run_callbacks`. One that fails counts as having run, and the rest are kept for the next call.
+Each call is one indivisible step of the simulation, so locks and weak memory ordering aren't
+simulated.
 
 ## Using it
 Add this folder to your project with `stet add PATH farm/rcu`, and write `may use Random` below its
@@ -17,7 +16,7 @@ entry in your package.stet, for `Rcu.new`.
 import farm/rcu { Rcu }
 
 fn main() {
-  // A table is a target humidity, and a callback is a note. The 256 processors start idle.
+  // A table is a target humidity, and a callback is a note. There are 256 processors.
   var tables = Rcu<Int, Text>.new(256)
   humidity = tables.add_table(70)
 
@@ -31,18 +30,48 @@ fn main() {
 }
 ```
 
+Save that as src/main.stet, and `stet run` prints:
+
+```text
+the reader still has 70
+reclaimed 70: colonizing is over
+```
+
+A table and a callback can be any types that own their data, unless they're `must finish`.
+
+## When a table is reclaimed
+Each processor is either **awake** or **idle**, and starts idle. Only one that's awake may read.
+
+A table that has been replaced waits for a **grace period**. That's a stretch of time in which every
+processor that was awake at its start has been seen outside any read, or has gone idle. After that,
+none of them can still hold the table. A processor **reports** that it's outside any read when it
+ends its last open one, or when you **tick** it, as a timer would. Those that have yet to report are
+the period's **holdouts**. The callbacks that haven't run yet are the **backlog**.
+
+A handler that's stuck in a read would be a holdout for good. You can **set it aside**, so that
+grace periods go on without it. The tables that it may be reading are then **kept back**, which
+means that their callbacks don't run until its reads have ended.
+
+Each table has a slot in a **pool**, and frees it as its callback runs. The pool grows as needed,
+and never shrinks.
+
+## The calls
 | Call | What it does |
 |-|-|
-| `wake(processor)`, `go_idle(processor)` | Only a processor that's awake may read, and no grace period waits for one that's idle. |
-| `begin_read(processor, id)`, `get(reading)`, `end_read(reading)` | Holds the latest version of a table for as many steps as you like. Reads may nest, but a processor that always has one open stalls reclamation, unless it's set aside. |
-| `tick(processor)` | Reports the processor if it's outside any read, as `end_read` does. **Each processor that's awake has to keep getting one or the other,** or reclamation stalls. |
-| `add_table(table)`, `latest(id)` | Publishes a first version, and shows a writer the one to copy. |
-| `publish(id, table, callback)` | Replaces a table, without waiting. |
-| `remove_table(id, callback)` | Removes a table, without waiting, and refuses its id from then on. See below. |
-| `run_callbacks(run)`, `run_callbacks(limit, run)` | Frees the slots that are safe to reclaim, and passes `run` each callback with its old table, oldest first. It passes over those that are kept back, which don't count toward the limit. Any that are left when the `Rcu` is dropped never run. |
-| `backlog()`, `slot_count()`, `grace_periods` | Counts the callbacks still to run, the pool's slots, and the periods that have ended. |
-| `holdouts()`, `set_aside_processors()` | Lists the processors that the current grace period is still waiting for, and those that are set aside, in rising order. |
-| `set_aside(processor)`, `set_waiting_limit(limit)` | Carries on without a processor that's stuck in a read, now or whenever callbacks pile up. See below. |
+| `wake(processor)`, `go_idle(processor)` | These make a processor awake or idle. No grace period waits for one that's idle. |
+| `begin_read(processor, id)`, `get(reading)`, `end_read(reading)` | A read holds the latest version of a table for as many steps as you like. Reads may overlap, but a processor that always has one open holds up every callback, unless it's set aside. |
+| `tick(processor)` | This reports for the processor if it's outside any read, as `end_read` does. **Each processor that's awake has to keep getting one or the other,** or no grace period ends. |
+| `add_table(table)`, `latest(id)` | The first publishes a new table and gives its id. The second shows a writer the version to copy. |
+| `publish(id, table, callback)` | This replaces a table, without waiting. |
+| `remove_table(id, callback)` | This removes a table, without waiting. See "When a crop is over". |
+| `run_callbacks(run)`, `run_callbacks(limit, run)` | This passes `run` each callback that can run, with its old table, oldest first. It passes over those that are kept back, which don't count toward the limit. |
+| `backlog()`, `slot_count()`, `grace_periods` | These count the callbacks still to run, the pool's slots, and the periods that have ended. |
+| `holdouts()`, `set_aside_processors()` | These list the holdouts, and the processors that are set aside, in rising order. |
+| `set_aside(processor)`, `set_waiting_limit(limit)` | These set a processor aside, now or whenever callbacks pile up. See "When a handler is stuck". |
+
+Callbacks belong to no processor, and run only inside `run_callbacks`. One that fails counts as
+having run, and the rest are kept for the next call. **Any that are left when the `Rcu` is dropped
+never run.**
 
 Every `Read` has to reach `end_read`, or your code doesn't compile, since a lost one would stop all
 reclamation. So if a call can fail during a read, follow it with
@@ -57,39 +86,14 @@ is stuck".
 Using a `Read` or a `TableId` with another `Rcu` panics, and `owns_read` and `owns_table` say
 whether it would. To tell them apart, `Rcu.new` gives each a random 63-bit stamp, which affects
 nothing else. To do without Random, call `Rcu.with_stamp(processor_count, stamp)`, with a different
-stamp for each. Two with one stamp can't be told apart, so ending a read on the wrong one can
-reclaim a table under a reader. An id that names no table in one is still refused by it.
+stamp for each. **Two with one stamp can't be told apart,** so an id can give the wrong table, and
+ending a read on the wrong one can reclaim a table under a reader. An id that names no table in one
+is still refused by it.
 
 You can compare `TableId`s with `==`, and use them as the keys of a Map or a Set, so a callback can
 carry one to say which crop it's for. Two are equal just when they name the same table of the same
 Rcu, going by its stamp, and publishing or removing doesn't change that. Ids have no order, and you
 can't make one up.
-
-A `Scheduler` interleaves your own handlers from a seed, and ticks each processor after its step,
-even one that fails:
-
-```stet
-import farm/rcu { Rcu }
-import farm/rcu/scheduler { Scheduler }
-
-fn main() {
-  var tables = Rcu<Int, Text>.new(256), scheduler = Scheduler.new(42), reclaimed = 0
-  id = tables.add_table(0)
-  scheduler.run(edit tables, 1_000_000, (edit rcu, processor) => {
-    rcu.wake(processor)
-    if processor == 0 { rcu.publish(id, rcu.latest(id) + 1, "an update") }
-    rcu.run_callbacks((_, _) => { reclaimed += 1 })
-  })
-
-  Console.print("{reclaimed} tables reclaimed in {tables.grace_periods} grace periods")
-}
-```
-
-`plain_farm` in farm.stet is a whole farm that's built this way, with the tables in rules.stet.
-`simulate_farm` gives the same report, and gets there faster on a long run. From this folder:
-
-    stet build demo/main.stet -o tmp/demo && tmp/demo
-    stet build bench/main.stet -o tmp/bench && tmp/bench --steps 200000000
 
 ## When a crop is over
 Remove its table, and leave a callback for the last version:
@@ -104,14 +108,23 @@ fn main() {
   reading = tables.begin_read(0, oysters)
 
   tables.remove_table(oysters, "harvested")
-  Console.print("the id can be used: {tables.owns_table(oysters)}")  // false
-  Console.print("the reader still has {tables.get(reading)}")        // 85
+  Console.print("the id can be used: {tables.owns_table(oysters)}")
+  Console.print("the reader still has {tables.get(reading)}")
   tables.end_read(reading)
 
   tables.run_callbacks((take note, take table) => Console.print("reclaimed {table}: {note}"))
   _ = tables.add_table(90)
-  Console.print("the pool has {tables.slot_count()} slot")  // 1
+  Console.print("the pool has {tables.slot_count()} slot")
 }
+```
+
+It prints:
+
+```text
+the id can be used: false
+the reader still has 85
+reclaimed 85: harvested
+the pool has 1 slot
 ```
 
 - The id is refused at once, and for good. `begin_read`, `latest`, `publish` and `remove_table`
@@ -136,19 +149,29 @@ fn main() {
   tables.wake(9)
   stuck = tables.begin_read(9, humidity)
   tables.publish(humidity, 80, "first")
-  Console.print("waiting for {tables.holdouts()}")  // [9]
+  Console.print("waiting for {tables.holdouts()}")
 
   // Its read keeps back 70, which was waiting, and 80, which was the latest. Only 90 is reclaimed.
   tables.set_aside(9)
   tables.publish(humidity, 90, "second")
   tables.publish(humidity, 95, "third")
   tables.run_callbacks((take note, take table) => Console.print("reclaimed {table}: {note}"))
-  Console.print("{tables.set_aside_processors()} has {tables.get(stuck)}")  // [9] has 70
+  Console.print("{tables.set_aside_processors()} has {tables.get(stuck)}")
 
   // If it ever finishes, it's ordinary again, and the callbacks for 70 and 80 can run.
   tables.end_read(stuck)
   tables.run_callbacks((take note, take table) => Console.print("reclaimed {table}: {note}"))
 }
+```
+
+It prints:
+
+```text
+waiting for [9]
+reclaimed 90: third
+[9] has 70
+reclaimed 70: first
+reclaimed 80: second
 ```
 
 - It's safe to set aside any processor at any time. If it has no read open, that's just a tick.
@@ -158,38 +181,79 @@ fn main() {
   as ever, and keeps back only that one. Callbacks that are kept back stay in `backlog()`.
 - **To have it done for you,** call `tables.set_waiting_limit(100)`. An update that leaves at least
   100 callbacks waiting for a grace period then sets aside all of that moment's holdouts, stuck or
-  not, which ends the period. The limit is 1 or more, and `none` removes it. With 512 handlers, one
-  of them stuck, and 10,000 updates, that limit keeps the pool to about 120 slots and not 10,001.
+  not, which ends the period. With 512 handlers, one of them stuck, and 10,000 updates, that limit
+  keeps the pool to about 120 slots and not 10,001. A limit is 1 or more, and `none` removes it.
+  **There's no limit until you give one.**
+- A limit can't stop the pool from growing if a handler keeps beginning reads that it never ends,
+  since each of those keeps its own table back.
+
+## Simulating a farm
+A `Scheduler` interleaves your own handlers from a seed, and ticks each processor after its step,
+even one that fails:
+
+```stet
+import farm/rcu { Rcu }
+import farm/rcu/scheduler { Scheduler }
+
+fn main() {
+  var tables = Rcu<Int, Text>.new(256), scheduler = Scheduler.new(42), reclaimed = 0
+  id = tables.add_table(0)
+  scheduler.run(edit tables, 1_000_000, (edit rcu, processor) => {
+    rcu.wake(processor)
+    if processor == 0 { rcu.publish(id, rcu.latest(id) + 1, "an update") }
+    rcu.run_callbacks((_, _) => { reclaimed += 1 })
+  })
+
+  Console.print("{reclaimed} tables reclaimed in {tables.grace_periods} grace periods")
+}
+```
+
+It prints:
+
+```text
+3801 tables reclaimed in 640 grace periods
+```
+
+`plain_farm` in farm.stet is a whole farm that's built this way, with the tables in rules.stet.
+Callers use `simulate_farm`, which gives the same report, and gets there faster on a long run. To
+see a small farm, run `stet run demo/main.stet` in this folder.
 
 ## Speed
-These are for 512 simulated processors, on a shared machine with four cores and AVX-512. Times on it
-vary by a quarter or so.
+These times are from a shared machine with four cores and AVX-512, where one run can take twice as
+long as another. To time a load yourself, build its benchmark in this folder:
 
-| Load | `tmp/bench` arguments | Time | On one core | Memory |
-|-|-|-|-|-|
-| The farm, with an update in 1,000 steps | `--steps 200000000` | 0.8 s | 1.5 s | 2.3 MB |
-| The farm, with an update in 10 | `--steps 200000000 --steps-per-update 10` | 1.5 s | 2.8 s | 2.6 MB |
-| Short reads of a rule table | `--load reads --steps 500000000` | 2.3 s | 2.3 s | 1.2 MB |
-| The same, with random processors and measurements | `--load scheduled --steps 500000000` | 4.2 s | 4.2 s | 1.2 MB |
+    stet build bench/main.stet -o tmp/bench && tmp/bench --steps 200000000
 
-Only `simulate_farm` uses threads, and `STET_CORES=1` turns them off. A program that doesn't call it
-is about 0.7 MB smaller in memory. With only AVX2, each farm took under 2 s. Since the table was
-made, checking each id's stamp has added about 7% to the short reads, or half a nanosecond each.
-Testing for a processor that's set aside has added up to half a nanosecond more, which is 3% to 14%
-of those two loads. An update takes about 5 ns longer, which shows as about 10% on the farm with an
-update in 10. bench/stuck.stet times stuck handlers: with 100,001 callbacks kept back, a million
-other updates and their callbacks take about 0.1 s. So does ending 5,000 stuck reads that keep back
-200,000, in any order and with a run after each. Ending the reads of 200,000 handlers that were each
-set aside at their own moment takes 0.1 s to 0.4 s. Testing for a removed table left both loads of
-reads within the noise of their times before it. bench/crops.stet adds, replaces and removes a
-million tables in about 0.05 s.
+| Load, on 512 processors | Arguments for bench/main.stet | Time | Memory |
+|-|-|-|-|
+| The farm, with an update in 1,000 steps | `--steps 200000000` | 1.1 s, or 1.7 s on one core | 2.4 MB |
+| The farm, with an update in 10 | `--steps 200000000 --steps-per-update 10` | 1.5 s, or 3.3 s on one core | 2.9 MB |
+| Short reads of a rule table | `--load reads --steps 500000000` | 3.2 s | 1.2 MB |
+| Short reads, with random processors and measurements | `--load scheduled --steps 500000000` | 6.5 s | 1.2 MB |
+
+| Load, with stuck handlers | Arguments for bench/stuck.stet | Time |
+|-|-|-|
+| A million updates, while 100,001 callbacks are kept back | `--load backlog` | 0.1 s |
+| A million updates, and then ending 5,000 reads that keep back 200,000 | `--load shared-backlog` | 0.2 s |
+| Ending the reads of 200,000 handlers, each set aside at its own moment | `--load ending-many-reads` | 0.2 s, or 0.5 s with `--order shuffled` |
+| Setting a million handlers aside at once, and ending their reads | `--load setting-aside-at-once` | 0.9 s |
+
+bench/crops.stet adds, replaces and removes a million tables in 0.06 s. Only `simulate_farm` uses
+threads, and `STET_CORES=1` turns them off.
 
 ## How it works
-- **The tree** has up to 64 members in each group, and two masks for each: who is awake, and who has
-  yet to report. A grace period starts by copying the first to the second, which leaves out the
-  idle.
-- **The batches.** A period starts as soon as a callback needs one. All that arrive during it share
-  the next, so a callback waits for at most two.
+Users import rcu.stet, scheduler.stet, rules.stet and farm.stet. The calls are in rcu.stet, and the
+state and the longer work behind them are in rcu/. The files in proofs/ and fast/proofs/ are there
+only for the proofs, and the laws about whole runs are in proofs/proved.stet and
+proofs/history.stet. To check everything, run `stet prove --thorough`, and then
+`stet test --thorough --scripts`.
+
+- **The tree** has up to 64 members in each group, and two masks for each. One has the processors
+  that are enrolled, which means awake and not set aside, and the other has the holdouts. A grace
+  period starts by copying the first to the second. The last of a group to report clears the group's
+  own bit above it, and an empty root ends the period (mask_tree.stet).
+- **Callbacks wait in batches.** A period starts as soon as a callback needs one. All that arrive
+  during it share the next, so a callback waits for at most two (batches.stet).
 - **A read** changes only its own processor's count, except that the first to end in a grace period
   also reports.
 - **A processor that's set aside** leaves the tree as an idle one does. Two counts say which tables
@@ -200,7 +264,7 @@ million tables in about 0.05 s.
   list is next swept, so ending a read moves none of the others (holds.stet).
 - **The fast farm,** in fast/, has three stages that run side by side. The first makes the seed's
   random numbers in vectors, the second works out each handler's steps from a table, and the third
-  makes the calls on the `Rcu`. The plain farm, at about 20 ns a step, takes a run of under 150,000
+  makes the calls on the `Rcu`. The plain farm, at about 25 ns a step, takes a run of under 150,000
   steps, over 2^24 processors or over a million steps for each update. It also starts again on one
   that the fast farm gives up, as it does when a lone processor is awake to end a grace period.
 
@@ -252,27 +316,27 @@ proofs/farm_model.stet. Each stage in fast/ claims what it makes, and fast/proof
 shows that those add up to the model's run.
 
 ## What's only tested or checked at run time
-- Checked as it compiles: losing a read, ending it twice or using it afterward is refused.
-  So is making up an id. `simulate_farm` and `Scheduler.run` use no port, so only a step of your own
-  can make a seed's run differ. The build stops if a sensor's recipes have more than seven distinct
-  limits between them.
-- Checked on every call: using a read or an id with another Rcu, using an id that names no table,
-  reading on an idle processor, going idle in a read, naming a processor that doesn't exist, or
-  giving a waiting limit under 1 panics. That `Rcu.new` gives each Rcu its own stamp is only tested.
-  Two get the same one with odds of one in 2^63.
-- Checked as a farm runs: each callback and its table, and that they've all run by the end. The
+- The compiler refuses code that loses a read, ends it twice or uses it afterward, or that makes up
+  an id. `simulate_farm` and `Scheduler.run` use no port, so only a step of your own can make a
+  seed's run differ. The build stops if a sensor's recipes have more than seven distinct limits
+  between them.
+- Every call checks for misuse. It panics if you use a read or an id with another Rcu, use an id
+  that names no table, read on an idle processor, go idle in a read, name a processor that doesn't
+  exist, or give a waiting limit under 1. That `Rcu.new` gives each Rcu its own stamp is only
+  tested. Two get the same one with odds of one in 2^63.
+- A farm checks each callback and its table as it runs, and that they've all run by the end. The
   plain farm checks a read's table at each measurement, and the fast one does so as the read ends.
   The fast one's vector generator jumps ahead by an unproved formula, and checks every jump.
-- Tested against a plain model, on generated runs and on every seven-step interleaving of two
-  processors, or five-step if they're set aside: the rules above once more, and that calls which
-  keep to them don't panic.
-- Tested from a project that adds the package: comparing ids, and using them as keys.
-- Tested at full size: that the pool stays small with a stuck handler and a limit, and that many
+- Tests against a plain model check the rules above once more, and that calls which keep to them
+  don't panic. They cover generated runs, and every seven-step interleaving of two processors, or
+  five-step if they're set aside.
+- Comparing ids, and using them as keys, is tested from a project that adds the package.
+- Tests at full size check that the pool stays small with a stuck handler and a limit, and that many
   kept-back callbacks, reads or set-aside processors don't make the other callbacks slow. Ending
   stuck reads and running the callbacks is timed for a dozen orders. A million crops in turn need
   only three slots. The bytes that they leave behind were measured by hand.
-- Tested against the plain farm and recorded reports: that the fast farm finishes an ordinary run,
-  on one core or several, and doesn't panic or give up.
-- Also tested: that a seed gives the run that it always has, that the scheduler is fair and ticks a
-  step that fails, that a read which is kept through failing steps holds up callbacks only until it
-  ends or is set aside, what the recipes say, and the speed.
+- Tests against the plain farm and recorded reports check that the fast farm finishes an ordinary
+  run, on one core or several, and doesn't panic or give up.
+- Other tests check that a seed gives the run that it always has, what the recipes say, and the
+  speed. They check that the scheduler is fair and ticks a step that fails, and that a read which is
+  kept through failing steps holds up callbacks only until it ends or is set aside.
